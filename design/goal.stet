@@ -1,0 +1,76 @@
+// What the caller asks for, and the rules that this sets for every band.
+
+pub data Goal {
+  // The most that the total's standard error may be, as a share of the total. 0.02 is 2%.
+  cv: F64,
+  // The share of the units drawn that are expected to answer.
+  response_rate: F64 = 1.0,
+  // This counts the bands that are taken whole, too.
+  max_bands: Int = 6,
+  // The fewest draws in a band that isn't taken whole. It takes two to estimate a variance.
+  min_draws: Int = 2,
+  // The greatest chance that a band may have of getting no answer at all.
+  silence_risk: F64 = 0.01,
+}
+
+pub type InvalidInput =
+  | no_units
+  | negative_size(Int)  // This holds the unit's index.
+  | all_sizes_zero
+  | cv
+  | response_rate
+  | max_bands
+  | min_draws
+  | silence_risk
+
+pub InvalidInput is Shown {
+  fn text(self) -> Text {
+    match self {
+      :no_units => "there are no units to sample"
+      :negative_size(unit) => "unit {unit} has a negative size"
+      :all_sizes_zero => "every size is 0, so there's no total to measure precision against"
+      :cv => "cv has to be a finite number that's at least 0"
+      :response_rate => "response_rate has to be above 0 and at most 1"
+      :max_bands => "max_bands has to be at least 1"
+      :min_draws => "min_draws has to be at least 1"
+      :silence_risk => "silence_risk has to be above 0 and below 1"
+    }
+  }
+}
+
+// A goal as it applies to one population.
+pub data Rules {
+  response_rate: F64,
+  max_bands: Int,
+  // The fewest units that a band may hold. The whole population is always enough.
+  min_units: Int,
+  // The fewest draws in a band, unless it holds fewer units than this.
+  min_draws: Int,
+} where max_bands >= 1 and 1 <= min_units <= min_draws
+
+pub fn Rules.of(sizes: [Int], goal: Goal) -> Rules fails InvalidInput {
+  if sizes.is_empty() { fail :no_units }
+  if sizes.find_where(size => size < 0) is some(unit) { fail :negative_size(unit) }
+  if sizes.all(size => size == 0) { fail :all_sizes_zero }
+  if not (goal.cv.is_finite() and goal.cv >= 0.0) { fail :cv }
+  if not (0.0 < goal.response_rate <= 1.0) { fail :response_rate }
+  if goal.max_bands < 1 { fail :max_bands }
+  if goal.min_draws < 1 { fail :min_draws }
+  if not (0.0 < goal.silence_risk < 1.0) { fail :silence_risk }
+
+  min_units = draws_to_hear_back(goal).to_int_clamped(1, sizes.size)
+  Rules {
+    response_rate: goal.response_rate,
+    max_bands: goal.max_bands,
+    min_units,
+    min_draws: max(goal.min_draws, min_units),
+  }
+}
+
+// Returns the least n for which (1 - response_rate)^n is at most silence_risk.
+fn draws_to_hear_back(goal: Goal) -> F64 {
+  // Rounding mustn't add a draw where the two are equal, as 0.1^2 and 0.01 are.
+  (goal.silence_risk.ln() / (-goal.response_rate).log1p() - 1e-9).ceil()
+}
+
+pub fn Rules.fewest_draws(self, units: Int) -> Int { min(@min_draws, units) }

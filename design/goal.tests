@@ -1,0 +1,38 @@
+fn min_units(response_rate: F64, units: Size = 1000) -> Int {
+  Rules.of(List.filled(units, 1), Goal { cv: 0.1, response_rate }).min_units
+}
+
+test "a band is large enough that it will very likely get an answer" {
+  expect [1.0, 0.99, 0.9, 0.8, 0.5, 0.1].map(rate => min_units(rate)) == [1, 1, 2, 3, 7, 44]
+}
+
+test "a population that's smaller than that can still be one band" {
+  expect min_units(0.5, units: 4) == 4
+  expect min_units(5e-324) == 1000
+}
+
+test "a band gets two draws, or enough to hear back, or all that it holds" {
+  sizes = List.filled(100, 1)
+  expect Rules.of(sizes, Goal { cv: 0.1 }).fewest_draws(50) == 2
+  expect Rules.of(sizes, Goal { cv: 0.1 }).fewest_draws(1) == 1
+  expect Rules.of(sizes, Goal { cv: 0.1, response_rate: 0.5 }).fewest_draws(50) == 7
+  expect Rules.of(sizes, Goal { cv: 0.1, response_rate: 0.5, min_draws: 9 }).fewest_draws(50) == 9
+}
+
+test "sizes without a total are refused" {
+  expect Rules.of([], Goal { cv: 0.1 }) fails :no_units
+  expect Rules.of([3, -1, 2], Goal { cv: 0.1 }) fails :negative_size(1)
+  expect Rules.of([0, 0], Goal { cv: 0.1 }) fails :all_sizes_zero
+}
+
+test "each part of a goal is checked" {
+  expect Rules.of([1], Goal { cv: each(-0.1, F64.nan(), F64.infinity()) }) fails :cv
+  expect Rules.of([1], Goal { cv: 0.1, max_bands: 0 }) fails :max_bands
+  expect Rules.of([1], Goal { cv: 0.1, min_draws: 0 }) fails :min_draws
+
+  response_rate = each(0.0, 80.0, F64.nan())
+  expect Rules.of([1], Goal { cv: 0.1, response_rate }) fails :response_rate
+
+  silence_risk = each(0.0, 1.0, F64.nan())
+  expect Rules.of([1], Goal { cv: 0.1, silence_risk }) fails :silence_risk
+}
