@@ -1,0 +1,81 @@
+// A band of units that's sampled by itself, and the exact variance that it adds to the total.
+
+import big { Integer }
+import ./fraction { Fraction, Ratio }
+
+pub type Band {
+  // Indexes into the list of sizes that the plan was made for, in order.
+  pub readonly units: List<Int>,
+  // The size of each of those units.
+  pub readonly sizes: List<Int>,
+  // How many of them are drawn.
+  pub readonly draws: Int,
+  scatter: Integer,
+} where 1 <= draws <= units.size and sizes.size == units.size
+  claim @scatter.value() == scatter_of(@sizes)
+
+// For N sizes, this is N (N - 1) times their variance S².
+pub spec fn scatter_of(sizes: [Int]) -> Int {
+  sizes.size * sizes.sum(size => size * size) - sizes.sum() * sizes.sum()
+}
+
+// This is the textbook N² S² (1 / (n r) - 1 / N), for n draws from N units at response rate r.
+pub spec fn band_variance(sizes: [Int], draws: Int, rate: Ratio) -> Ratio {
+  Ratio {
+    top: scatter_of(sizes) * (sizes.size * rate.bottom - draws * rate.top),
+    bottom: max(sizes.size - 1, 1) * draws * rate.top,
+  }
+}
+
+pub fn new(all_sizes: [Int], units: [Int], draws: Int) -> Band {
+  require 1 <= draws <= units.size
+
+  claim result.units == units and result.draws == draws
+  claim every at, unit in units { result.sizes[at] == all_sizes[unit] }
+
+  sizes = units.map(unit => all_sizes[unit])
+  sum = total(sizes)
+  scatter = sum_of_squares(sizes).mul_int(sizes.size).sub(sum.mul(sum))
+  Band { units, sizes, draws, scatter }
+}
+
+pub fn total(sizes: [Int]) -> Integer {
+  claim result.value() == sizes.sum()
+
+  var sum: i128 = 0
+  for size in sizes { sum += size }
+  Integer.from_i128(sum)
+}
+
+fn sum_of_squares(sizes: [Int]) -> Integer {
+  claim result.value() == sizes.sum(size => size * size)
+
+  var sum = Integer.from_int(0)
+  for at, size in sizes {
+    invariant sum.value() == sizes[..at].sum(size => size * size)
+
+    sum = sum.add(Integer.from_i128(i128(size) * size))
+  }
+
+  sum
+}
+
+pub fn Band.smallest(self) -> Int { @sizes.min() else panic("a band is never empty") }
+
+pub fn Band.largest(self) -> Int { @sizes.max() else panic("a band is never empty") }
+
+// Says whether the band is taken whole, so that each of its units is certain to be in the sample.
+pub fn Band.is_certain(self) -> Bool { @draws == @units.size }
+
+// Returns how many of the band's units each draw stands for, if all of them answer.
+pub fn Band.weight(self) -> F64 { F64(@units.size) / F64(@draws) }
+
+// Returns the variance of the band's estimated total, if it were given this many draws.
+pub fn variance(band: Band, draws: Int, rate: Fraction) -> Fraction {
+  require draws >= 1, rate.top.sign() > 0
+
+  claim result.ratio() == band_variance(band.sizes, draws, rate.ratio())
+
+  unheard = rate.bottom.mul_int(band.sizes.size).sub(rate.top.mul_int(draws))
+  Fraction(band.scatter.mul(unheard), rate.top.mul_int(max(band.sizes.size - 1, 1)).mul_int(draws))
+}
