@@ -1,0 +1,32 @@
+// The total is 100. The variances are 3² * 1 * (1/1 - 1/3) = 6 and 2² * 50 * (1/1 - 1/2) = 100.
+const sizes: List<Int> = [1, 2, 3, 42, 52]
+
+fn two_bands(upper_draws: Int) -> List<Band> {
+  [band.new(sizes, [0, 1, 2], 1), band.new(sizes, [3, 4], upper_draws)]
+}
+
+test "the bands' variances add up" {
+  expect variance(two_bands(1), Fraction.as_written(1.0)).to_float() == 106.0
+  expect variance(two_bands(2), Fraction.as_written(1.0)).to_float() == 6.0
+  expect variance(two_bands(2), Fraction.as_written(0.5)).to_float() == 115.0
+}
+
+test "a target that's hit exactly is met, and the next float below it isn't" {
+  nine = Fraction.as_written(9.0)
+  expect meets(nine, 0.03, band.total(sizes))
+  expect not meets(nine, (0.03).nextafter(0.0), band.total(sizes))
+  expect cv_of(nine, band.total(sizes)) == 0.03
+  expect cv_of(Fraction.as_written(0.0), band.total(sizes)) == 0.0
+}
+
+test "a reported CV is the root of the variance, and can be met" (squared: u32) {
+  exact = Fraction.whole(Integer.from_int(squared))
+  cv = cv_of(exact, band.total(sizes))
+  expect (cv - F64(squared).sqrt() / 100.0).abs() <= cv * 1e-15
+  expect meets(exact, cv, band.total(sizes))
+}
+
+test "bisection finds the first number that passes" {
+  first = each(0..12)
+  expect least_int(2, 9, n => n >= first) == first.clamp(2, 9)
+}
