@@ -1,5 +1,7 @@
 // What the caller asks for, and the rules that this sets for every band.
 
+import ./fraction { Fraction }
+
 pub data Goal {
   // The most that the total's standard error may be, as a share of the total. 0.02 is 2%.
   cv: F64,
@@ -41,6 +43,8 @@ pub InvalidInput is Shown {
 // A goal as it applies to one population.
 pub data Rules {
   response_rate: F64,
+  // This is 1 - response_rate, without the digits that a float's subtraction would lose.
+  nonresponse_rate: F64,
   max_bands: Int,
   // The fewest units that a band may hold. The whole population is always enough.
   min_units: Int,
@@ -58,9 +62,11 @@ pub fn Rules.of(sizes: [Int], goal: Goal) -> Rules fails InvalidInput {
   if goal.min_draws < 1 { fail :min_draws }
   if not (0.0 < goal.silence_risk < 1.0) { fail :silence_risk }
 
+  nonresponse = Fraction.as_written(1.0).plus(Fraction.as_written(-goal.response_rate))
   min_units = draws_to_hear_back(goal).to_int_clamped(1, sizes.size)
   Rules {
     response_rate: goal.response_rate,
+    nonresponse_rate: nonresponse.to_float(),
     max_bands: goal.max_bands,
     min_units,
     min_draws: max(goal.min_draws, min_units),

@@ -1,0 +1,71 @@
+// Shares whole numbers of draws among bands whose cuts are already chosen.
+//
+// It works by putting a price on variance, counted in draws. Each band then takes the draws that
+// cost it least, by itself, and the price is raised until the variance is low enough.
+
+import ../design/goal { Rules }
+import ../design/precision { least_float }
+import ./frame { Group }
+
+// A candidate for a plan. Its variance is in floats, so it still has to be checked exactly.
+pub data Design { bands: List<Group>, draws: List<Int>, variance: F64 }
+  where draws.size == bands.size
+
+pub fn Design.new(bands: [Group], take draws: List<Int>, rules: Rules) -> Design {
+  var sum = 0.0
+  for at, band in bands { sum += variance(band, draws[at], rules) }
+  Design { bands, draws, variance: sum }
+}
+
+pub fn Design.at_price(bands: [Group], price: F64, rules: Rules) -> Design {
+  Design(bands, bands.map(band => draws_at(price, band, rules)), rules)
+}
+
+// Returns the least variance that these bands allow. Each is taken whole, unless its units are
+// alike.
+pub fn Design.fullest(bands: [Group], rules: Rules) -> Design {
+  Design.at_price(bands, F64.max_value(), rules)
+}
+
+pub fn Design.total_draws(self) -> Int { @draws.sum() }
+
+pub fn Design.is_better_than(self, other: Design) -> Bool {
+  (@total_draws(), @variance) < (other.total_draws(), other.variance)
+}
+
+// This is band_variance in floats, arranged so that no two floats are subtracted.
+pub fn variance(band: Group, draws: Int, rules: Rules) -> F64 {
+  unheard = F64(band.units - draws) + F64(draws) * rules.nonresponse_rate
+  band.spread() * unheard / (F64(draws) * rules.response_rate)
+}
+
+// Returns the allowed number of draws for which draws + price * variance is least.
+pub fn draws_at(price: F64, band: Group, rules: Rules) -> Int {
+  require band.units >= 1
+
+  claim min(rules.min_draws, band.units) <= result <= band.units
+
+  // One more draw than n removes worth / (n (n + 1)) of cost, and adds 1.
+  worth = price * band.spread() * F64(band.units) / rules.response_rate
+  ((worth + 0.25).sqrt() - 0.5).ceil().to_int_clamped(rules.fewest_draws(band.units), band.units)
+}
+
+// Returns the design of these bands that has the fewest draws and a variance of at most limit, or
+// none if even taking them whole isn't enough.
+pub fn allocate(bands: [Group], limit: F64, rules: Rules) -> Design? {
+  if Design.fullest(bands, rules).variance > limit { return none }
+  price = least_float(0.0, F64.max_value(), price => {
+    Design.at_price(bands, price, rules).variance <= limit
+  })
+
+  // Several bands may gain a draw at that same price, and the limit may not need them all.
+  enough = Design.at_price(bands, price, rules)
+  var design = Design.at_price(bands, price.nextafter(0.0), rules)
+  for at, draws in enough.draws {
+    if design.variance <= limit { break }
+    design.draws[at] = draws
+    design = Design(bands, design.draws, rules)
+  }
+
+  design
+}
