@@ -1,0 +1,76 @@
+// Searches for the design with the fewest draws whose variance is within a limit.
+
+import ../design/goal { Rules }
+import ./allocate { Design, allocate }
+import ./census
+import ./frame { Frame }
+import ./pricing { Costs }
+
+// How many places to cut are weighed at once. The time for that grows with its square.
+const grid_size = 256
+
+// How many partial designs close_gap may queue. That's all of them if there are up to 15 sizes.
+const max_partials = 50_000
+
+// Returns a census to start from. It's within the limit if any is, and otherwise comes closest.
+pub fn starting_census(frame: Frame, limit: F64, rules: Rules) -> Design {
+  quick = census.find(frame.coarsened(grid_size), limit, rules)
+  if quick.variance <= limit or frame.size <= grid_size { return quick }
+  census.find(frame, limit, rules)
+}
+
+// Returns the best design that can be found, or none if even `start`'s bands can't meet the limit.
+pub fn fewest_draws(frame: Frame, start: Design, limit: F64, rules: Rules) -> Design? {
+  var best = try allocate(start.bands, limit, rules)
+  improve(edit best, frame.coarsened(grid_size), limit, rules)
+  best
+}
+
+// Replaces `best` if the cuts that a grid offers give a better design.
+fn improve(edit best: Design, grid: Frame, limit: F64, rules: Rules) {
+  smallest = Design.at_price(grid.split_at([0]), 0.0, rules)
+  keep_better(edit best, allocate(smallest.bands, limit, rules))
+  if best.total_draws() <= smallest.total_draws() { return }
+
+  balance = pricing.balance(grid, smallest, best, limit, rules)
+  keep_better(edit best, allocate(balance.within.bands, limit, rules))
+  keep_better(edit best, allocate(balance.over.bands, limit, rules))
+  close_gap(edit best, grid, balance.costs, limit, rules)
+}
+
+fn keep_better(edit best: Design, take candidate: Design?) {
+  design = take candidate else return
+  if design.is_better_than(best) { best = design }
+}
+
+// The bands from `starts` up to `end`, what they cost, and the least that a whole design can cost
+// if it begins with them.
+type Partial { starts: List<Int>, end: Int, cost: F64, bound: F64 }
+
+// Draws are whole numbers, so the best design need not be the cheapest at any price. But one that
+// saves a draw and meets the limit can't cost more than `ceiling`. This tries the cuts that are
+// under that, cheapest first, and if it gets through them all then `best` is the best on this grid.
+fn close_gap(edit best: Design, grid: Frame, costs: Costs, limit: F64, rules: Rules) {
+  var queue = Heap<Partial>(), queued = 1
+  queue.push(Partial { starts: [], end: 0, cost: 0.0, bound: 0.0 }, is_cheaper)
+  while queue.pop(is_cheaper) is some(partial) {
+    ceiling = (F64(best.total_draws() - 1) + costs.price * limit) * (1.0 + 1e-12)
+    if partial.bound > ceiling { return }
+    if partial.end == grid.size {
+      keep_better(edit best, allocate(grid.split_at(partial.starts), limit, rules))
+      continue
+    }
+
+    starts = partial.starts + [partial.end]
+    for end in partial.end + 1..=grid.size {
+      cost = partial.cost + costs.of_band(partial.end, end)
+      bound = cost + costs.of_rest(end, rules.max_bands - starts.size)
+      if bound <= ceiling and queued < max_partials {
+        queue.push(Partial { starts, end, cost, bound }, is_cheaper)
+        queued += 1
+      }
+    }
+  }
+}
+
+fn is_cheaper(a: Partial, b: Partial) -> Bool { a.bound < b.bound }

@@ -1,0 +1,44 @@
+import random
+import ../design/goal { Goal }
+
+fn skewed_sizes(edit rng: random.Rng, count: Size, skew: F64) -> List<Int> {
+  List.filled_by(count, _ => (1000.0 * (skew * rng.normal()).exp()).to_int_clamped(1))
+}
+
+fn searched(frame: Frame, limit: F64, rules: Rules) -> Int? {
+  start = starting_census(frame, limit, rules)
+  fewest_draws(frame, start, limit, rules).map(design => design.total_draws())
+}
+
+// Allocates for every way to cut the frame into at most three bands.
+fn by_every_cut(frame: Frame, limit: F64, rules: Rules) -> Int? {
+  var counts = List<Int>()
+  for upper in 0..frame.size {
+    for lower in 0..max(upper, 1) {
+      bands = frame.split_at(Set.of([0, lower, upper]).keys())
+      if bands.any(band => band.units < rules.min_units) { continue }
+      if allocate(bands, limit, rules) is some(design) { counts.push(design.total_draws()) }
+    }
+  }
+
+  counts.min()
+}
+
+test "no cuts take fewer draws than those that are found" (seed: u32) {
+  var rng = random.new(seed)
+  sizes = skewed_sizes(edit rng, 24, 1.5)
+  rules = Rules.of(sizes, Goal { cv: 0.0, response_rate: each(1.0, 0.9), max_bands: 3 })
+  limit = (0.2 * rng.float() * F64(sizes.sum())).powi(2)
+  frame = Frame.of_sizes(sizes)
+  expect searched(frame, limit, rules) == by_every_cut(frame, limit, rules)
+}
+
+test "a target that only the finest cuts can reach is still reached" {
+  var rng = random.new(3)
+  sizes = skewed_sizes(edit rng, 1500, 0.5)
+  rules = Rules.of(sizes, Goal { cv: 0.0, response_rate: 0.8, max_bands: 4 })
+  frame = Frame.of_sizes(sizes)
+  limit = census.find(frame, 0.0, rules).variance
+  expect census.find(frame.coarsened(grid_size), limit, rules).variance > limit
+  expect searched(frame, limit, rules) == 1500
+}
