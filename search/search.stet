@@ -23,7 +23,36 @@ pub fn starting_census(frame: Frame, limit: F64, rules: Rules) -> Design {
 pub fn fewest_draws(frame: Frame, start: Design, limit: F64, rules: Rules) -> Design? {
   var best = try allocate(start.bands, limit, rules)
   improve(edit best, frame.coarsened(grid_size), limit, rules)
-  best
+  if frame.size <= grid_size { return best }
+
+  // The grid left out some places to cut, so look ever more closely around the cuts that won.
+  var zoom = 16
+  loop {
+    decreases 16 * frame.size - zoom
+
+    improve(edit best, grid_around(best, frame, zoom), limit, rules)
+    if zoom >= frame.size { return best }
+    zoom *= 4
+  }
+}
+
+// Returns a grid with a design's own cuts and some on either side of each. Their spacing is the
+// width of the narrower band beside that cut, divided by zoom.
+fn grid_around(design: Design, frame: Frame, zoom: Int) -> Frame {
+  edges = design.bands.map(band => frame.position_of(band.lowest)) + [frame.size]
+  reach = max(grid_size / (2 * design.bands.size), 4)
+  var starts: List<Int> = [0]
+  for at in 1..edges.size - 1 {
+    width = min(edges[at] - edges[at - 1], edges[at + 1] - edges[at])
+    for step in -reach..=reach {
+      start = edges[at] + step * width.ceil_div(zoom)
+      if 0 < start < frame.size { starts.push(start) }
+    }
+  }
+
+  starts.sort()
+  starts.dedup()
+  Frame(frame.split_at(starts))
 }
 
 // Replaces `best` if the cuts that a grid offers give a better design.

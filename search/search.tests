@@ -42,3 +42,15 @@ test "a target that only the finest cuts can reach is still reached" {
   expect census.find(frame.coarsened(grid_size), limit, rules).variance > limit
   expect searched(frame, limit, rules) == 1500
 }
+
+test "zooming in does as well as weighing every cut at once" {
+  var rng = random.new(each(1..4))
+  sizes = skewed_sizes(edit rng, 600, 1.0)
+  rules = Rules.of(sizes, Goal { cv: 0.0, response_rate: each(1.0, 0.95), max_bands: 4 })
+  limit = (0.006 * F64(sizes.sum())).powi(2)
+  frame = Frame.of_sizes(sizes)
+  var best = starting_census(frame, limit, rules)
+  improve(edit best, frame, limit, rules)
+  expect frame.size > 2 * grid_size
+  expect searched(frame, limit, rules) == best.total_draws()
+}
