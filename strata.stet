@@ -2,7 +2,18 @@
 
 pub module
 
+import ./design/band
 import ./design/goal
+import ./design/plan as planning
+import ./design/unreachable
 
 pub type Goal = goal.Goal
+pub type Plan = planning.Plan
+pub type Band = band.Band
 pub type InvalidInput = goal.InvalidInput
+pub type Unreachable = unreachable.Unreachable
+
+// Returns a plan that meets the goal with few draws. Each unit is known by its index in `sizes`.
+pub fn plan(sizes: [Int], goal: Goal) -> Plan fails InvalidInput | Unreachable {
+  planning.make(sizes, goal)
+}

@@ -62,7 +62,7 @@ fn trace_back(history: [List<Int>], size: Int) -> List<Int> {
 // Finds the best last band for each of `ends`, given that it begins at one of `starts`. It solves
 // the middle end, and uses the answer to narrow the starts for the ends on either side.
 fn Layer.fill(edit self, ends: Range, starts: Range, before: [F64], frame: Frame, min_units: Int) {
-  max_depth 64
+  decreases ends.last - ends.first + 1
 
   if ends.first > ends.last { return }
   end = (ends.first + ends.last) / 2

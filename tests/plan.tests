@@ -1,0 +1,108 @@
+import strata { Goal, InvalidInput, Plan, Unreachable }
+import ./model
+
+const farms: List<Int> = [4, 900, 2, 7, 3, 3, 12, 5, 1, 2500, 9, 4, 15, 6, 2, 11]
+
+fn outline(plan: Plan) -> List<(Int, Int, Int, Int)> {
+  plan.bands.map(band => (band.smallest(), band.largest(), band.units.size, band.draws))
+}
+
+fn refusal(sizes: [Int], goal: Goal) -> Unreachable? {
+  _ = strata.plan(sizes, goal) catch Unreachable(why) { return why }
+  none
+}
+
+fn expect_sound(plan: Plan, sizes: [Int], goal: Goal) {
+  expect plan.bands.size <= goal.max_bands and plan.cv <= goal.cv
+  expect plan.bands.all(band => 1 <= band.draws <= band.units.size)
+  for unit, size in sizes {
+    homes = plan.bands.filter(band => band.smallest() <= size <= band.largest())
+    expect homes.size == 1 and homes[0].units.has(unit)
+  }
+
+  expect plan.bands.sum(band => band.units.size) == sizes.size
+}
+
+test "the giants are certain, and the rest are sampled" {
+  plan = strata.plan(farms, Goal { cv: 0.0115, max_bands: 2 })
+  expect outline(plan) == [(1, 15, 14, 2), (900, 2500, 2, 2)]
+  expect plan.bands[1].is_certain() and plan.bands[1].units == [1, 9] and plan.draws() == 4
+}
+
+test "a plan has the fewest draws of any, or else there's no plan at all" (seed: u32, tight: u8) {
+  sizes = model.skewed_sizes(seed, 8 + seed % 9, 1.2)
+  rate = each(1.0, 0.9, 0.7)
+  goal = Goal { cv: 0.50001 / F64(1 + tight % 40), response_rate: rate, max_bands: 1 + seed % 4 }
+  total = F64(sizes.sum())
+  cvs = model.least_variances(sizes.sorted(), goal.max_bands, rate).map(v => v.sqrt() / total)
+  if cvs.find_where(cv => cv <= goal.cv) is some(fewest) {
+    plan = strata.plan(sizes, goal)
+    expect_sound(plan, sizes, goal)
+    expect plan.draws() == fewest
+
+    variance = plan.bands.map(band => model.variance(band.sizes, band.draws, rate)).sum()
+    expect (plan.cv - variance.sqrt() / total).abs() <= 1e-12
+  } else {
+    why = refusal(sizes, goal) else panic("the target is out of reach")
+    expect (why.best_cv - (cvs.min() else F64.nan())).abs() <= 1e-12
+  }
+}
+
+test "the advice that comes with a refusal works" (seed: u32) {
+  sizes = model.skewed_sizes(seed, 40, 1.5)
+  goal = Goal { cv: 0.001, response_rate: 0.75, max_bands: 4 }
+  why = refusal(sizes, goal) else panic("the target is out of reach")
+  expect strata.plan(sizes, Goal { ..goal, cv: why.best_cv }).cv == why.best_cv
+  expect refusal(sizes, Goal { ..goal, cv: why.best_cv.nextafter(0.0) }) is not none
+  expect refusal(sizes, Goal { ..goal, response_rate: why.sufficient_response_rate }) is none
+}
+
+test "a refusal says what's wrong and what to do" {
+  why = refusal(farms, Goal { cv: 0.05, response_rate: 0.8 }) else panic("it's out of reach")
+  expect "{why}"
+    == "nonresponse makes a CV of 0.05 unreachable: at a response rate of 0.8, even "
+      + "asking every unit gives 0.3131. Accept that CV, or raise the response rate to 0.9937"
+
+  narrow = refusal(farms, Goal { ..why.goal, max_bands: 1 }) else panic("it's out of reach")
+  expect "{narrow}".ends_with(". A higher max_bands may help too")
+}
+
+test "a target that's hit exactly takes no extra draw, and one just below it does" {
+  // S² is 4, so two draws have a variance of 16 * 4 * (1/2 - 1/4) = 16. The total is 40.
+  sizes = [9, 9, 9, 13]
+  expect strata.plan(sizes, Goal { cv: 0.1, max_bands: 1 }).draws() == 2
+  expect strata.plan(sizes, Goal { cv: (0.1).nextafter(0.0), max_bands: 1 }).draws() == 3
+}
+
+test "populations with nothing to cut" {
+  goal = Goal { cv: 0.0, response_rate: each(1.0, 0.9) }
+  expect outline(strata.plan([7], goal)) == [(7, 7, 1, 1)]
+  expect outline(strata.plan([7; 50], goal)) == [(7, 7, 50, 2)]
+}
+
+test "with full response every target can be met" (sizes: List<u32>, max_bands: u8) {
+  all = sizes.map(size => Int(size)) + [1]
+  goal = Goal { cv: each(0.0, 1e-9, 0.03), max_bands: 1 + Int(max_bands) }
+  expect_sound(strata.plan(all, goal), all, goal)
+}
+
+test "any input gets a sound plan or a reason" (sizes: List<Int>, goal: Goal) {
+  plan = strata.plan(sizes, goal) catch _ { return }
+  expect_sound(plan, sizes, goal)
+}
+
+test "extreme sizes and goals get a sound plan or advice that works" {
+  top = Int.max_value()
+  sizes = [0, 0, 1, 2, 3, 5, 1 << 32, top - 3, top - 2, top - 1, top, top]
+  goal = Goal {
+    cv: each(0.0, 5e-324, 1e-20, 1e-10, 0.1, 1e300),
+    response_rate: each(5e-324, 1e-9, 0.8, 0.9999999999999999, 1.0),
+    max_bands: each(1, 3, top),
+    min_draws: each(1, 2, top),
+  }
+
+  reachable = Goal { ..goal, cv: refusal(sizes, goal)?.best_cv else goal.cv }
+  expect_sound(strata.plan(sizes, reachable), sizes, reachable)
+}
+
+expect strata.plan([], Goal { cv: 0.1 }) fails InvalidInput.no_units
