@@ -5,11 +5,13 @@ pub module
 import ./design/band
 import ./design/goal
 import ./design/plan as planning
+import ./design/saving
 import ./design/unreachable
 
 pub type Goal = goal.Goal
 pub type Plan = planning.Plan
 pub type Band = band.Band
+pub type Saving = saving.Saving
 pub type InvalidInput = goal.InvalidInput
 pub type Unreachable = unreachable.Unreachable
 

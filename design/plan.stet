@@ -1,6 +1,6 @@
 // Makes a plan. The search only proposes cuts and draws. They're applied and judged here.
 
-import ../search/allocate { Design }
+import big { Integer }
 import ../search/frame { Frame }
 import ../search/search
 import ./band { Band }
@@ -8,6 +8,7 @@ import ./fraction { Fraction }
 import ./goal { Goal, InvalidInput, Rules }
 import ./partition { is_set_of_units, partition }
 import ./precision { is_within, total_variance }
+import ./saving { Saving }
 import ./unreachable { Unreachable }
 
 // The search's variances are floats, and are well within this share of the exact ones.
@@ -18,6 +19,7 @@ pub type Plan {
   pub readonly bands: List<Band>,
   // The predicted CV of the estimated total, which is at most the target.
   pub readonly cv: F64,
+  pub readonly saving: Saving,
 }
 
 // Returns how many units the plan asks, including those that are certain.
@@ -49,8 +51,42 @@ pub fn make(sizes: [Int], goal: Goal) -> Plan fails InvalidInput | Unreachable {
     is_within(variance, Fraction.as_written(goal.cv).ratio(), sizes.sum())
   }
 
+  claim if succeeds and result.saving.simple_draws is some(simple) {
+    result.saving.draws_saved is some(saved)
+      and saved >= 0
+      and saved == simple - result.bands.sum(band => band.draws)
+  }
+
   rules = Rules.of(sizes, goal)
   total = band.total(sizes)
+  var bands = search_for_bands(sizes, total, goal, rules)
+
+  // The search weighs a single band too, but rounding could have made it pass that over.
+  everyone = bands_of([], [1], sizes)[0]
+  simple_draws = saving.simple_draws(everyone, goal, rules)
+  if simple_draws is some(simple) and simple < bands.sum(band => band.draws) {
+    bands = bands_of([], [simple], sizes)
+  }
+
+  variance = precision.variance(bands, Fraction.as_written(goal.response_rate))
+  if not precision.meets(variance, goal.cv, total) { fail unreachable.explain(bands, total, goal) }
+
+  draws = bands.sum(band => band.draws)
+  Plan {
+    bands,
+    cv: precision.cv_of(variance, total),
+    saving: Saving {
+      simple_draws,
+      draws_saved: simple_draws.map(simple => simple - draws),
+      simple_cv: saving.simple_cv(everyone, draws, goal),
+    },
+  }
+}
+
+// Returns bands that meet the target, or else those of the census that comes closest.
+fn search_for_bands(sizes: [Int], total: Integer, goal: Goal, rules: Rules) -> List<Band> {
+  claim divides(result, sizes)
+
   rate = Fraction.as_written(goal.response_rate)
   limit = precision.allowed_variance(goal.cv, total).to_float()
   frame = Frame.of_sizes(sizes)
@@ -60,25 +96,21 @@ pub fn make(sizes: [Int], goal: Goal) -> Plan fails InvalidInput | Unreachable {
   // misses, the strict limit is safe. If nothing meets that, only the census is left.
   for margin in [rounding, -rounding] {
     design = search.fewest_draws(frame, census, limit * (1.0 + margin), rules) else break
-    bands = bands_of(design, sizes)
-    variance = precision.variance(bands, rate)
-    if precision.meets(variance, goal.cv, total) {
-      return Plan { bands, cv: precision.cv_of(variance, total) }
-    }
+    bands = bands_of(design.cuts(), design.draws, sizes)
+    if precision.meets(precision.variance(bands, rate), goal.cv, total) { return bands }
   }
 
-  bands = bands_of(census, sizes)
-  variance = precision.variance(bands, rate)
-  if not precision.meets(variance, goal.cv, total) { fail unreachable.explain(bands, total, goal) }
-  Plan { bands, cv: precision.cv_of(variance, total) }
+  bands_of(census.cuts(), census.draws, sizes)
 }
 
-fn bands_of(design: Design, sizes: [Int]) -> List<Band> {
-  claim divides(result, sizes)
+fn bands_of(cuts: [Int], draws: [Int], sizes: [Int]) -> List<Band> {
+  require draws.size == cuts.size + 1
 
-  cuts = design.bands[1..].map(group => group.lowest)
+  claim divides(result, sizes)
+  claim result.map(band => band.draws) == draws
+
   members = partition(sizes, cuts)
-  bands = List.filled_by(members.size, at => band.new(sizes, members[at], design.draws[at]))
+  bands = List.filled_by(members.size, at => band.new(sizes, members[at], draws[at]))
   prove every unit, size in sizes { bands[cuts.count(cut => cut <= size)].units.has(unit) }
   bands
 }

@@ -27,6 +27,9 @@ pub fn Design.fullest(bands: [Group], rules: Rules) -> Design {
   Design.at_price(bands, F64.max_value(), rules)
 }
 
+// Returns the size at which each band but the first starts.
+pub fn Design.cuts(self) -> List<Int> { @bands[1..].map(band => band.lowest) }
+
 pub fn Design.total_draws(self) -> Int { @draws.sum() }
 
 pub fn Design.is_better_than(self, other: Design) -> Bool {

@@ -1,0 +1,27 @@
+import strata { Goal }
+import ./model
+
+test "the saving is measured against the smallest simple sample that would do" (seed: u32) {
+  sizes = model.skewed_sizes(seed, 60, 1.0)
+  goal = Goal { cv: each(0.08, 0.2, 0.7), response_rate: each(1.0, 0.9) }
+  plan = strata.plan(sizes, goal)
+  cvs = List.filled_by(61, draws => {
+    model.variance(sizes, draws, goal.response_rate).sqrt() / F64(sizes.sum())
+  })
+
+  simple = cvs[2..].find_where(cv => cv <= goal.cv).map(extra => 2 + extra)
+  expect plan.saving.simple_draws == simple
+  expect plan.saving.draws_saved == simple.map(draws => draws - plan.draws())
+  expect (plan.saving.simple_cv - cvs[plan.draws()]).abs() <= 1e-12
+}
+
+test "bands can reach a target that no simple sample can" {
+  sizes = [1, 2, 3, 2, 1, 3, 2, 2, 1000, 1001, 1002]
+  saving = strata.plan(sizes, Goal { cv: 0.01, response_rate: 0.8 }).saving
+  expect saving.simple_draws is none and saving.draws_saved is none and saving.simple_cv > 0.5
+}
+
+test "nothing is saved if a simple sample is as small as a plan can be" {
+  saving = strata.plan([100, 101, 102, 103], Goal { cv: 0.1 }).saving
+  expect saving.simple_draws == 2 and saving.draws_saved == 0
+}
