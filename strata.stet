@@ -5,6 +5,7 @@ pub module
 import ./design/band
 import ./design/goal
 import ./design/plan as planning
+import ./design/sample
 import ./design/saving
 import ./design/unreachable
 
@@ -12,6 +13,8 @@ pub type Goal = goal.Goal
 pub type Plan = planning.Plan
 pub type Band = band.Band
 pub type Saving = saving.Saving
+pub type Sample = sample.Sample
+pub type Pick = sample.Pick
 pub type InvalidInput = goal.InvalidInput
 pub type Unreachable = unreachable.Unreachable
 

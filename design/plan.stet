@@ -8,6 +8,7 @@ import ./fraction { Fraction }
 import ./goal { Goal, InvalidInput, Rules }
 import ./partition { is_set_of_units, partition }
 import ./precision { is_within, total_variance }
+import ./sample { Sample, follows, has_no_repeats }
 import ./saving { Saving }
 import ./unreachable { Unreachable }
 
@@ -21,9 +22,17 @@ pub type Plan {
   pub readonly cv: F64,
   pub readonly saving: Saving,
 }
+  claim every band in @bands { has_no_repeats(band.units) }
 
 // Returns how many units the plan asks, including those that are certain.
-pub fn Plan.draws(self) -> Int { @bands.sum(band => band.draws) }
+pub fn Plan.total_draws(self) -> Int { @bands.sum(band => band.draws) }
+
+// Draws a simple random sample from each band. The same plan and seed give the same sample.
+pub fn Plan.draw(self, seed: Int) -> Sample {
+  claim follows(result.picks, @bands)
+
+  sample.draw(@bands, seed)
+}
 
 // Says that the bands hold just these units with their sizes, that each unit is in exactly one, and
 // that all of a band's sizes are below all of the next one's. So equal sizes share a band.

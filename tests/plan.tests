@@ -26,7 +26,7 @@ fn expect_sound(plan: Plan, sizes: [Int], goal: Goal) {
 test "the giants are certain, and the rest are sampled" {
   plan = strata.plan(farms, Goal { cv: 0.0115, max_bands: 2 })
   expect outline(plan) == [(1, 15, 14, 2), (900, 2500, 2, 2)]
-  expect plan.bands[1].is_certain() and plan.bands[1].units == [1, 9] and plan.draws() == 4
+  expect plan.bands[1].is_certain() and plan.bands[1].units == [1, 9] and plan.total_draws() == 4
 }
 
 test "a plan has the fewest draws of any, or else there's no plan at all" (seed: u32, tight: u8) {
@@ -38,7 +38,7 @@ test "a plan has the fewest draws of any, or else there's no plan at all" (seed:
   if cvs.find_where(cv => cv <= goal.cv) is some(fewest) {
     plan = strata.plan(sizes, goal)
     expect_sound(plan, sizes, goal)
-    expect plan.draws() == fewest
+    expect plan.total_draws() == fewest
 
     variance = plan.bands.map(band => model.variance(band.sizes, band.draws, rate)).sum()
     expect (plan.cv - variance.sqrt() / total).abs() <= 1e-12
@@ -70,8 +70,8 @@ test "a refusal says what's wrong and what to do" {
 test "a target that's hit exactly takes no extra draw, and one just below it does" {
   // S² is 4, so two draws have a variance of 16 * 4 * (1/2 - 1/4) = 16. The total is 40.
   sizes = [9, 9, 9, 13]
-  expect strata.plan(sizes, Goal { cv: 0.1, max_bands: 1 }).draws() == 2
-  expect strata.plan(sizes, Goal { cv: (0.1).nextafter(0.0), max_bands: 1 }).draws() == 3
+  expect strata.plan(sizes, Goal { cv: 0.1, max_bands: 1 }).total_draws() == 2
+  expect strata.plan(sizes, Goal { cv: (0.1).nextafter(0.0), max_bands: 1 }).total_draws() == 3
 }
 
 test "populations with nothing to cut" {

@@ -11,8 +11,8 @@ test "the saving is measured against the smallest simple sample that would do" (
 
   simple = cvs[2..].find_where(cv => cv <= goal.cv).map(extra => 2 + extra)
   expect plan.saving.simple_draws == simple
-  expect plan.saving.draws_saved == simple.map(draws => draws - plan.draws())
-  expect (plan.saving.simple_cv - cvs[plan.draws()]).abs() <= 1e-12
+  expect plan.saving.draws_saved == simple.map(draws => draws - plan.total_draws())
+  expect (plan.saving.simple_cv - cvs[plan.total_draws()]).abs() <= 1e-12
 }
 
 test "bands can reach a target that no simple sample can" {

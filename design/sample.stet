@@ -1,0 +1,61 @@
+// Draws the sample that a plan describes, and weights it.
+
+import random
+import ./band { Band }
+
+pub data Pick {
+  unit: Int,
+  // An index into the plan's bands.
+  band: Int,
+  // How many of the band's units this one stands for.
+  weight: F64,
+}
+
+pub type Sample {
+  // These are in order of band, and then of unit. Their weights suppose that every one answers.
+  pub readonly picks: List<Pick>,
+}
+
+pub spec fn has_no_repeats(units: [Int]) -> Bool {
+  every j in 0..units.size {
+    every i in 0..j { units[i] != units[j] }
+  }
+}
+
+// Says that the picks are just what the bands ask for, and that no band has given a unit twice.
+pub spec fn follows(picks: [Pick], bands: [Band]) -> Bool {
+  (every pick in picks {
+    0 <= pick.band < bands.size and bands[pick.band].units.has(pick.unit)
+  })
+    and (every at, band in bands { picks.count(pick => pick.band == at) == band.draws })
+    and (every j in 0..picks.size {
+      every i in 0..j {
+        picks[i].band != picks[j].band or picks[i].unit != picks[j].unit
+      }
+    })
+}
+
+pub fn draw(bands: [Band], seed: Int) -> Sample {
+  proved require every band in bands { has_no_repeats(band.units) }
+
+  claim follows(result.picks, bands)
+
+  var rng = random.new(seed), picks = List<Pick>()
+  for at, band in bands {
+    invariant follows(picks, bands[..at])
+
+    weight = band.weight()
+    picks.append(draw_units(band, edit rng).map(unit => Pick { unit, band: at, weight }))
+  }
+
+  Sample { picks }
+}
+
+fn draw_units(band: Band, edit rng: random.Rng) -> List<Int> {
+  proved require has_no_repeats(band.units)
+
+  claim result.size == band.draws and has_no_repeats(result)
+  claim every unit in result { band.units.has(unit) }
+
+  rng.sample(band.units, band.draws).sorted()
+}
