@@ -16,6 +16,7 @@ pub type Saving = saving.Saving
 pub type Sample = sample.Sample
 pub type Pick = sample.Pick
 pub type InvalidInput = goal.InvalidInput
+pub type InvalidResponse = sample.InvalidResponse
 pub type Unreachable = unreachable.Unreachable
 
 // Returns a plan that meets the goal with few draws. Each unit is known by its index in `sizes`.

@@ -12,8 +12,40 @@ pub data Pick {
 }
 
 pub type Sample {
-  // These are in order of band, and then of unit. Their weights suppose that every one answers.
+  // These are in order of band, and then of unit. Their weights suppose that every one answers, so
+  // use `reweight` if some don't.
   pub readonly picks: List<Pick>,
+  units_in_band: List<Int>,
+}
+
+// The first case holds a unit, and the second an index into the plan's bands.
+pub type InvalidResponse = not_drawn(Int) | silent_band(Int)
+
+pub InvalidResponse is Shown {
+  fn text(self) -> Text {
+    match self {
+      :not_drawn(unit) => "unit {unit} answered, but it isn't in the sample"
+      :silent_band(band) => "nobody in band {band} answered, so its total can't be estimated"
+    }
+  }
+}
+
+// Returns the picks that answered, with weights that make them stand for their whole bands. The
+// units may come in any order, and one that's listed twice counts once.
+pub fn Sample.reweight(self, answered: [Int]) -> List<Pick> fails InvalidResponse {
+  drawn = Set.of(@picks.map(pick => pick.unit))
+  if answered.first_where(unit => not drawn.has(unit)) is some(unit) { fail :not_drawn(unit) }
+
+  heard = Set.of(answered)
+  respondents = @picks.filter(pick => heard.has(pick.unit))
+  var answers = List.filled(@units_in_band.size, 0)
+  for pick in respondents { answers[pick.band] += 1 }
+
+  // Carrying on would leave that band's units out of the total, with nothing to show it.
+  if answers.find(0) is some(band) { fail :silent_band(band) }
+  respondents.map(pick => {
+    Pick { ..pick, weight: F64(@units_in_band[pick.band]) / F64(answers[pick.band]) }
+  })
 }
 
 pub spec fn has_no_repeats(units: [Int]) -> Bool {
@@ -48,7 +80,7 @@ pub fn draw(bands: [Band], seed: Int) -> Sample {
     picks.append(draw_units(band, edit rng).map(unit => Pick { unit, band: at, weight }))
   }
 
-  Sample { picks }
+  Sample { picks, units_in_band: bands.map(band => band.units.size) }
 }
 
 fn draw_units(band: Band, edit rng: random.Rng) -> List<Int> {
