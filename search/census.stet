@@ -66,29 +66,53 @@ fn Layer.fill(edit self, ends: Range, starts: Range, before: [F64], frame: Frame
 
   if ends.first > ends.last { return }
   end = (ends.first + ends.last) / 2
-  options = options_for(end, starts, before, frame, min_units)
-  best = options.min_by(option => option.before + option.band.spread())
-    else panic("a start is only dropped for one that's as good")
-  if best.before + best.band.spread() < @spreads[end] {
-    @spreads[end] = best.before + best.band.spread()
+  (best, next) = solve(end, ends, starts, before, frame, min_units)
+  if best.spread() < @spreads[end] {
+    @spreads[end] = best.spread()
     @starts[end] = best.start
   }
 
-  if ends.first < end {
-    fewest = best.band.units - frame.span(ends.first, end).units
-    last = options.first_where(option => option.may_win_sooner(best, fewest))?.start else best.start
-    @fill(Range { ..ends, last: end - 1 }, Range { ..starts, last }, before, frame, min_units)
-  }
+  @fill(
+    Range { ..ends, last: end - 1 },
+    Range { ..starts, last: next.last },
+    before,
+    frame,
+    min_units,
+  )
+  @fill(
+    Range { ..ends, first: end + 1 },
+    Range { ..starts, first: next.first },
+    before,
+    frame,
+    min_units,
+  )
+}
 
-  if end < ends.last {
-    longest = frame.span(best.start, ends.last)
-    first = options.last_where(option => option.may_win_later(best, longest))?.start else best.start
-    @fill(Range { ..ends, first: end + 1 }, Range { ..starts, first }, before, frame, min_units)
-  }
+// Returns the best last band for one of `ends`, with the first start that later ends need to try
+// and the last that earlier ones do. It's apart from `fill` so that its list is freed before that
+// recurses.
+fn solve(
+  end: Int,
+  ends: Range,
+  starts: Range,
+  before: [F64],
+  frame: Frame,
+  min_units: Int,
+) -> (Option, Range) {
+  options = options_for(end, starts, before, frame, min_units)
+  best = options.min_by(option => option.spread())
+    else panic("a start is only dropped for one that's as good")
+  longest = frame.span(best.start, ends.last)
+  fewest = best.band.units - if ends.first < end { frame.span(ends.first, end).units } else { 0 }
+  first = options.last_where(option => option.may_win_later(best, longest))?.start else best.start
+  last = options.first_where(option => option.may_win_sooner(best, fewest))?.start else best.start
+  (best, Range { first, last })
 }
 
 // A last band, and the least spread of all that's before it.
 type Option { start: Int, band: Group, before: F64 }
+
+fn Option.spread(self) -> F64 { @before + @band.spread() }
 
 // Returns the bands that could finish at `end`, shortest first.
 fn options_for(

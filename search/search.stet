@@ -9,6 +9,10 @@ import ./pricing { Costs }
 // How many places to cut are weighed at once. The time for that grows with its square.
 const grid_size = 256
 
+// The work of zooming grows with the cube of the number of bands. So whatever max_bands allows, a
+// design only has more than this many if that's the only way to reach the target.
+const max_searched_bands = 128
+
 // How many partial designs close_gap may queue. That's all of them if there are up to 15 sizes.
 const max_partials = 50_000
 
@@ -22,7 +26,10 @@ pub fn starting_census(frame: Frame, limit: F64, rules: Rules) -> Design {
 // Returns the best design that can be found, or none if even `start`'s bands can't meet the limit.
 pub fn fewest_draws(frame: Frame, start: Design, limit: F64, rules: Rules) -> Design? {
   var best = try allocate(start.bands, limit, rules)
-  improve(edit best, frame.coarsened(grid_size), limit, rules)
+  if best.bands.size > max_searched_bands { return best }
+
+  capped = Rules { ..rules, max_bands: min(rules.max_bands, max_searched_bands) }
+  improve(edit best, frame.coarsened(grid_size), limit, capped)
   if frame.size <= grid_size { return best }
 
   // The grid left out some places to cut, so look ever more closely around the cuts that won.
@@ -30,7 +37,7 @@ pub fn fewest_draws(frame: Frame, start: Design, limit: F64, rules: Rules) -> De
   loop {
     decreases 16 * frame.size - zoom
 
-    improve(edit best, grid_around(best, frame, zoom), limit, rules)
+    improve(edit best, grid_around(best, frame, zoom), limit, capped)
     if zoom >= frame.size { return best }
     zoom *= 4
   }

@@ -54,3 +54,14 @@ test "zooming in does as well as weighing every cut at once" {
   expect frame.size > 2 * grid_size
   expect searched(frame, limit, rules) == best.total_draws()
 }
+
+test "a huge max_bands is only used in full if the target needs it" {
+  set_time_limit(120s)
+  sizes = List.filled_by(600, unit => unit / 4)
+  frame = Frame.of_sizes(sizes)
+  for (response_rate, expected) in [(1.0, max_searched_bands), (0.9, 150)] {
+    rules = Rules.of(sizes, Goal { cv: 0.0, response_rate, max_bands: Int.max_value() })
+    design = fewest_draws(frame, starting_census(frame, 0.0, rules), 0.0, rules)
+    expect design?.bands.size == expected and design?.variance == 0.0
+  }
+}

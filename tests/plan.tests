@@ -106,3 +106,9 @@ test "extreme sizes and goals get a sound plan or advice that works" {
 }
 
 expect strata.plan([], Goal { cv: 0.1 }) fails InvalidInput.no_units
+
+test "a crowd of equal sizes is found among thousands of others" {
+  sizes = List.filled_by(3000, unit => unit) + List.filled(2000, 1234)
+  plan = strata.plan(sizes, Goal { cv: 0.0, max_bands: 3 })
+  expect outline(plan) == [(0, 1233, 1234, 1234), (1234, 1234, 2001, 2), (1235, 2999, 1765, 1765)]
+}
