@@ -6,7 +6,7 @@
 
 import ../design/goal { Rules }
 import ./allocate { Design }
-import ./frame { Frame, Group, spread_factor }
+import ./frame { Frame }
 
 // For each position, the least spread of all that's before it, and where its last band then starts.
 // A start that equals the position means that the layer before did as well.
@@ -59,95 +59,30 @@ fn trace_back(history: [List<Int>], size: Int) -> List<Int> {
   starts.reversed()
 }
 
-// Finds the best last band for each of `ends`, given that it begins at one of `starts`. It solves
-// the middle end, and uses the answer to narrow the starts for the ends on either side.
+// Finds the best last band for each of `ends`, given that it begins at one of `starts`.
+//
+// The best start never moves back as the end moves on, so the middle end's start limits those on
+// either side. That's because spread obeys the quadrangle inequality. Take m units, one more that's
+// u below their mean, and one that's v above it. Adding both raises the spread by at least
+// 2 u v / (m + 1) more than the two raise it separately.
 fn Layer.fill(edit self, ends: Range, starts: Range, before: [F64], frame: Frame, min_units: Int) {
   decreases ends.last - ends.first + 1
 
   if ends.first > ends.last { return }
   end = (ends.first + ends.last) / 2
-  (best, next) = solve(end, ends, starts, before, frame, min_units)
-  if best.spread() < @spreads[end] {
-    @spreads[end] = best.spread()
-    @starts[end] = best.start
-  }
-
-  @fill(
-    Range { ..ends, last: end - 1 },
-    Range { ..starts, last: next.last },
-    before,
-    frame,
-    min_units,
-  )
-  @fill(
-    Range { ..ends, first: end + 1 },
-    Range { ..starts, first: next.first },
-    before,
-    frame,
-    min_units,
-  )
-}
-
-// Returns the best last band for one of `ends`, with the first start that later ends need to try
-// and the last that earlier ones do. It's apart from `fill` so that its list is freed before that
-// recurses.
-fn solve(
-  end: Int,
-  ends: Range,
-  starts: Range,
-  before: [F64],
-  frame: Frame,
-  min_units: Int,
-) -> (Option, Range) {
-  options = options_for(end, starts, before, frame, min_units)
-  best = options.min_by(option => option.spread())
-    else panic("a start is only dropped for one that's as good")
-  longest = frame.span(best.start, ends.last)
-  fewest = best.band.units - if ends.first < end { frame.span(ends.first, end).units } else { 0 }
-  first = options.last_where(option => option.may_win_later(best, longest))?.start else best.start
-  last = options.first_where(option => option.may_win_sooner(best, fewest))?.start else best.start
-  (best, Range { first, last })
-}
-
-// A last band, and the least spread of all that's before it.
-type Option { start: Int, band: Group, before: F64 }
-
-fn Option.spread(self) -> F64 { @before + @band.spread() }
-
-// Returns the bands that could finish at `end`, shortest first.
-fn options_for(
-  end: Int,
-  starts: Range,
-  before: [F64],
-  frame: Frame,
-  min_units: Int,
-) -> List<Option> {
   last = min(starts.last, end - 1)
-  var options = List<Option>(), band = frame.span(last, end)
+  var band = frame.span(last, end), least = F64.infinity(), best = starts.first
   for start in reverse starts.first..=last {
     if start < last { band = frame.at(start).join(band) }
-    if band.units >= min_units { options.push(Option { start, band, before: before[start] }) }
+    spread = before[start] + band.spread()
+    if band.units >= min_units and spread < least { (least, best) = (spread, start) }
   }
 
-  options
-}
+  if least < @spreads[end] {
+    @spreads[end] = least
+    @starts[end] = best
+  }
 
-// If spread were just the sum of squares, the best start would never move back as the end moved on,
-// since a longer band's lead in squares only grows. The factor N / (N - 1) can undo that near a
-// giant, so the next two functions allow for the most that it could do.
-
-// Says whether a later start could beat the best at an earlier end, where the best's band would
-// still have at least `fewest` units.
-fn Option.may_win_sooner(self, best: Option, fewest: Int) -> Bool {
-  saved = (best.band.squares - @band.squares) * spread_factor(max(fewest, 2))
-  @start > best.start and @before - best.before < saved
-}
-
-// Says whether an earlier start could beat the best at a later end, where the best's band would
-// have grown to at most `longest`.
-fn Option.may_win_later(self, best: Option, longest: Group) -> Bool {
-  most_units = longest.units + @band.units - best.band.units
-  added = (@band.squares - best.band.squares) * spread_factor(most_units)
-  saved = longest.squares * (spread_factor(best.band.units) - spread_factor(@band.units))
-  @start < best.start and @before - best.before + added < saved
+  @fill(Range { ..ends, last: end - 1 }, Range { ..starts, last: best }, before, frame, min_units)
+  @fill(Range { ..ends, first: end + 1 }, Range { ..starts, first: best }, before, frame, min_units)
 }

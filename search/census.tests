@@ -39,7 +39,7 @@ test "no cuts leave less variance, however skewed the sizes" (seed: u32) {
   expect_least_spread(sizes, Goal { cv: 0.0, response_rate, max_bands: rng.between(1, 7) })
 }
 
-test "a giant that can't stand alone is best diluted by many small units" {
+test "a giant that can't stand alone gets the best company" {
   sizes = List.filled_by(30, unit => unit + 1) + [1_000_000]
   expect_least_spread(sizes, Goal { cv: 0.0, response_rate: 0.8, max_bands: each(1..6) })
 }

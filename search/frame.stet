@@ -25,12 +25,8 @@ pub fn Group.join(self, above: Group) -> Group {
 }
 
 // Returns N S², which is all that a band's variance needs to know of its sizes.
-pub fn Group.spread(self) -> F64 { @squares * spread_factor(@units) }
-
-// Returns N / (N - 1). A single unit has no squares, so any factor would do for it. It gets 3,
-// because census.stet relies on the factor falling by less with each unit.
-pub fn spread_factor(units: Int) -> F64 {
-  if units > 1 { F64(units) / F64(units - 1) } else { 3.0 }
+pub fn Group.spread(self) -> F64 {
+  if @units == 1 { 0.0 } else { @squares * F64(@units) / F64(@units - 1) }
 }
 
 // A row of groups that can't be split, in order of size. A position is an index into that row.
