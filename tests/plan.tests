@@ -15,6 +15,14 @@ fn refusal(sizes: [Int], goal: Goal) -> Unreachable? {
 fn expect_sound(plan: Plan, sizes: [Int], goal: Goal) {
   expect plan.bands.size <= goal.max_bands and plan.cv <= goal.cv
   expect plan.bands.all(band => 1 <= band.draws <= band.units.size)
+  for band in plan.bands {
+    expect band.draws >= goal.min_draws or band.is_certain()
+
+    // Only a whole population can be too small to make an answer likely enough.
+    silence = (F64(band.draws) * (-goal.response_rate).log1p()).exp()
+    expect silence <= goal.silence_risk * 1.000001 or band.draws == sizes.size
+  }
+
   for unit, size in sizes {
     homes = plan.bands.filter(band => band.smallest() <= size <= band.largest())
     expect homes.size == 1 and homes[0].units.has(unit)
