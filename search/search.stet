@@ -90,6 +90,8 @@ fn close_gap(edit best: Design, grid: Frame, costs: Costs, limit: F64, rules: Ru
   var queue = Heap<Partial>(), queued = 1
   queue.push(Partial { starts: [], end: 0, cost: 0.0, bound: 0.0 }, is_cheaper)
   while queue.pop(is_cheaper) is some(partial) {
+    decreases max_partials - queued + queue.size
+
     ceiling = (F64(best.total_draws() - 1) + costs.price * limit) * (1.0 + 1e-12)
     if partial.bound > ceiling { return }
     if partial.end == grid.size {
