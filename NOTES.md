@@ -15,3 +15,13 @@
 5. The sample has just the draws that the plan says, with no unit twice and every certain unit in it.
 6. The weights don't tilt my total: in each band they add up to the units that it holds.
 7. A plan never takes more draws than a simple random sample would.
+
+## Other rules
+- A size may be 0, but not negative. A list that's empty or all zeros is refused.
+- A `cv` of 0 is allowed, and asks for the exact total.
+- A population that's too small for `silence_risk` becomes one band, which is taken whole.
+- Giants are only taken whole where that saves draws. A plan may have several such bands, or none, and a crowd of equal giants is sampled.
+- A plan only has more than 128 bands if it can't reach the target with fewer, whatever `max_bands` allows.
+- The simple random sample that a plan is compared with has the same response rate and the same fewest draws.
+- Picks come in order of band and then of unit, and the same plan and seed give the same picks.
+- A unit that's listed twice among the answers counts once.

@@ -1,2 +1,74 @@
 # strata
-Chooses size bands and sample counts for a skewed population. SPEC.md says what it's for.
+Chooses size bands and sample counts for a skewed population, such as firms, files or farms. Give it each unit's size, the response rate that you expect and a precision target. It finds where to cut, which giants to include for certain, and how few of the rest to draw. Then it draws the sample and weights it.
+
+Add it to a project with `stet add PATH_TO_THIS_FOLDER survey/strata`.
+
+```stet
+import survey/strata
+
+fn main() {
+  // A unit is an index into this list. Sizes are whole numbers, so scale any fractions up.
+  hectares = [4, 900, 2, 7, 3, 3, 12, 5, 1, 950, 9, 4, 15, 6, 2, 11, 1020, 8, 5, 7]
+  plan = strata.plan(hectares, strata.Goal { cv: 0.02, response_rate: 0.95 })
+  for band in plan.bands {
+    Console.print("{band.smallest()} to {band.largest()}: draw {band.draws} of {band.units.size}")
+  }
+
+  Console.print("CV {plan.cv.to_fixed(3)}, or {plan.saving.simple_cv.to_fixed(3)} without bands")
+
+  // Use a fresh seed for a real survey, and keep it, so that the draw can be repeated.
+  sample = plan.draw(2027)
+
+  // Ask each pick's unit. Here one doesn't answer, so the others are weighted up.
+  answered = sample.picks.map(pick => pick.unit).filter(unit => unit != 9)
+  total = sample.reweight(answered).map(pick => pick.weight * F64(hectares[pick.unit])).sum()
+  Console.print("about {total.to_fixed(0)} hectares")
+}
+```
+```text
+1 to 15: draw 2 of 17
+900 to 1020: draw 3 of 3
+CV 0.017, or 0.940 without bands
+about 3016 hectares
+```
+demo/main.stet is a longer example, with 5,000 firms.
+
+## The goal
+| Field | Default | Meaning |
+|-|-|-|
+| `cv` | | The most that the total's standard error may be, as a share of the total. For ±4% at 95% confidence, ask for 0.04 / 1.96. |
+| `response_rate` | 1.0 | The share of the units drawn that you expect to answer. |
+| `max_bands` | 6 | The most bands, including those that are taken whole. |
+| `min_draws` | 2 | The fewest draws in a band that isn't taken whole. |
+| `silence_risk` | 0.01 | The greatest chance that a band may have of getting no answer. It sets the fewest units and draws in a band, which is 3 at 80% response and 7 at 50%. |
+
+## What you get
+| Call | Result |
+|-|-|
+| `plan(sizes, goal)` | A Plan, with `bands`, the predicted `cv`, `total_draws()` and `saving`. It fails with `InvalidInput`, or with `Unreachable`, which has the `best_cv` that you could ask for and a `sufficient_response_rate`. |
+| `plan.bands[i]` | A Band, with `units`, `sizes`, `draws`, `smallest()`, `largest()`, `weight()` and `is_certain()`. |
+| `plan.saving` | `simple_draws` is what a simple random sample would take, and `draws_saved` is the difference. Both are none if no simple sample can meet the target. `simple_cv` is a simple sample's CV with the plan's number of draws. |
+| `plan.draw(seed)` | A Sample, whose `picks` each have a `unit`, a `band` and a `weight`. Those weights suppose that everyone answers. |
+| `sample.reweight(answered)` | The picks that answered, weighted to stand for their bands. It fails with `InvalidResponse` if a unit wasn't drawn or a band has no answer. |
+
+## What the prediction means
+A band of N units, whose sizes have variance S², adds N² S² (1 / (n r) − 1 / N) to the total's variance, for n draws at response rate r. So it's the precision for the sizes that you supplied, if just the expected share of each band answers. What you measure will be less precise if it follows size loosely.
+
+The number of answers also varies by chance. In simulations, that put the real CV above the prediction by up to 3% of itself at 90% response, 6% at 80%, 10% at 50% and 13% at 20%. The gap is widest where bands have few draws, so a higher `min_draws` narrows it.
+
+A million different sizes take about 0.2 s to plan with 6 bands, and 5 s with 128. A target that's unreachable, or nearly so, takes about 0.3 s and 8 MB more for each band that's allowed.
+
+## What's proved
+- Every unit is in exactly one band, and each band's sizes are all below the next one's, so equal sizes share a band.
+- A sample has exactly the draws that each band asks for, from that band's own units, with none twice. So it has every certain unit.
+- `draws_saved` is `simple_draws` less the plan's draws, and is never negative. That `simple_draws` is right is only tested.
+
+## What's checked on every call
+- A plan meets its target. The search uses floats, and its answer is then checked in exact fractions. It's proved that no plan skips the check, and that the check is the formula above. Reading `cv` and `response_rate` as the decimals that they print as is only tested.
+- No band is asked for more units than it holds, or for none.
+
+## What's only tested
+- A target is only called unreachable if no cuts that the goal allows can meet it, to within a float's rounding, and the advice that comes with that works.
+- A plan keeps to `max_bands`, `min_draws` and `silence_risk`.
+- A plan has the fewest draws of any, on small populations where a plain model can try every plan. On larger ones the search is bounded, so it may miss the very fewest.
+- The weights in each band add up to its units, and simulated surveys are unbiased and about as precise as predicted.
