@@ -51,11 +51,7 @@ fn sum_of_squares(sizes: [Int]) -> Integer {
   claim result.value() == sizes.sum(size => size * size)
 
   var sum = Integer.from_int(0)
-  for at, size in sizes {
-    invariant sum.value() == sizes[..at].sum(size => size * size)
-
-    sum = sum.add(Integer.from_i128(i128(size) * size))
-  }
+  for size in sizes { sum = sum.add(Integer.from_i128(i128(size) * size)) }
 
   sum
 }

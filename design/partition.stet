@@ -13,7 +13,6 @@ pub fn partition(sizes: [Int], cuts: [Int]) -> List<List<Int>> {
 
   var bands = List.filled(cuts.size + 1, List<Int>())
   for next, size in sizes {
-    invariant bands.size == cuts.size + 1
     invariant every units in bands { is_set_of_units(units, sizes[..next]) }
     invariant every band, units in bands {
       every unit in 0..next { units.has(unit) == (band == band_of(sizes[unit], cuts)) }

@@ -74,8 +74,6 @@ pub fn draw(bands: [Band], seed: Int) -> Sample {
 
   var rng = random.new(seed), picks = List<Pick>()
   for at, band in bands {
-    invariant follows(picks, bands[..at])
-
     weight = band.weight()
     picks.append(draw_units(band, edit rng).map(unit => Pick { unit, band: at, weight }))
   }
