@@ -1,9 +1,20 @@
 import random
-import strata { Goal, Pick }
+import strata { Goal, Pick, Plan }
 import ./model
 
 fn estimate(picks: [Pick], sizes: [Int]) -> F64 {
   picks.map(pick => pick.weight * F64(sizes[pick.unit])).sum()
+}
+
+fn expect_as_predicted(plan: Plan, sizes: [Int]) {
+  errors = List.filled_by(10_000, seed => {
+    estimate(plan.draw(seed).picks, sizes) / F64(sizes.sum()) - 1.0
+  })
+
+  // Each tolerance is about four standard errors of the simulation.
+  expect (errors.sum() / 10_000.0).abs() < 0.04 * plan.cv
+  cv = (errors.map(error => error * error).sum() / 10_000.0).sqrt()
+  expect (cv / plan.cv - 1.0).abs() < 0.03
 }
 
 test "a sample has each band's draws, no unit twice, and every certain unit" (seed: Int) {
@@ -28,14 +39,33 @@ test "the seed decides the sample" {
 test "over many draws, the total is unbiased and as precise as predicted" {
   sizes = model.skewed_sizes(2, 300, 1.6)
   plan = strata.plan(sizes, Goal { cv: 0.04, max_bands: 4 })
-  errors = List.filled_by(10_000, seed => {
-    estimate(plan.draw(seed).picks, sizes) / F64(sizes.sum()) - 1.0
-  })
+  expect_as_predicted(plan, sizes)
+}
 
-  // Each tolerance is about four standard errors of the simulation.
-  expect (errors.sum() / 10_000.0).abs() < 0.04 * plan.cv
-  cv = (errors.map(error => error * error).sum() / 10_000.0).sqrt()
-  expect (cv / plan.cv - 1.0).abs() < 0.03
+// The predicted CV adds up the bands' variances, which is only right if they're drawn
+// independently.
+test "every sample that a plan allows is equally likely, so no band's draw depends on another's" {
+  // Two of the bands are alike, since a generator that they shared would pick the same places.
+  sizes = [1, 2, 3, 4, 101, 102, 103, 104, 901, 902, 903]
+  plan = strata.plan(sizes, Goal { cv: 0.005 })
+  expect plan.bands.map(band => (band.draws, band.units.size)) == [(2, 4), (2, 4), (2, 3)]
+
+  var times = Map<List<Int>, Int>()
+  for seed in 0..10_800 {
+    times.increment(plan.draw(seed).picks.map(pick => pick.unit))
+  }
+
+  // There are 6 * 6 * 3 samples, each due 100 times. So chi-squared has a mean of 107 and a
+  // standard deviation of 15, and it's allowed four of those either way.
+  expect times.size == 108
+  expect 47 < times.values().sum(count => (count - 100).pow(2)) / 100 < 167
+}
+
+test "the prediction holds when the sizes come in order, where any link between bands would show" {
+  sizes = List.filled_by(120, unit => unit)
+  plan = strata.plan(sizes, Goal { cv: 0.03, max_bands: 4 })
+  expect plan.bands.size == 4
+  expect_as_predicted(plan, sizes)
 }
 
 test "respondents stand for their whole bands" {
