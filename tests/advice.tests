@@ -1,0 +1,67 @@
+// What a refusal tells its reader to do.
+
+import random
+import strata { Goal, Unreachable }
+import ./model
+
+fn refusal(sizes: [Int], goal: Goal) -> Unreachable? {
+  _ = strata.plan(sizes, goal) catch Unreachable(why) { return why }
+  none
+}
+
+// Returns a goal that asks too much of skewed sizes, at a response rate near this one.
+fn demanding_goal(seed: Int, rate: F64) -> Goal {
+  var rng = random.new(seed)
+  Goal {
+    cv: 0.0001 + 0.003 * rng.float(),
+    response_rate: rate + 0.05 * rng.float(),
+    max_bands: rng.between(1, 5),
+    min_draws: rng.between(1, 9),
+    silence_risk: (0.1).pow(0.3 + 3.0 * rng.float()),
+  }
+}
+
+fn number_after(text: Str, words: Str) -> F64 {
+  rest = text.cut_text(words).1 else panic("a refusal has these words")
+  rest.cut(' ').0.trim_suffix(".").to_float() else panic("a number follows them")
+}
+
+test "a reader who types in either printed number gets a plan" (seed: u32) {
+  sizes = model.skewed_sizes(seed, 30, 1.5)
+  goal = demanding_goal(seed, each(0.3, 0.8))
+  why = refusal(sizes, goal) else panic("the target is out of reach")
+
+  cv = number_after("{why}", "every unit gives ")
+  expect refusal(sizes, Goal { ..goal, cv }) is none
+  expect why.best_cv <= cv <= why.best_cv * 1.001
+
+  response_rate = number_after("{why}", "response rate to ")
+  expect refusal(sizes, Goal { ..goal, response_rate }) is none
+  expect why.sufficient_response_rate <= response_rate <= why.sufficient_response_rate * 1.001
+}
+
+test "the advised response rate is just what the closest census needs" (seed: u32) {
+  sizes = model.skewed_sizes(seed, 30, 1.5)
+  goal = demanding_goal(seed, each(0.01, 0.3, 0.6, 0.9))
+  why = refusal(sizes, goal) else panic("the target is out of reach")
+  expect refusal(sizes, Goal { ..goal, response_rate: why.sufficient_response_rate }) is none
+
+  // The variance of a census is in proportion to the odds against an answer.
+  odds = (1.0 - goal.response_rate) / goal.response_rate * (goal.cv / why.best_cv).powi(2)
+  expect why.sufficient_response_rate.is_near(1.0 / (1.0 + odds), 1e-12)
+}
+
+test "a low response rate that's nearly enough is only raised a little" {
+  // S² is 4 and the total is 40, so a census has a CV of √((1 - r) / r) / 10.
+  sizes = [9, 9, 9, 13]
+  goal = Goal { cv: 0.2, response_rate: 0.1 }
+  why = refusal(sizes, goal) else panic("the target is out of reach")
+  expect why
+    == Unreachable { goal, best_cv: 0.3, best_band_count: 1, sufficient_response_rate: 0.2 }
+  expect "{why}".ends_with("gives 0.3. Accept that CV, or raise the response rate to 0.2")
+}
+
+test "only a full response will do for an exact total" {
+  why = refusal([9, 9, 9, 13], Goal { cv: 0.0, response_rate: each(0.1, 0.9) })
+  expect why?.sufficient_response_rate == 1.0
+}
