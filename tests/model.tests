@@ -1,11 +1,34 @@
 // A slow, plain model of the spec, in floats. It calls nothing of the package's.
 
 import random
+import strata { Goal }
 
 // Returns sizes that are log-normal, with ties among the small ones.
 pub fn skewed_sizes(seed: Int, count: Size, skew: F64) -> List<Int> {
   var rng = random.new(seed)
   List.filled_by(count, _ => (30.0 * (skew * rng.normal()).exp()).to_int_clamped(1))
+}
+
+// Returns sizes in a few clumps. Some are a single size, and some are spread far and wide.
+pub fn clumped_sizes(seed: Int, count: Size) -> List<Int> {
+  var rng = random.new(seed)
+  clumps = List.filled_by(8, _ => (1 + rng.below(1 << rng.between(4, 20)), 1 << rng.below(18)))
+  List.filled_by(count, _ => {
+    (lowest, width) = clumps[min(rng.below(8), rng.below(8))]
+    lowest + rng.below(width)
+  })
+}
+
+// Returns a goal with this target, some nonresponse, and none of the defaults taken for granted.
+pub fn varied_goal(seed: Int, cv: F64) -> Goal {
+  var rng = random.stream(seed, 1)
+  Goal {
+    cv,
+    response_rate: [0.2, 0.5, 0.8, 0.9, 0.99][rng.below(5)],
+    max_bands: rng.between(1, 5),
+    min_draws: [1, 2, 3, 5, 12, 40][rng.below(6)],
+    silence_risk: [0.0001, 0.01, 0.04, 0.25, 0.9][rng.below(5)],
+  }
 }
 
 // Returns N² S² (1 / (n r) - 1 / N).
@@ -17,20 +40,33 @@ pub fn variance(sizes: [Int], draws: Int, rate: F64) -> F64 {
   units * units * squares / (units - 1.0) * (1.0 / (F64(draws) * rate) - 1.0 / units)
 }
 
-// Returns the least variance for each total number of draws, over all bands and all allocations.
-// The sizes have to be in order.
-pub fn least_variances(sizes: [Int], max_bands: Int, rate: F64) -> List<F64> {
+// Returns the fewest draws that make an answer likely enough, or else the whole population.
+pub fn draws_to_hear_back(population: Int, goal: Goal) -> Int {
+  var draws = 1
+  while draws < population
+      and (1.0 - goal.response_rate).powi(draws) > goal.silence_risk * 1.000000001 {
+    draws += 1
+  }
+
+  draws
+}
+
+// Returns the least CV for each total number of draws, over all bands and all allocations.
+pub fn least_cvs(sizes: [Int], goal: Goal) -> List<F64> {
+  least_variances(sizes.sorted(), draws_to_hear_back(sizes.size, goal), goal)
+    .map(least => least.sqrt() / F64(sizes.sum()))
+}
+
+fn least_variances(sizes: [Int], min_units: Int, goal: Goal) -> List<F64> {
   var least = List.filled(sizes.size + 1, F64.infinity())
   if sizes.is_empty() { return [0.0] }
-  if max_bands == 0 { return least }
+  if goal.max_bands == 0 { return least }
 
-  var min_units = 1
-  while (1.0 - rate).powi(min_units) > 0.0100001 { min_units += 1 }
   for end in min_units..=sizes.size {
     if sizes.get(end) == sizes[end - 1] { continue }
-    rest = least_variances(sizes[end..], max_bands - 1, rate)
-    for draws in min(max(min_units, 2), end)..=end {
-      first = variance(sizes[..end], draws, rate)
+    rest = least_variances(sizes[end..], min_units, Goal { ..goal, max_bands: goal.max_bands - 1 })
+    for draws in min(max(min_units, goal.min_draws), end)..=end {
+      first = variance(sizes[..end], draws, goal.response_rate)
       for more, others in rest {
         least[draws + more] = min(least[draws + more], first + others)
       }
@@ -38,4 +74,33 @@ pub fn least_variances(sizes: [Int], max_bands: Int, rate: F64) -> List<F64> {
   }
 
   least
+}
+
+// Returns the least CV of any plan, on populations that are too large for least_cvs. More draws
+// never hurt, so it takes every band whole, and tries every start for every end.
+pub fn best_cv(sizes: [Int], goal: Goal) -> F64 {
+  ordered = sizes.sorted()
+  min_units = draws_to_hear_back(sizes.size, goal)
+
+  // least[end][k] is the least variance of the first `end` units, in at most k bands.
+  var least = List.filled(sizes.size + 1, List.filled(goal.max_bands + 1, F64.infinity()))
+  least[0].fill(0.0)
+  for end in 1..=sizes.size {
+    if ordered.get(end) == ordered[end - 1] { continue }
+    var sum: i128 = 0, squares: i128 = 0
+    for start in reverse 0..end {
+      units = end - start
+      sum += ordered[start]
+      squares += i128(ordered[start]) * ordered[start]
+      if units < min_units { continue }
+
+      spread = F64(units * squares - sum * sum) / F64(max(units - 1, 1))
+      last = spread * (1.0 / goal.response_rate - 1.0)
+      for k in 1..=goal.max_bands {
+        least[end][k] = min(least[end][k], least[start][k - 1] + last)
+      }
+    }
+  }
+
+  least[sizes.size][goal.max_bands].sqrt() / F64(sizes.sum())
 }

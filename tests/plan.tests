@@ -37,23 +37,58 @@ test "the giants are certain, and the rest are sampled" {
   expect plan.bands[1].is_certain() and plan.bands[1].units == [1, 9] and plan.total_draws() == 4
 }
 
-test "a plan has the fewest draws of any, or else there's no plan at all" (seed: u32, tight: u8) {
-  sizes = model.skewed_sizes(seed, 8 + seed % 9, 1.2)
-  rate = each(1.0, 0.9, 0.7)
-  goal = Goal { cv: 0.50001 / F64(1 + tight % 40), response_rate: rate, max_bands: 1 + seed % 4 }
-  total = F64(sizes.sum())
-  cvs = model.least_variances(sizes.sorted(), goal.max_bands, rate).map(v => v.sqrt() / total)
+fn expect_fewest_draws(sizes: [Int], goal: Goal) {
+  cvs = model.least_cvs(sizes, goal)
+  best_cv = cvs.min() else F64.nan()
+  expect model.best_cv(sizes, goal).is_near(best_cv, 1e-12)
   if cvs.find_where(cv => cv <= goal.cv) is some(fewest) {
     plan = strata.plan(sizes, goal)
     expect_sound(plan, sizes, goal)
     expect plan.total_draws() == fewest
 
-    variance = plan.bands.map(band => model.variance(band.sizes, band.draws, rate)).sum()
-    expect (plan.cv - variance.sqrt() / total).abs() <= 1e-12
+    variances = plan.bands.map(band => model.variance(band.sizes, band.draws, goal.response_rate))
+    expect (plan.cv - variances.sum().sqrt() / F64(sizes.sum())).abs() <= 1e-12
   } else {
     why = refusal(sizes, goal) else panic("the target is out of reach")
-    expect (why.best_cv - (cvs.min() else F64.nan())).abs() <= 1e-12
+    expect (why.best_cv - best_cv).abs() <= 1e-12
   }
+}
+
+// Expects a plan for a target that's barely within reach, and a refusal for one that's barely not.
+fn expect_true_refusal(sizes: [Int], goal: Goal) {
+  best_cv = model.best_cv(sizes, goal)
+  reachable = Goal { ..goal, cv: best_cv * (1.0 + 1e-10) }
+  expect_sound(strata.plan(sizes, reachable), sizes, reachable)
+  if best_cv == 0.0 { return }
+
+  why = refusal(sizes, Goal { ..goal, cv: best_cv * (1.0 - 1e-10) }) else panic("it's out of reach")
+  expect (why.best_cv / best_cv - 1.0).abs() <= 1e-12
+}
+
+test "a plan has the fewest draws of any, or else there's no plan at all" (seed: u32, tight: u8) {
+  sizes = model.skewed_sizes(seed, 8 + seed % 9, 1.2)
+  rate = each(1.0, 0.9, 0.7)
+  goal = Goal { cv: 0.50001 / F64(1 + tight % 40), response_rate: rate, max_bands: 1 + seed % 4 }
+  expect_fewest_draws(sizes, goal)
+}
+
+test "the draws are still the fewest at any min_draws and silence_risk" (seed: u32, tight: u8) {
+  sizes = model.skewed_sizes(seed, 1 + seed % 15, 1.2)
+  expect_fewest_draws(sizes, model.varied_goal(seed, 0.50001 / F64(1 + tight % 40)))
+}
+
+test "a target is refused just when it's out of reach, whatever the rest of the goal" (seed: u32) {
+  count = 17 + seed % 50
+  sizes = each(model.skewed_sizes(seed, count, 1.8), model.clumped_sizes(seed, count))
+  expect_true_refusal(sizes, model.varied_goal(seed, 0.0))
+}
+
+test "a refusal is true when there are more sizes than the search's grid holds" {
+  set_time_limit(120s)
+  seed = each(0..6)
+  sizes = each(model.skewed_sizes(seed, 900, 2.5), model.clumped_sizes(seed, 900))
+  expect Set.of(sizes).size > 256
+  expect_true_refusal(sizes, Goal { ..model.varied_goal(seed, 0.0), max_bands: 2 + seed })
 }
 
 test "the advice that comes with a refusal works" (seed: u32) {
