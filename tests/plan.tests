@@ -86,7 +86,10 @@ test "a target is refused just when it's out of reach, whatever the rest of the 
 test "a refusal is true when there are more sizes than the search's grid holds" {
   set_time_limit(120s)
   seed = each(0..6)
-  sizes = each(model.skewed_sizes(seed, 900, 2.5), model.clumped_sizes(seed, 900))
+
+  // The grid is good at giants, so it takes smoothly spread sizes to make it miss the best cuts.
+  smooth = List.filled_by(900, unit => unit * unit)
+  sizes = each(model.skewed_sizes(seed, 900, 2.5), model.clumped_sizes(seed, 900), smooth)
   expect Set.of(sizes).size > 256
   expect_true_refusal(sizes, Goal { ..model.varied_goal(seed, 0.0), max_bands: 2 + seed })
 }
