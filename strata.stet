@@ -21,5 +21,13 @@ pub type Unreachable = unreachable.Unreachable
 
 // Returns a plan that meets the goal with few draws. Each unit is known by its index in `sizes`.
 pub fn plan(sizes: [Int], goal: Goal) -> Plan fails InvalidInput | Unreachable {
+  // Every unit is in exactly one band, and equal sizes share a band.
+  claim if succeeds { planning.divides(result.bands, sizes) }
+
+  // The plan meets the target, and its `cv` is the tightest one that it meets.
+  claim if succeeds { planning.meets_target(result.bands, sizes, goal) }
+  claim if succeeds { planning.reports_its_cv(result, sizes, goal) }
+  claim if succeeds { planning.reports_its_saving(result) }
+
   planning.make(sizes, goal)
 }

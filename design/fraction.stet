@@ -24,6 +24,14 @@ pub spec fn ratio_product(a: Ratio, b: Ratio) -> Ratio {
 
 pub spec fn ratio_is_at_most(a: Ratio, b: Ratio) -> Bool { a.top * b.bottom <= b.top * a.bottom }
 
+// The decimal that a finite x prints as.
+pub spec fn written(x: F64) -> Ratio {
+  claim result.bottom > 0
+
+  (digits, exponent) = x.decimal_digits() else return Ratio { top: 0, bottom: 1 }
+  Ratio { top: digits * big.power(10, exponent), bottom: big.power(10, -exponent) }
+}
+
 pub fn Fraction.new(take top: Integer, take bottom: Integer) -> Fraction {
   require bottom.sign() > 0
 
@@ -40,6 +48,8 @@ pub fn Fraction.whole(take n: Integer) -> Fraction {
 
 // Returns the decimal that x prints as. So 0.1 is a tenth, and not the float that's nearest to one.
 pub fn Fraction.as_written(x: F64) -> Fraction {
+  claim result.ratio() == written(x)
+
   (digits, exponent) = x.decimal_digits() else panic("only a finite number has digits")
   ten = Integer.from_int(10)
   Fraction(ten.pow(max(exponent, 0)).mul_int(digits), ten.pow(max(-exponent, 0)))

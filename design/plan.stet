@@ -4,10 +4,10 @@ import big { Integer }
 import ../search/frame { Frame }
 import ../search/search
 import ./band { Band }
-import ./fraction { Fraction }
+import ./fraction { Fraction, written }
 import ./goal { Goal, InvalidInput, Rules }
 import ./partition { is_set_of_units, partition }
-import ./precision { is_within, total_variance }
+import ./precision { is_cv_of, is_within, total_variance }
 import ./sample { Sample, follows, has_no_repeats }
 import ./saving { Saving }
 import ./unreachable { Unreachable }
@@ -53,18 +53,27 @@ pub spec fn divides(bands: [Band], sizes: [Int]) -> Bool {
     })
 }
 
+pub spec fn meets_target(bands: [Band], sizes: [Int], goal: Goal) -> Bool {
+  is_within(total_variance(bands, written(goal.response_rate)), written(goal.cv), sizes.sum())
+}
+
+pub spec fn reports_its_cv(plan: Plan, sizes: [Int], goal: Goal) -> Bool {
+  plan.cv <= goal.cv
+    and is_cv_of(total_variance(plan.bands, written(goal.response_rate)), plan.cv, sizes.sum())
+}
+
+pub spec fn reports_its_saving(plan: Plan) -> Bool {
+  simple = plan.saving.simple_draws else return plan.saving.draws_saved is none
+  plan.saving.draws_saved is some(saved)
+    and saved >= 0
+    and saved == simple - plan.bands.sum(band => band.draws)
+}
+
 pub fn make(sizes: [Int], goal: Goal) -> Plan fails InvalidInput | Unreachable {
   claim if succeeds { divides(result.bands, sizes) }
-  claim if succeeds {
-    variance = total_variance(result.bands, Fraction.as_written(goal.response_rate).ratio())
-    is_within(variance, Fraction.as_written(goal.cv).ratio(), sizes.sum())
-  }
-
-  claim if succeeds and result.saving.simple_draws is some(simple) {
-    result.saving.draws_saved is some(saved)
-      and saved >= 0
-      and saved == simple - result.bands.sum(band => band.draws)
-  }
+  claim if succeeds { meets_target(result.bands, sizes, goal) }
+  claim if succeeds { reports_its_cv(result, sizes, goal) }
+  claim if succeeds { reports_its_saving(result) }
 
   rules = Rules.of(sizes, goal)
   total = band.total(sizes)
@@ -83,7 +92,7 @@ pub fn make(sizes: [Int], goal: Goal) -> Plan fails InvalidInput | Unreachable {
   draws = bands.sum(band => band.draws)
   Plan {
     bands,
-    cv: precision.cv_of(variance, total),
+    cv: precision.cv_of(variance, total, known: goal.cv),
     saving: Saving {
       simple_draws,
       draws_saved: simple_draws.map(simple => simple - draws),

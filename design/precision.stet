@@ -2,7 +2,7 @@
 
 import big { Integer }
 import ./band { Band, band_variance }
-import ./fraction { Fraction, Ratio, ratio_is_at_most, ratio_product, ratio_sum }
+import ./fraction { Fraction, Ratio, ratio_is_at_most, ratio_product, ratio_sum, written }
 
 // Bands are drawn separately, so their variances add up.
 pub spec fn total_variance(bands: [Band], rate: Ratio) -> Ratio {
@@ -40,15 +40,30 @@ pub fn allowed_variance(cv: F64, total: Integer) -> Fraction {
 }
 
 pub fn meets(variance: Fraction, cv: F64, total: Integer) -> Bool {
-  claim result == is_within(variance.ratio(), Fraction.as_written(cv).ratio(), total.value())
+  claim result == is_within(variance.ratio(), written(cv), total.value())
 
   variance.is_at_most(allowed_variance(cv, total))
 }
 
+// Says that cv is the tightest target that this variance meets. The float before it is too tight.
+pub spec fn is_cv_of(variance: Ratio, cv: F64, total: Int) -> Bool {
+  cv >= 0.0
+    and is_within(variance, written(cv), total)
+    and (cv == 0.0 or not is_within(variance, written(float_before(cv)), total))
+}
+
 // Returns the CV that a variance amounts to. It's rounded up to the tightest target that the
-// variance meets, so a caller who asks for this very number gets it.
-pub fn cv_of(variance: Fraction, total: Integer) -> F64 {
-  least_float(0.0, F64.infinity(), cv => meets(variance, cv, total))
+// variance meets, so a caller who asks for this very number gets it. `known` is a target that it's
+// already known to meet.
+pub fn cv_of(variance: Fraction, total: Integer, known: F64 = F64.infinity()) -> F64 {
+  require known >= 0.0
+
+  claim 0.0 <= result <= known
+  claim if result < known or is_within(variance.ratio(), written(known), total.value()) {
+    is_cv_of(variance.ratio(), result, total.value())
+  }
+
+  least_float(0.0, known, cv => meets(variance, cv, total))
 }
 
 // Returns the least number from low to high that passes, or high if no earlier one does. Every
@@ -57,9 +72,13 @@ pub fn least_int(low: Int, high: Int, passes: fn(Int) -> Bool) -> Int {
   require 0 <= low <= high
 
   claim low <= result <= high
+  claim result == high or passes(result)
+  claim result == low or is_refused(result - 1, passes)
 
   var from = low, to = high
   while from < to {
+    invariant to == high or passes(to)
+    invariant from == low or is_refused(from - 1, passes)
     decreases to - from
 
     middle = from + (to - from) / 2
@@ -71,6 +90,24 @@ pub fn least_int(low: Int, high: Int, passes: fn(Int) -> Bool) -> Int {
 
 // This is least_int for floats that aren't negative, whose bits are in the same order as they are.
 pub fn least_float(low: F64, high: F64, passes: fn(F64) -> Bool) -> F64 {
-  found = least_int(Int(low.bits()), Int(high.bits()), bits => passes(F64.from_bits(u64(bits))))
-  F64.from_bits(u64(found))
+  require 0.0 <= low <= high
+
+  claim low <= result <= high
+  claim identical(result, high) or passes(result)
+  claim result == low or is_refused(float_before(result), passes)
+
+  // -0.0 is the one float here whose bits are out of order.
+  if high == low { return high }
+  (first, last) = (Int(low.abs().bits()), Int(high.bits()))
+  F64.from_bits(u64(least_int(first, last, bits => passes(F64.from_bits(u64(bits))))))
 }
+
+// The greatest float that's below a positive x.
+pub spec fn float_before(x: F64) -> F64 { F64.from_bits(x.bits().saturating_sub(1)) }
+
+// Says that `passes` returns false. It goes through `answer`, as `returns` needs a named function.
+spec fn is_refused<T>(x: T, passes: fn(T) -> Bool) -> Bool {
+  answer(x, passes) returns _ and not answer(x, passes)
+}
+
+fn answer<T>(x: T, passes: fn(T) -> Bool) -> Bool { passes(x) }

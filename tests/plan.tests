@@ -121,7 +121,7 @@ test "a target that's hit exactly takes no extra draw, and one just below it doe
 }
 
 test "populations with nothing to cut" {
-  goal = Goal { cv: 0.0, response_rate: each(1.0, 0.9) }
+  goal = Goal { cv: each(0.0, -0.0), response_rate: each(1.0, 0.9) }
   expect outline(strata.plan([7], goal)) == [(7, 7, 1, 1)]
   expect outline(strata.plan([7; 50], goal)) == [(7, 7, 50, 2)]
 }
