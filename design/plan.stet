@@ -8,7 +8,7 @@ import ./fraction { Fraction, written }
 import ./goal { Goal, InvalidInput, Rules }
 import ./partition { is_set_of_units, partition }
 import ./precision { is_cv_of, is_within, total_variance }
-import ./sample { Sample, follows, has_no_repeats }
+import ./sample { Sample, are_disjoint, follows, has_no_unit_twice, is_weighted }
 import ./saving { Saving }
 import ./unreachable { Unreachable }
 
@@ -22,16 +22,30 @@ pub type Plan {
   pub readonly cv: F64,
   pub readonly saving: Saving,
 }
-  claim every band in @bands { has_no_repeats(band.units) }
+  claim are_disjoint(@bands)
 
 // Returns how many units the plan asks, including those that are certain.
 pub fn Plan.total_draws(self) -> Int { @bands.sum(band => band.draws) }
 
 // Draws a simple random sample from each band. The same plan and seed give the same sample.
 pub fn Plan.draw(self, seed: Int) -> Sample {
-  claim follows(result.picks, @bands)
+  spec band_sizes = @bands.map(band => band.units.size)
 
-  sample.draw(@bands, seed)
+  claim follows(result.picks, @bands) and has_no_unit_twice(result.picks)
+  claim is_weighted(result.picks, band_sizes) and result.band_sizes() == band_sizes
+
+  // Every certain unit is in the sample.
+  claim every band in @bands {
+    if band.draws == band.units.size {
+      every unit in band.units {
+        any pick in result.picks { pick.unit == unit }
+      }
+    }
+  }
+
+  drawn = sample.draw(@bands, seed)
+  proof sample.certain_units_are_drawn(drawn.picks, @bands)
+  drawn
 }
 
 // Says that the bands hold just these units with their sizes, that each unit is in exactly one, and
