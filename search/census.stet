@@ -51,12 +51,14 @@ pub fn find(frame: Frame, limit: F64, rules: Rules) -> Design {
 
 fn trace_back(history: [List<Int>], size: Int) -> List<Int> {
   var starts = List<Int>(), end = size
-  for layer in reverse history {
-    if layer[end] < end { starts.push(layer[end]) }
+
+  // The first layer has nothing to choose, since the first band starts at 0.
+  for layer in reverse history[1..] {
+    if 0 < layer[end] < end { starts.push(layer[end]) }
     end = layer[end]
   }
 
-  starts.reversed()
+  [0] + starts.reversed()
 }
 
 // Finds the best last band for each of `ends`, given that it begins at one of `starts`.

@@ -93,8 +93,11 @@ pub fn Frame.coarsened(self, max_groups: Int) -> Frame {
     group = groups[widest]
     (from, to) = (starts[widest], starts.get(widest + 1) else @size)
 
-    // This cuts at the mean, or just before the last group if rounding puts the mean beyond it.
-    cut = from + @tree[@size + from..@size + to - 1].partition_point(part => {
+    // If the widest is all of one size, then so are the others.
+    if to == from + 1 { break }
+
+    // This cuts at the mean, and leaves a group on each side wherever rounding puts that.
+    cut = from + 1 + @tree[@size + from + 1..@size + to - 1].partition_point(part => {
       F64(part.lowest - group.lowest) <= group.mean_excess
     })
 

@@ -65,13 +65,15 @@ pub fn Costs.of_rest(self, from: Int, max_bands: Int) -> F64 {
 }
 
 fn Costs.cheapest(self, frame: Frame, rules: Rules) -> Design {
-  var starts = List<Int>(), from = 0
-  for bands_left in reverse 0..@rests.size - 1 {
-    if from == frame.size { break }
-    starts.push(from)
+  var starts: List<Int> = [0], from = 0
+
+  // The last band that's allowed takes whatever is left.
+  for bands_left in reverse 1..@rests.size - 1 {
     ends = List.filled_by(frame.size - from, step => from + step + 1)
     from = ends.min_by(to => @of_band(from, to) + @of_rest(to, bands_left))
       else panic("there's a group left")
+    if from == frame.size { break }
+    starts.push(from)
   }
 
   Design.at_price(frame.split_at(starts), @price, rules)

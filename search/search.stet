@@ -99,8 +99,10 @@ fn close_gap(edit best: Design, grid: Frame, costs: Costs, limit: F64, rules: Ru
       continue
     }
 
+    // The last band that's allowed takes whatever is left.
     starts = partial.starts + [partial.end]
-    for end in partial.end + 1..=grid.size {
+    first_end = if starts.size == rules.max_bands { grid.size } else { partial.end + 1 }
+    for end in first_end..=grid.size {
       cost = partial.cost + costs.of_band(partial.end, end)
       bound = cost + costs.of_rest(end, rules.max_bands - starts.size)
       if bound <= ceiling and queued < max_partials {
