@@ -1,5 +1,7 @@
 // The population in order of size, arranged so that any run of it can be summed up quickly.
 
+part frame_lemmas
+
 import sorted/numbers
 
 // Sums up a run of units. Groups are joined and never subtracted, and the mean is measured from the
@@ -29,27 +31,105 @@ pub fn Group.spread(self) -> F64 {
   if @units == 1 { 0.0 } else { @squares * F64(@units) / F64(@units - 1) }
 }
 
+pub spec fn units_below(size: Int, sizes: [Int]) -> Int { sizes.count(each => each < size) }
+
+// How many units come before the group at this position. They all come before the row's end.
+pub spec fn units_before(position: Int, row: [Group], sizes: [Int]) -> Int {
+  if 0 <= position < row.size { units_below(row[position].lowest, sizes) } else { sizes.size }
+}
+
+// Says that these groups take in every unit, that none is empty, and that each has counted just the
+// units from its own lowest size up to the next one's.
+pub spec fn covers(row: [Group], sizes: [Int]) -> Bool {
+  row.size >= 1 and units_before(0, row, sizes) == 0 and every at, group in row {
+    group.units >= 1
+      and group.units == units_before(at + 1, row, sizes) - units_before(at, row, sizes)
+  }
+}
+
+// Says that these positions rise from 0, and are all before `end`.
+pub spec fn are_starts(starts: [Int], end: Int) -> Bool {
+  starts.size >= 1
+    and starts[0] == 0
+    and (every start in starts { 0 <= start < end })
+    and (every at in 1..starts.size { starts[at - 1] < starts[at] })
+}
+
 // A row of groups that can't be split, in order of size. A position is an index into that row.
 pub type Frame {
   pub readonly size: Int,
   // A segment tree, whose second half is the row. Node n joins nodes 2n and 2n + 1.
   tree: List<Group>,
+  // The sizes of the units that it was made from.
+  pub readonly sizes: ProofOnly<List<Int>>,
 } where size >= 1 and tree.size == 2 * size
+  claim covers(@tree[@size..], @sizes)
+  claim every node in 1..@size { is_joined(node, @tree) }
 
-pub fn Frame.new(row: [Group]) -> Frame {
-  require not row.is_empty()
+spec fn is_joined(node: Int, tree: [Group]) -> Bool {
+  0 <= node
+    and 2 * node + 1 < tree.size
+    and tree[node].units == tree[2 * node].units + tree[2 * node + 1].units
+}
+
+spec fn units_in(groups: [Group]) -> Int { groups.sum(group => group.units) }
+
+fn Frame.new(row: [Group], take sizes: ProofOnly<List<Int>>) -> Frame {
+  proved require covers(row, sizes)
+
+  claim result.size == row.size and result.sizes == sizes
 
   var tree = row + row
-  for node in reverse 1..row.size { tree[node] = tree[2 * node].join(tree[2 * node + 1]) }
-  Frame { size: row.size, tree }
+  for node in reverse 1..row.size {
+    invariant tree.size == 2 * row.size and identical(tree[row.size..], row)
+    invariant every done in node..row.size { is_joined(done, tree) }
+
+    tree[node] = tree[2 * node].join(tree[2 * node + 1])
+  }
+
+  Frame { size: row.size, tree, sizes }
 }
 
 // Makes a group for each different size, so that no cut can part equal sizes.
 pub fn Frame.of_sizes(sizes: [Int]) -> Frame {
-  var ordered = copy sizes, row = List<Group>()
+  require not sizes.is_empty()
+
+  claim result.sizes == sizes
+
+  var ordered = copy sizes
   numbers.sort_ints(edit ordered)
-  for run in ordered.chunks_by(size => size) { row.push(Group { lowest: run[0], units: run.size }) }
-  Frame(row)
+  row = groups_of(ordered)
+  prove every group in row {
+    units_below(group.lowest, sizes) == units_below(group.lowest, ordered)
+  }
+
+  Frame(row, proof_only(sizes))
+}
+
+fn groups_of(ordered: [Int]) -> List<Group> {
+  proved require ordered.size >= 1 and ordered.is_sorted()
+
+  claim covers(result, ordered)
+
+  var row = List<Group>(), start = 0
+  for at, size in ordered {
+    invariant 0 <= start <= at and (at < ordered.size or start == at)
+    invariant start == ordered.size or units_below(ordered[start], ordered) == start
+    invariant row.is_empty() == (start == 0)
+    invariant row.is_empty() or units_before(0, row, ordered) == 0
+    invariant every i, group in row {
+      group.units >= 1
+        and units_below(group.lowest, ordered) + group.units
+          == if i + 1 < row.size { units_below(row[i + 1].lowest, ordered) } else { start }
+    }
+
+    if ordered.get(at + 1) == size { continue }
+    proof run_starts(ordered, at + 1)
+    row.push(Group { lowest: ordered[start], units: at + 1 - start })
+    start = at + 1
+  }
+
+  row
 }
 
 pub fn Frame.at(self, position: Int) -> Group { @tree[@size + position] }
@@ -63,9 +143,20 @@ pub fn Frame.position_of(self, size: Int) -> Int {
 pub fn Frame.span(self, from: Int, to: Int) -> Group {
   require 0 <= from < to <= @size
 
+  spec row = @tree[@size..]
+  spec units = units_before(to, row, @sizes) - units_before(from, row, @sizes)
+
+  claim result.lowest == @at(from).lowest and result.units == units and units >= 1
+
+  proof units_add_up(row, @sizes, from, to)
   var joined = @at(from), left = @size + from + 1, right = @size + to
   while left < right {
+    invariant 1 <= left <= 2 * @size and 1 <= right <= 2 * @size
+    invariant left <= right and joined.units + units_in(@tree[left..right]) == units
+    invariant joined.lowest == @at(from).lowest
     decreases right - left
+
+    proof parents_add_up(@tree, (left + 1) / 2, right / 2)
 
     if left % 2 == 1 { joined = joined.join(@tree[left]) }
     if right % 2 == 1 { joined = joined.join(@tree[right - 1]) }
@@ -77,16 +168,32 @@ pub fn Frame.span(self, from: Int, to: Int) -> Group {
 
 // Returns the groups that start at these positions, which rise from 0.
 pub fn Frame.split_at(self, starts: [Int]) -> List<Group> {
+  claim result.size == starts.size
+  claim if are_starts(starts, @size) { covers(result, @sizes) }
+
   List.filled_by(starts.size, at => @span(starts[at], starts.get(at + 1) else @size))
+}
+
+// Returns a frame of those groups.
+pub fn Frame.regrouped(self, starts: [Int]) -> Frame {
+  proved require are_starts(starts, @size)
+
+  claim result.sizes == @sizes
+
+  Frame(@split_at(starts), @sizes)
 }
 
 // Returns a frame of at most max_groups groups. The group with the greatest N S is split first, so
 // they end up narrowest where good bands are narrowest too.
 pub fn Frame.coarsened(self, max_groups: Int) -> Frame {
+  claim result.sizes == @sizes
+
   if @size <= max_groups { return self }
 
   var starts: List<Int> = [0]
   for _ in 1..max_groups {
+    invariant are_starts(starts, @size)
+
     groups = @split_at(starts)
     widest = groups.find_max_by(group => group.squares * F64(group.units))
       else panic("a frame is never empty")
@@ -104,5 +211,5 @@ pub fn Frame.coarsened(self, max_groups: Int) -> Frame {
     starts.insert(widest + 1, cut)
   }
 
-  Frame(@split_at(starts))
+  @regrouped(starts)
 }

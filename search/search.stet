@@ -50,8 +50,12 @@ fn grid_around(design: Design, frame: Frame, zoom: Int) -> Frame {
   reach = max(grid_size / (2 * design.bands.size), 4)
   var starts: List<Int> = [0]
   for at in 1..edges.size - 1 {
+    invariant starts.has(0) and every start in starts { 0 <= start < frame.size }
+
     width = min(edges[at] - edges[at - 1], edges[at + 1] - edges[at])
-    for step in -reach..=reach {
+    for step in -reach..reach + 1 {
+      invariant starts.has(0) and every start in starts { 0 <= start < frame.size }
+
       start = edges[at] + step * width.ceil_div(zoom)
       if 0 < start < frame.size { starts.push(start) }
     }
@@ -59,7 +63,7 @@ fn grid_around(design: Design, frame: Frame, zoom: Int) -> Frame {
 
   starts.sort()
   starts.dedup()
-  Frame(frame.split_at(starts))
+  frame.regrouped(starts)
 }
 
 // Replaces `best` if the cuts that a grid offers give a better design.
