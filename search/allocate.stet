@@ -5,19 +5,33 @@
 
 import ../design/goal { Rules }
 import ../design/precision { least_float }
-import ./frame { Group }
+import ./frame { Group, covers }
 
 // A candidate for a plan. Its variance is in floats, so it still has to be checked exactly.
 pub data Design { bands: List<Group>, draws: List<Int>, variance: F64 }
   where draws.size == bands.size
 
+// Says that each band has at least the fewest draws that it may, and no more than it has units.
+pub spec fn Design.has_allowed_draws(self, rules: Rules) -> Bool {
+  every at, band in @bands { min(rules.min_draws, band.units) <= @draws[at] <= band.units }
+}
+
+// Says that a plan can be made from this design, though it may not meet the target.
+pub spec fn Design.fits(self, sizes: [Int], rules: Rules) -> Bool {
+  covers(@bands, sizes) and @bands.size <= rules.max_bands and @has_allowed_draws(rules)
+}
+
 pub fn Design.new(bands: [Group], take draws: List<Int>, rules: Rules) -> Design {
+  claim identical(result.bands, bands) and result.draws == draws
+
   var sum = 0.0
   for at, band in bands { sum += variance(band, draws[at], rules) }
   Design { bands, draws, variance: sum }
 }
 
 pub fn Design.at_price(bands: [Group], price: F64, rules: Rules) -> Design {
+  claim identical(result.bands, bands) and result.has_allowed_draws(rules)
+
   Design(bands, bands.map(band => draws_at(price, band, rules)), rules)
 }
 
@@ -56,6 +70,10 @@ pub fn draws_at(price: F64, band: Group, rules: Rules) -> Int {
 // Returns the design of these bands that has the fewest draws and a variance of at most limit, or
 // none if even taking them whole isn't enough.
 pub fn allocate(bands: [Group], limit: F64, rules: Rules) -> Design? {
+  claim if result is some(design) {
+    identical(design.bands, bands) and design.has_allowed_draws(rules)
+  }
+
   if Design.fullest(bands, rules).variance > limit { return none }
   price = least_float(0.0, F64.max_value(), price => {
     Design.at_price(bands, price, rules).variance <= limit
@@ -65,6 +83,8 @@ pub fn allocate(bands: [Group], limit: F64, rules: Rules) -> Design? {
   enough = Design.at_price(bands, price, rules)
   var design = Design.at_price(bands, price.nextafter(0.0), rules)
   for at, draws in enough.draws {
+    invariant identical(design.bands, bands) and design.has_allowed_draws(rules)
+
     if design.variance <= limit { break }
     design.draws[at] = draws
     design = Design(bands, design.draws, rules)

@@ -6,17 +6,23 @@
 
 import ../design/goal { Rules }
 import ./allocate { Design }
-import ./frame { Frame }
+import ./frame { Frame, are_starts }
 
 // For each position, the least spread of all that's before it, and where its last band then starts.
 // A start that equals the position means that the layer before did as well.
 type Layer { spreads: List<F64>, starts: List<Int> }
+
+spec fn leads_back(starts: [Int], size: Int) -> Bool {
+  starts.size == size + 1 and every end, start in starts { 0 <= start <= end }
+}
 
 // Positions from first to last, including both.
 type Range { first: Int, last: Int }
 
 // Returns a census whose variance is at most limit, or if there's none, the one that comes closest.
 pub fn find(frame: Frame, limit: F64, rules: Rules) -> Design {
+  claim result.fits(frame.sizes, rules)
+
   var spreads = List.filled(frame.size + 1, F64.infinity()), history = List<List<Int>>()
   spreads[0] = 0.0
   var best = Design.fullest(frame.split_at([0]), rules)
@@ -30,6 +36,9 @@ pub fn find(frame: Frame, limit: F64, rules: Rules) -> Design {
   }
 
   for bands in 1..=rules.max_bands {
+    invariant best.fits(frame.sizes, rules) and history.size == bands - 1
+    invariant every starts in history { leads_back(starts, frame.size) }
+
     // Nothing follows the last band, so it can only end in one place.
     ends = Range {
       first: if bands == rules.max_bands { frame.size } else { first_end },
@@ -50,10 +59,20 @@ pub fn find(frame: Frame, limit: F64, rules: Rules) -> Design {
 }
 
 fn trace_back(history: [List<Int>], size: Int) -> List<Int> {
+  proved require size >= 1
+    and history.size >= 1
+    and every layer in history { leads_back(layer, size) }
+
+  claim are_starts(result, size) and result.size <= history.size
+
   var starts = List<Int>(), end = size
 
   // The first layer has nothing to choose, since the first band starts at 0.
-  for layer in reverse history[1..] {
+  for at, layer in reverse history[1..] {
+    invariant 0 <= end <= size and starts.size <= history.size - 1 - at
+    invariant every start in starts { 0 < start < size and end <= start }
+    invariant every i in 1..starts.size { starts[i] < starts[i - 1] }
+
     if 0 < layer[end] < end { starts.push(layer[end]) }
     end = layer[end]
   }
@@ -68,7 +87,13 @@ fn trace_back(history: [List<Int>], size: Int) -> List<Int> {
 // u below their mean, and one that's v above it. Adding both raises the spread by at least
 // 2 u v / (m + 1) more than the two raise it separately.
 fn Layer.fill(edit self, ends: Range, starts: Range, before: [F64], frame: Frame, min_units: Int) {
+  proved require leads_back(@starts, frame.size)
+  proved require 0 <= starts.first <= starts.last
+    and starts.first < ends.first
+    and ends.last <= frame.size
   decreases ends.last - ends.first + 1
+
+  claim leads_back(@starts, frame.size)
 
   if ends.first > ends.last { return }
   end = (ends.first + ends.last) / 2

@@ -6,7 +6,7 @@
 
 import ../design/goal { Rules }
 import ./allocate { Design, draws_at, variance }
-import ./frame { Frame }
+import ./frame { Frame, are_starts }
 
 // A balance takes a dozen steps or so. This only stops one that rounding keeps from settling.
 const max_steps = 100
@@ -21,7 +21,12 @@ pub type Costs {
   rests: List<List<F64>>,
 }
 
+// The most bands that the cheapest cover can have.
+pub spec fn Costs.max_bands(self) -> Int { @rests.size - 1 }
+
 pub fn Costs.new(frame: Frame, price: F64, rules: Rules) -> Costs {
+  claim result.max_bands() <= rules.max_bands
+
   bands = List.filled_by(frame.size, from => band_costs(frame, from, price, rules))
   var rest = List.filled(frame.size, F64.infinity()) + [0.0]
   var rests: List<List<F64>> = [rest]
@@ -65,10 +70,17 @@ pub fn Costs.of_rest(self, from: Int, max_bands: Int) -> F64 {
 }
 
 fn Costs.cheapest(self, frame: Frame, rules: Rules) -> Design {
+  proved require @max_bands() <= rules.max_bands
+
+  claim result.fits(frame.sizes, rules)
+
   var starts: List<Int> = [0], from = 0
 
   // The last band that's allowed takes whatever is left.
   for bands_left in reverse 1..@rests.size - 1 {
+    invariant are_starts(starts, frame.size) and starts.last() == from
+    invariant starts.size <= max(@max_bands() - bands_left + 1, 1)
+
     ends = List.filled_by(frame.size - from, step => from + step + 1)
     from = ends.min_by(to => @of_band(from, to) + @of_rest(to, bands_left))
       else panic("there's a group left")
@@ -92,9 +104,13 @@ pub fn balance(
   rules: Rules,
 ) -> Balance {
   require over.total_draws() < within.total_draws()
+  proved require over.fits(frame.sizes, rules) and within.fits(frame.sizes, rules)
+
+  claim result.over.fits(frame.sizes, rules) and result.within.fits(frame.sizes, rules)
 
   var steps = 0
   loop {
+    invariant over.fits(frame.sizes, rules) and within.fits(frame.sizes, rules)
     decreases max_steps - steps
 
     price = F64(within.total_draws() - over.total_draws()) / (over.variance - within.variance)

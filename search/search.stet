@@ -3,7 +3,7 @@
 import ../design/goal { Rules }
 import ./allocate { Design, allocate }
 import ./census
-import ./frame { Frame }
+import ./frame { Frame, are_starts }
 import ./pricing { Costs }
 
 // How many places to cut are weighed at once. The time for that grows with its square.
@@ -18,6 +18,8 @@ const max_partials = 50_000
 
 // Returns a census to start from. It's within the limit if any is, and otherwise comes closest.
 pub fn starting_census(frame: Frame, limit: F64, rules: Rules) -> Design {
+  claim result.fits(frame.sizes, rules)
+
   quick = census.find(frame.coarsened(grid_size), limit, rules)
   if quick.variance <= limit or frame.size <= grid_size { return quick }
   census.find(frame, limit, rules)
@@ -25,6 +27,10 @@ pub fn starting_census(frame: Frame, limit: F64, rules: Rules) -> Design {
 
 // Returns the best design that can be found, or none if even `start`'s bands can't meet the limit.
 pub fn fewest_draws(frame: Frame, start: Design, limit: F64, rules: Rules) -> Design? {
+  proved require start.fits(frame.sizes, rules)
+
+  claim if result is some(design) { design.fits(frame.sizes, rules) }
+
   var best = try allocate(start.bands, limit, rules)
   if best.bands.size > max_searched_bands { return best }
 
@@ -35,6 +41,7 @@ pub fn fewest_draws(frame: Frame, start: Design, limit: F64, rules: Rules) -> De
   // The grid left out some places to cut, so look ever more closely around the cuts that won.
   var zoom = 16
   loop {
+    invariant best.fits(frame.sizes, capped)
     decreases 16 * frame.size - zoom
 
     improve(edit best, grid_around(best, frame, zoom), limit, capped)
@@ -46,6 +53,8 @@ pub fn fewest_draws(frame: Frame, start: Design, limit: F64, rules: Rules) -> De
 // Returns a grid with a design's own cuts and some on either side of each. Their spacing is the
 // width of the narrower band beside that cut, divided by zoom.
 fn grid_around(design: Design, frame: Frame, zoom: Int) -> Frame {
+  claim result.sizes == frame.sizes
+
   edges = design.bands.map(band => frame.position_of(band.lowest)) + [frame.size]
   reach = max(grid_size / (2 * design.bands.size), 4)
   var starts: List<Int> = [0]
@@ -68,6 +77,10 @@ fn grid_around(design: Design, frame: Frame, zoom: Int) -> Frame {
 
 // Replaces `best` if the cuts that a grid offers give a better design.
 fn improve(edit best: Design, grid: Frame, limit: F64, rules: Rules) {
+  proved require best.fits(grid.sizes, rules)
+
+  claim best.fits(grid.sizes, rules)
+
   smallest = Design.at_price(grid.split_at([0]), 0.0, rules)
   keep_better(edit best, allocate(smallest.bands, limit, rules))
   if best.total_draws() <= smallest.total_draws() { return }
@@ -87,13 +100,26 @@ fn keep_better(edit best: Design, take candidate: Design?) {
 // if it begins with them.
 type Partial { starts: List<Int>, end: Int, cost: F64, bound: F64 }
 
+// Says that a partial design is either whole, or has room for another band.
+spec fn Partial.is_sound(self, size: Int, max_bands: Int) -> Bool {
+  (if @end == 0 { @starts.size == 0 } else { are_starts(@starts, @end) })
+    and 0 <= @end <= size
+    and @starts.size + Int(@end < size) <= max_bands
+}
+
 // Draws are whole numbers, so the best design need not be the cheapest at any price. But one that
 // saves a draw and meets the limit can't cost more than `ceiling`. This tries the cuts that are
 // under that, cheapest first, and if it gets through them all then `best` is the best on this grid.
 fn close_gap(edit best: Design, grid: Frame, costs: Costs, limit: F64, rules: Rules) {
+  proved require best.fits(grid.sizes, rules)
+
+  claim best.fits(grid.sizes, rules)
+
   var queue = Heap<Partial>(), queued = 1
   queue.push(Partial { starts: [], end: 0, cost: 0.0, bound: 0.0 }, is_cheaper)
   while queue.pop(is_cheaper) is some(partial) {
+    invariant best.fits(grid.sizes, rules)
+    invariant every each in queue.items() { each.is_sound(grid.size, rules.max_bands) }
     decreases max_partials - queued + queue.size
 
     ceiling = (F64(best.total_draws() - 1) + costs.price * limit) * (1.0 + 1e-12)
@@ -107,6 +133,8 @@ fn close_gap(edit best: Design, grid: Frame, costs: Costs, limit: F64, rules: Ru
     starts = partial.starts + [partial.end]
     first_end = if starts.size == rules.max_bands { grid.size } else { partial.end + 1 }
     for end in first_end..=grid.size {
+      invariant every each in queue.items() { each.is_sound(grid.size, rules.max_bands) }
+
       cost = partial.cost + costs.of_band(partial.end, end)
       bound = cost + costs.of_rest(end, rules.max_bands - starts.size)
       if bound <= ceiling and queued < max_partials {
