@@ -24,6 +24,9 @@ pub fn plan(sizes: [Int], goal: Goal) -> Plan fails InvalidInput | Unreachable {
   // Every unit is in exactly one band, and equal sizes share a band.
   claim if succeeds { planning.divides(result.bands, sizes) }
 
+  // No band is asked for more units than it holds, and the plan keeps to max_bands and min_draws.
+  claim if succeeds { planning.keeps_to_limits(result.bands, goal) }
+
   // The plan meets the target, and its `cv` is the tightest one that it meets.
   claim if succeeds { planning.meets_target(result.bands, sizes, goal) }
   claim if succeeds { planning.reports_its_cv(result, sizes, goal) }

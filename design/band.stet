@@ -11,7 +11,8 @@ pub type Band {
   // How many of them are drawn.
   pub readonly draws: Int,
   scatter: Integer,
-} where 1 <= draws <= units.size and sizes.size == units.size
+} where sizes.size == units.size
+  claim 1 <= @draws <= @units.size
   claim @scatter.value() == scatter_of(@sizes)
 
 // For N sizes, this is N (N - 1) times their variance S².
@@ -28,7 +29,7 @@ pub spec fn band_variance(sizes: [Int], draws: Int, rate: Ratio) -> Ratio {
 }
 
 pub fn new(all_sizes: [Int], units: [Int], draws: Int) -> Band {
-  require 1 <= draws <= units.size
+  proved require 1 <= draws <= units.size
 
   claim result.units == units and result.draws == draws
   claim every at, unit in units { result.sizes[at] == all_sizes[unit] }

@@ -11,6 +11,8 @@ pub fn partition(sizes: [Int], cuts: [Int]) -> List<List<Int>> {
     every unit, size in sizes { units.has(unit) == (band == cuts.count(cut => cut <= size)) }
   }
 
+  claim every band, units in result { units.size == units_in_band(band, sizes, cuts) }
+
   var bands = List.filled(cuts.size + 1, List<Int>())
   for next, size in sizes {
     invariant every units in bands { is_set_of_units(units, sizes[..next]) }
@@ -18,10 +20,16 @@ pub fn partition(sizes: [Int], cuts: [Int]) -> List<List<Int>> {
       every unit in 0..next { units.has(unit) == (band == band_of(sizes[unit], cuts)) }
     }
 
+    invariant every band, units in bands { units.size == units_in_band(band, sizes[..next], cuts) }
+
     bands[band_of(size, cuts)].push(next)
   }
 
   bands
+}
+
+pub spec fn units_in_band(band: Int, sizes: [Int], cuts: [Int]) -> Int {
+  sizes.count(size => cuts.count(cut => cut <= size) == band)
 }
 
 // Says that these units exist, and are in order with no repeats.

@@ -1,12 +1,13 @@
 // Makes a plan. The search only proposes cuts and draws. They're applied and judged here.
 
 import big { Integer }
-import ../search/frame { Frame }
+import ../search/allocate { Design }
+import ../search/frame { Frame, cuts_match }
 import ../search/search
 import ./band { Band }
 import ./fraction { Fraction, written }
 import ./goal { Goal, InvalidInput, Rules }
-import ./partition { is_set_of_units, partition }
+import ./partition { is_set_of_units, partition, units_in_band }
 import ./precision { is_cv_of, is_within, total_variance }
 import ./sample { Sample, are_disjoint, follows, has_no_unit_twice, is_weighted }
 import ./saving { Saving }
@@ -67,6 +68,14 @@ pub spec fn divides(bands: [Band], sizes: [Int]) -> Bool {
     })
 }
 
+// Says that no band is asked for more units than it holds, or for none, and that the bands keep to
+// the goal's max_bands and min_draws.
+pub spec fn keeps_to_limits(bands: [Band], goal: Goal) -> Bool {
+  bands.size <= goal.max_bands and every band in bands {
+    1 <= band.draws <= band.units.size and band.draws >= min(goal.min_draws, band.units.size)
+  }
+}
+
 pub spec fn meets_target(bands: [Band], sizes: [Int], goal: Goal) -> Bool {
   is_within(total_variance(bands, written(goal.response_rate)), written(goal.cv), sizes.sum())
 }
@@ -85,6 +94,7 @@ pub spec fn reports_its_saving(plan: Plan) -> Bool {
 
 pub fn make(sizes: [Int], goal: Goal) -> Plan fails InvalidInput | Unreachable {
   claim if succeeds { divides(result.bands, sizes) }
+  claim if succeeds { keeps_to_limits(result.bands, goal) }
   claim if succeeds { meets_target(result.bands, sizes, goal) }
   claim if succeeds { reports_its_cv(result, sizes, goal) }
   claim if succeeds { reports_its_saving(result) }
@@ -117,7 +127,9 @@ pub fn make(sizes: [Int], goal: Goal) -> Plan fails InvalidInput | Unreachable {
 
 // Returns bands that meet the target, or else those of the census that comes closest.
 fn search_for_bands(sizes: [Int], total: Integer, goal: Goal, rules: Rules) -> List<Band> {
-  claim divides(result, sizes)
+  proved require rules.max_bands == goal.max_bands and rules.min_draws >= goal.min_draws
+
+  claim divides(result, sizes) and keeps_to_limits(result, goal)
 
   rate = Fraction.as_written(goal.response_rate)
   limit = precision.allowed_variance(goal.cv, total).to_float()
@@ -128,18 +140,33 @@ fn search_for_bands(sizes: [Int], total: Integer, goal: Goal, rules: Rules) -> L
   // misses, the strict limit is safe. If nothing meets that, only the census is left.
   for margin in [rounding, -rounding] {
     design = search.fewest_draws(frame, census, limit * (1.0 + margin), rules) else break
-    bands = bands_of(design.cuts(), design.draws, sizes)
+    bands = bands_for(design, sizes, rules)
     if precision.meets(precision.variance(bands, rate), goal.cv, total) { return bands }
   }
 
-  bands_of(census.cuts(), census.draws, sizes)
+  bands_for(census, sizes, rules)
+}
+
+fn bands_for(design: Design, sizes: [Int], rules: Rules) -> List<Band> {
+  proved require design.fits(sizes, rules)
+
+  claim divides(result, sizes) and result.size == design.bands.size
+  claim every at, band in result {
+    band.draws == design.draws[at] and band.units.size == design.bands[at].units
+  }
+
+  cuts = design.cuts()
+  proof cuts_match(design.bands, sizes, cuts)
+  bands_of(cuts, design.draws, sizes)
 }
 
 fn bands_of(cuts: [Int], draws: [Int], sizes: [Int]) -> List<Band> {
   require draws.size == cuts.size + 1
+  proved require every at, count in draws { 1 <= count <= units_in_band(at, sizes, cuts) }
 
   claim divides(result, sizes)
   claim result.map(band => band.draws) == draws
+  claim every at, band in result { band.units.size == units_in_band(at, sizes, cuts) }
 
   members = partition(sizes, cuts)
   bands = List.filled_by(members.size, at => band.new(sizes, members[at], draws[at]))

@@ -3,6 +3,7 @@
 part frame_lemmas
 
 import sorted/numbers
+import ../design/partition { units_in_band }
 
 // Sums up a run of units. Groups are joined and never subtracted, and the mean is measured from the
 // lowest size, so that giants don't round away the differences among other units.

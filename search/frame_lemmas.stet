@@ -38,3 +38,53 @@ proof fn parents_add_up(tree: [Group], from: Int, to: Int) {
 
   if from < to { parents_add_up(tree, from, to - 1) }
 }
+
+// Cutting the sizes where each group but the first starts gives bands as large as those groups.
+pub proof fn cuts_match(row: [Group], sizes: [Int], cuts: [Int]) {
+  require covers(row, sizes), cuts == row[1..].map(group => group.lowest)
+
+  claim every at, group in row { group.units == units_in_band(at, sizes, cuts) } by {
+    cut_matches(row, sizes, cuts, at)
+  }
+}
+
+proof fn cut_matches(row: [Group], sizes: [Int], cuts: [Int], at: Int) {
+  require covers(row, sizes), cuts == row[1..].map(group => group.lowest), 0 <= at < row.size
+
+  claim row[at].units == units_in_band(at, sizes, cuts)
+
+  prove every i in 1..row.size { row[i - 1].lowest < row[i].lowest } by {
+    below_grows(row[i].lowest, row[i - 1].lowest, sizes)
+  }
+
+  prove cuts.is_sorted()
+
+  band_is_between_cuts(at, sizes, cuts)
+}
+
+proof fn below_grows(low: Int, high: Int, sizes: [Int]) {
+  claim if low <= high { units_below(low, sizes) <= units_below(high, sizes) }
+}
+
+proof fn band_is_between_cuts(band: Int, sizes: [Int], cuts: [Int]) {
+  require cuts.is_sorted(), 0 <= band <= cuts.size
+  decreases sizes.size
+
+  claim units_in_band(band, sizes, cuts)
+    == (if band == cuts.size { sizes.size } else { units_below(cuts[band], sizes) })
+      - (if band == 0 { 0 } else { units_below(cuts[band - 1], sizes) })
+
+  if sizes.last() is some(size) {
+    band_is_between_cuts(band, sizes[..sizes.size - 1], cuts)
+    cuts_passed(size, cuts)
+  }
+}
+
+proof fn cuts_passed(size: Int, cuts: [Int]) {
+  require cuts.is_sorted()
+  decreases cuts.size
+
+  claim every at, cut in cuts { (cut <= size) == (at < cuts.count(each => each <= size)) }
+
+  if cuts.size > 0 { cuts_passed(size, cuts[..cuts.size - 1]) }
+}
