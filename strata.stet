@@ -3,7 +3,8 @@
 pub module
 
 import ./design/band
-import ./design/goal
+import ./design/fraction { written }
+import ./design/goal { Rules, is_valid_input }
 import ./design/plan as planning
 import ./design/sample
 import ./design/saving
@@ -30,7 +31,25 @@ pub fn plan(sizes: [Int], goal: Goal) -> Plan fails InvalidInput | Unreachable {
   // The plan meets the target, and its `cv` is the tightest one that it meets.
   claim if succeeds { planning.meets_target(result.bands, sizes, goal) }
   claim if succeeds { planning.reports_its_cv(result, sizes, goal) }
-  claim if succeeds { planning.reports_its_saving(result) }
+  claim if succeeds {
+    planning.reports_its_saving(result, sizes, goal, Rules.of(sizes, goal))
+  }
 
+  // If a simple random sample would do, there's a plan, and it takes no more draws than that.
+  claim if Rules.of(sizes, goal) returns rules {
+    every draws in min(rules.min_draws, sizes.size)..=sizes.size {
+      if saving.simple_meets(sizes, draws, goal) {
+        succeeds and result.bands.sum(band => band.draws) <= draws
+      }
+    }
+  }
+
+  // Only bad input is called invalid, and it takes nonresponse to put a target out of reach.
+  claim (fails InvalidInput) == not is_valid_input(sizes, goal)
+  claim if fails Unreachable(_) {
+    written(goal.response_rate).top != written(goal.response_rate).bottom
+  }
+
+  proof saving.full_response_is_exact(sizes, goal)
   planning.make(sizes, goal)
 }

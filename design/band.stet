@@ -40,6 +40,17 @@ pub fn new(all_sizes: [Int], units: [Int], draws: Int) -> Band {
   Band { units, sizes, draws, scatter }
 }
 
+// Returns a band of the whole population, which is how a simple random sample sees it.
+pub fn of_everyone(sizes: [Int], draws: Int) -> Band {
+  proved require 1 <= draws <= sizes.size
+
+  claim result.sizes == sizes
+    and result.draws == draws
+    and result.units == range_list(0, sizes.size)
+
+  new(sizes, List.filled_by(sizes.size, unit => unit), draws)
+}
+
 pub fn total(sizes: [Int]) -> Integer {
   claim result.value() == sizes.sum()
 

@@ -40,6 +40,16 @@ pub InvalidInput is Shown {
   }
 }
 
+pub spec fn is_valid_input(sizes: [Int], goal: Goal) -> Bool {
+  (every size in sizes { size >= 0 })
+    and (any size in sizes { size > 0 })
+    and 0.0 <= goal.cv < F64.infinity()
+    and 0.0 < goal.response_rate <= 1.0
+    and goal.max_bands >= 1
+    and goal.min_draws >= 1
+    and 0.0 < goal.silence_risk < 1.0
+}
+
 // A goal as it applies to one population.
 pub data Rules {
   response_rate: F64,
@@ -53,6 +63,9 @@ pub data Rules {
 } where max_bands >= 1 and 1 <= min_units <= min_draws
 
 pub fn Rules.of(sizes: [Int], goal: Goal) -> Rules fails InvalidInput {
+  claim succeeds == is_valid_input(sizes, goal)
+  claim if succeeds { result.min_draws == max(goal.min_draws, result.min_units) }
+
   if sizes.is_empty() { fail :no_units }
   if sizes.find_where(size => size < 0) is some(unit) { fail :negative_size(unit) }
   if sizes.all(size => size == 0) { fail :all_sizes_zero }

@@ -4,13 +4,13 @@ import big { Integer }
 import ../search/allocate { Design }
 import ../search/frame { Frame, cuts_match }
 import ../search/search
-import ./band { Band }
+import ./band { Band, band_variance }
 import ./fraction { Fraction, written }
-import ./goal { Goal, InvalidInput, Rules }
+import ./goal { Goal, InvalidInput, Rules, is_valid_input }
 import ./partition { is_set_of_units, partition, units_in_band }
 import ./precision { is_cv_of, is_within, total_variance }
 import ./sample { Sample, are_disjoint, follows, has_no_unit_twice, is_weighted }
-import ./saving { Saving }
+import ./saving { Saving, is_least_simple, simple_meets }
 import ./unreachable { Unreachable }
 
 // The search's variances are floats, and are well within this share of the exact ones.
@@ -85,11 +85,16 @@ pub spec fn reports_its_cv(plan: Plan, sizes: [Int], goal: Goal) -> Bool {
     and is_cv_of(total_variance(plan.bands, written(goal.response_rate)), plan.cv, sizes.sum())
 }
 
-pub spec fn reports_its_saving(plan: Plan) -> Bool {
-  simple = plan.saving.simple_draws else return plan.saving.draws_saved is none
-  plan.saving.draws_saved is some(saved)
-    and saved >= 0
-    and saved == simple - plan.bands.sum(band => band.draws)
+pub spec fn reports_its_saving(plan: Plan, sizes: [Int], goal: Goal, rules: Rules) -> Bool {
+  Saving { simple_draws, draws_saved, simple_cv } = plan.saving
+  draws = plan.bands.sum(band => band.draws)
+  simple_variance = band_variance(sizes, draws, written(goal.response_rate))
+  is_least_simple(simple_draws, sizes, goal, rules)
+    and (not simple_cv.is_finite() or is_cv_of(simple_variance, simple_cv, sizes.sum()))
+    and match simple_draws {
+      some(simple) => draws_saved is some(saved) and saved >= 0 and saved == simple - draws
+      none => draws_saved is none
+    }
 }
 
 pub fn make(sizes: [Int], goal: Goal) -> Plan fails InvalidInput | Unreachable {
@@ -97,20 +102,33 @@ pub fn make(sizes: [Int], goal: Goal) -> Plan fails InvalidInput | Unreachable {
   claim if succeeds { keeps_to_limits(result.bands, goal) }
   claim if succeeds { meets_target(result.bands, sizes, goal) }
   claim if succeeds { reports_its_cv(result, sizes, goal) }
-  claim if succeeds { reports_its_saving(result) }
+  claim if succeeds {
+    reports_its_saving(result, sizes, goal, Rules.of(sizes, goal))
+  }
+
+  claim (fails InvalidInput) == not is_valid_input(sizes, goal)
+  claim if Rules.of(sizes, goal) returns rules {
+    every draws in min(rules.min_draws, sizes.size)..=sizes.size {
+      if simple_meets(sizes, draws, goal) {
+        succeeds and result.bands.sum(band => band.draws) <= draws
+      }
+    }
+  }
 
   rules = Rules.of(sizes, goal)
   total = band.total(sizes)
+  rate = Fraction.as_written(goal.response_rate)
   var bands = search_for_bands(sizes, total, goal, rules)
+  is_met = precision.meets(precision.variance(bands, rate), goal.cv, total)
 
   // The search weighs a single band too, but rounding could have made it pass that over.
-  everyone = bands_of([], [1], sizes)[0]
+  everyone = band.of_everyone(sizes, 1)
   simple_draws = saving.simple_draws(everyone, goal, rules)
-  if simple_draws is some(simple) and simple < bands.sum(band => band.draws) {
-    bands = bands_of([], [simple], sizes)
+  if simple_draws is some(simple) and (not is_met or simple < bands.sum(band => band.draws)) {
+    bands = simple_bands(sizes, simple)
   }
 
-  variance = precision.variance(bands, Fraction.as_written(goal.response_rate))
+  variance = precision.variance(bands, rate)
   if not precision.meets(variance, goal.cv, total) { fail unreachable.explain(bands, total, goal) }
 
   draws = bands.sum(band => band.draws)
@@ -145,6 +163,15 @@ fn search_for_bands(sizes: [Int], total: Integer, goal: Goal, rules: Rules) -> L
   }
 
   bands_for(census, sizes, rules)
+}
+
+fn simple_bands(sizes: [Int], draws: Int) -> List<Band> {
+  proved require 1 <= draws <= sizes.size
+
+  claim divides(result, sizes) and result.size == 1
+  claim result[0].sizes == sizes and result[0].draws == draws
+
+  [band.of_everyone(sizes, draws)]
 }
 
 fn bands_for(design: Design, sizes: [Int], rules: Rules) -> List<Band> {

@@ -1,9 +1,11 @@
 // Compares a plan with a simple random sample of the whole population, at the same response rate.
 
-import ./band { Band }
-import ./fraction { Fraction }
+part saving_lemmas
+
+import ./band { Band, band_variance, scatter_of }
+import ./fraction { Fraction, written }
 import ./goal { Goal, Rules }
-import ./precision
+import ./precision { is_cv_of, is_within }
 
 pub data Saving {
   // The fewest draws with which a simple random sample meets the target. It's none if nonresponse
@@ -15,8 +17,25 @@ pub data Saving {
   simple_cv: F64,
 }
 
+// Says that a simple random sample with this many draws meets the target.
+pub spec fn simple_meets(sizes: [Int], draws: Int, goal: Goal) -> Bool {
+  is_within(band_variance(sizes, draws, written(goal.response_rate)), written(goal.cv), sizes.sum())
+}
+
+// Says that a simple sample of an allowed size meets the target just if it has `least` draws or
+// more.
+pub spec fn is_least_simple(least: Int?, sizes: [Int], goal: Goal, rules: Rules) -> Bool {
+  fewest = min(rules.min_draws, sizes.size)
+  (if least is some(n) { fewest <= n <= sizes.size } else { true })
+    and every draws in fewest..=sizes.size {
+      simple_meets(sizes, draws, goal) == (least is some(n) and draws >= n)
+    }
+}
+
 // A simple random sample is a plan with one band, so the rules for a band apply to it too.
 pub fn simple_draws(everyone: Band, goal: Goal, rules: Rules) -> Int? {
+  claim is_least_simple(result, everyone.sizes, goal, rules)
+
   units = everyone.units.size
   rate = Fraction.as_written(goal.response_rate)
   total = band.total(everyone.sizes)
@@ -24,10 +43,20 @@ pub fn simple_draws(everyone: Band, goal: Goal, rules: Rules) -> Int? {
     precision.meets(band.variance(everyone, draws, rate), goal.cv, total)
   })
 
+  proof more_draws_never_hurt(everyone.sizes, goal)
+  prove draws == rules.fewest_draws(units) or not simple_meets(everyone.sizes, draws - 1, goal)
+  prove draws > units or simple_meets(everyone.sizes, draws, goal)
   if draws <= units { draws } else { none }
 }
 
 pub fn simple_cv(everyone: Band, draws: Int, goal: Goal) -> F64 {
+  claim not result.is_finite()
+    or is_cv_of(
+      band_variance(everyone.sizes, draws, written(goal.response_rate)),
+      result,
+      everyone.sizes.sum(),
+    )
+
   variance = band.variance(everyone, draws, Fraction.as_written(goal.response_rate))
   precision.cv_of(variance, band.total(everyone.sizes))
 }
