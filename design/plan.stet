@@ -145,6 +145,7 @@ pub fn make(sizes: [Int], goal: Goal) -> Plan fails InvalidInput | Unreachable {
 
 // Returns bands that meet the target, or else those of the census that comes closest.
 fn search_for_bands(sizes: [Int], total: Integer, goal: Goal, rules: Rules) -> List<Band> {
+  proved require is_valid_input(sizes, goal) and rules.min_units <= sizes.size
   proved require rules.max_bands == goal.max_bands and rules.min_draws >= goal.min_draws
 
   claim divides(result, sizes) and keeps_to_limits(result, goal)

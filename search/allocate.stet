@@ -5,11 +5,24 @@
 
 import ../design/goal { Rules }
 import ../design/precision { least_float }
-import ./frame { Group, covers }
+import ./frame { Group, covers, max_units, units_in }
 
 // A candidate for a plan. Its variance is in floats, so it still has to be checked exactly.
-pub data Design { bands: List<Group>, draws: List<Int>, variance: F64 }
-  where draws.size == bands.size
+pub type Design {
+  pub readonly bands: List<Group>,
+  pub readonly draws: List<Int>,
+  pub readonly variance: F64,
+} where draws.size == bands.size
+  claim can_be_drawn(@bands, @draws)
+
+// Says that there's a band, and that no total of their draws can overflow.
+spec fn are_usable(bands: [Group]) -> Bool { bands.size >= 1 and units_in(bands) <= max_units }
+
+spec fn can_be_drawn(bands: [Group], draws: [Int]) -> Bool {
+  are_usable(bands)
+    and draws.size == bands.size
+    and every at, band in bands { 1 <= draws[at] <= band.units }
+}
 
 // Says that each band has at least the fewest draws that it may, and no more than it has units.
 pub spec fn Design.has_allowed_draws(self, rules: Rules) -> Bool {
@@ -22,6 +35,8 @@ pub spec fn Design.fits(self, sizes: [Int], rules: Rules) -> Bool {
 }
 
 pub fn Design.new(bands: [Group], take draws: List<Int>, rules: Rules) -> Design {
+  proved require can_be_drawn(bands, draws)
+
   claim identical(result.bands, bands) and result.draws == draws
 
   var sum = 0.0
@@ -30,6 +45,8 @@ pub fn Design.new(bands: [Group], take draws: List<Int>, rules: Rules) -> Design
 }
 
 pub fn Design.at_price(bands: [Group], price: F64, rules: Rules) -> Design {
+  proved require are_usable(bands)
+
   claim identical(result.bands, bands) and result.has_allowed_draws(rules)
 
   Design(bands, bands.map(band => draws_at(price, band, rules)), rules)
@@ -38,13 +55,31 @@ pub fn Design.at_price(bands: [Group], price: F64, rules: Rules) -> Design {
 // Returns the least variance that these bands allow. Each is taken whole, unless its units are
 // alike.
 pub fn Design.fullest(bands: [Group], rules: Rules) -> Design {
+  proved require are_usable(bands)
+
   Design.at_price(bands, F64.max_value(), rules)
 }
 
 // Returns the size at which each band but the first starts.
 pub fn Design.cuts(self) -> List<Int> { @bands[1..].map(band => band.lowest) }
 
-pub fn Design.total_draws(self) -> Int { @draws.sum() }
+pub fn Design.total_draws(self) -> Int {
+  claim 0 <= result <= max_units
+
+  proof draws_are_at_most_units(@bands, @draws)
+  @draws.sum()
+}
+
+proof fn draws_are_at_most_units(bands: [Group], draws: [Int]) {
+  require draws.size == bands.size, every at, band in bands { draws[at] <= band.units }
+  decreases bands.size
+
+  claim draws.sum() <= units_in(bands)
+
+  if bands.size > 0 {
+    draws_are_at_most_units(bands[..bands.size - 1], draws[..draws.size - 1])
+  }
+}
 
 pub fn Design.is_better_than(self, other: Design) -> Bool {
   (@total_draws(), @variance) < (other.total_draws(), other.variance)
@@ -52,14 +87,14 @@ pub fn Design.is_better_than(self, other: Design) -> Bool {
 
 // This is band_variance in floats, arranged so that no two floats are subtracted.
 pub fn variance(band: Group, draws: Int, rules: Rules) -> F64 {
+  require 1 <= draws <= band.units
+
   unheard = F64(band.units - draws) + F64(draws) * rules.nonresponse_rate
   band.spread() * unheard / (F64(draws) * rules.response_rate)
 }
 
 // Returns the allowed number of draws for which draws + price * variance is least.
 pub fn draws_at(price: F64, band: Group, rules: Rules) -> Int {
-  require band.units >= 1
-
   claim min(rules.min_draws, band.units) <= result <= band.units
 
   // One more draw than n removes worth / (n (n + 1)) of cost, and adds 1.
@@ -67,17 +102,24 @@ pub fn draws_at(price: F64, band: Group, rules: Rules) -> Int {
   ((worth + 0.25).sqrt() - 0.5).ceil().to_int_clamped(rules.fewest_draws(band.units), band.units)
 }
 
+// Returns the variance that Design.at_price would have, without making the design.
+fn variance_at(price: F64, bands: [Group], rules: Rules) -> F64 {
+  var sum = 0.0
+  for band in bands { sum += variance(band, draws_at(price, band, rules), rules) }
+  sum
+}
+
 // Returns the design of these bands that has the fewest draws and a variance of at most limit, or
 // none if even taking them whole isn't enough.
 pub fn allocate(bands: [Group], limit: F64, rules: Rules) -> Design? {
+  proved require are_usable(bands)
+
   claim if result is some(design) {
     identical(design.bands, bands) and design.has_allowed_draws(rules)
   }
 
   if Design.fullest(bands, rules).variance > limit { return none }
-  price = least_float(0.0, F64.max_value(), price => {
-    Design.at_price(bands, price, rules).variance <= limit
-  })
+  price = least_float(0.0, F64.max_value(), price => variance_at(price, bands, rules) <= limit)
 
   // Several bands may gain a draw at that same price, and the limit may not need them all.
   enough = Design.at_price(bands, price, rules)
@@ -86,8 +128,9 @@ pub fn allocate(bands: [Group], limit: F64, rules: Rules) -> Design? {
     invariant identical(design.bands, bands) and design.has_allowed_draws(rules)
 
     if design.variance <= limit { break }
-    design.draws[at] = draws
-    design = Design(bands, design.draws, rules)
+    var raised = design.draws
+    raised[at] = draws
+    design = Design(bands, raised, rules)
   }
 
   design

@@ -21,6 +21,8 @@ type Range { first: Int, last: Int }
 
 // Returns a census whose variance is at most limit, or if there's none, the one that comes closest.
 pub fn find(frame: Frame, limit: F64, rules: Rules) -> Design {
+  proved require rules.min_units <= frame.sizes.size
+
   claim result.fits(frame.sizes, rules)
 
   var spreads = List.filled(frame.size + 1, F64.infinity()), history = List<List<Int>>()
@@ -30,6 +32,7 @@ pub fn find(frame: Frame, limit: F64, rules: Rules) -> Design {
 
   var first_end = 1
   while frame.span(0, first_end).units < rules.min_units {
+    invariant 1 <= first_end <= frame.size
     decreases frame.size - first_end
 
     first_end += 1
@@ -37,6 +40,7 @@ pub fn find(frame: Frame, limit: F64, rules: Rules) -> Design {
 
   for bands in 1..=rules.max_bands {
     invariant best.fits(frame.sizes, rules) and history.size == bands - 1
+    invariant spreads.size == frame.size + 1
     invariant every starts in history { leads_back(starts, frame.size) }
 
     // Nothing follows the last band, so it can only end in one place.
@@ -87,19 +91,21 @@ fn trace_back(history: [List<Int>], size: Int) -> List<Int> {
 // u below their mean, and one that's v above it. Adding both raises the spread by at least
 // 2 u v / (m + 1) more than the two raise it separately.
 fn Layer.fill(edit self, ends: Range, starts: Range, before: [F64], frame: Frame, min_units: Int) {
-  proved require leads_back(@starts, frame.size)
+  proved require leads_back(@starts, frame.size) and @spreads.size == before.size == frame.size + 1
   proved require 0 <= starts.first <= starts.last
     and starts.first < ends.first
     and ends.last <= frame.size
   decreases ends.last - ends.first + 1
 
-  claim leads_back(@starts, frame.size)
+  claim leads_back(@starts, frame.size) and @spreads.size == before.size
 
   if ends.first > ends.last { return }
   end = (ends.first + ends.last) / 2
   last = min(starts.last, end - 1)
   var band = frame.span(last, end), least = F64.infinity(), best = starts.first
-  for start in reverse starts.first..=last {
+  for start in reverse starts.first..last + 1 {
+    invariant band.units == frame.units_between(min(start, last), end)
+
     if start < last { band = frame.at(start).join(band) }
     spread = before[start] + band.spread()
     if band.units >= min_units and spread < least { (least, best) = (spread, start) }

@@ -5,6 +5,9 @@ part frame_lemmas
 import sorted/numbers
 import ../design/partition { units_in_band }
 
+// No list is longer than this, so counts of units can't overflow.
+pub const max_units = 1 << 56
+
 // Sums up a run of units. Groups are joined and never subtracted, and the mean is measured from the
 // lowest size, so that giants don't round away the differences among other units.
 pub data Group {
@@ -13,9 +16,11 @@ pub data Group {
   mean_excess: F64 = 0.0,
   // The sum of the squared distances from the mean.
   squares: F64 = 0.0,
-}
+} where lowest >= 0 and units >= 1
 
 pub fn Group.join(self, above: Group) -> Group {
+  proved require @units + above.units <= max_units
+
   units = @units + above.units
   gap = F64(above.lowest - @lowest) + (above.mean_excess - @mean_excess)
   shift = gap * F64(above.units) / F64(units)
@@ -64,7 +69,7 @@ pub type Frame {
   // The sizes of the units that it was made from.
   pub readonly sizes: ProofOnly<List<Int>>,
 } where size >= 1 and tree.size == 2 * size
-  claim covers(@tree[@size..], @sizes)
+  claim covers(@tree[@size..], @sizes) and @sizes.size <= max_units
   claim every node in 1..@size { is_joined(node, @tree) }
 
 spec fn is_joined(node: Int, tree: [Group]) -> Bool {
@@ -73,17 +78,19 @@ spec fn is_joined(node: Int, tree: [Group]) -> Bool {
     and tree[node].units == tree[2 * node].units + tree[2 * node + 1].units
 }
 
-spec fn units_in(groups: [Group]) -> Int { groups.sum(group => group.units) }
+pub spec fn units_in(groups: [Group]) -> Int { groups.sum(group => group.units) }
 
 fn Frame.new(row: [Group], take sizes: ProofOnly<List<Int>>) -> Frame {
-  proved require covers(row, sizes)
+  proved require covers(row, sizes) and sizes.size <= max_units
 
   claim result.size == row.size and result.sizes == sizes
 
+  proof units_add_up(row, sizes, 0, row.size)
   var tree = row + row
   for node in reverse 1..row.size {
     invariant tree.size == 2 * row.size and identical(tree[row.size..], row)
     invariant every done in node..row.size { is_joined(done, tree) }
+    invariant units_in(tree[node..2 * node]) == sizes.size
 
     tree[node] = tree[2 * node].join(tree[2 * node + 1])
   }
@@ -93,7 +100,7 @@ fn Frame.new(row: [Group], take sizes: ProofOnly<List<Int>>) -> Frame {
 
 // Makes a group for each different size, so that no cut can part equal sizes.
 pub fn Frame.of_sizes(sizes: [Int]) -> Frame {
-  require not sizes.is_empty()
+  proved require sizes.size >= 1 and every size in sizes { size >= 0 }
 
   claim result.sizes == sizes
 
@@ -108,7 +115,7 @@ pub fn Frame.of_sizes(sizes: [Int]) -> Frame {
 }
 
 fn groups_of(ordered: [Int]) -> List<Group> {
-  proved require ordered.size >= 1 and ordered.is_sorted()
+  proved require ordered.size >= 1 and ordered.is_sorted() and every size in ordered { size >= 0 }
 
   claim covers(result, ordered)
 
@@ -133,7 +140,18 @@ fn groups_of(ordered: [Int]) -> List<Group> {
   row
 }
 
-pub fn Frame.at(self, position: Int) -> Group { @tree[@size + position] }
+// How many units the groups at positions from..to hold.
+pub spec fn Frame.units_between(self, from: Int, to: Int) -> Int {
+  claim result <= max_units
+
+  units_before(to, @tree[@size..], @sizes) - units_before(from, @tree[@size..], @sizes)
+}
+
+pub fn Frame.at(self, position: Int) -> Group {
+  proved require 0 <= position < @size
+
+  @tree[@size + position]
+}
 
 // Returns the position of the first group that starts at or above this size.
 pub fn Frame.position_of(self, size: Int) -> Int {
@@ -144,12 +162,11 @@ pub fn Frame.position_of(self, size: Int) -> Int {
 pub fn Frame.span(self, from: Int, to: Int) -> Group {
   require 0 <= from < to <= @size
 
-  spec row = @tree[@size..]
-  spec units = units_before(to, row, @sizes) - units_before(from, row, @sizes)
+  spec units = @units_between(from, to)
 
   claim result.lowest == @at(from).lowest and result.units == units and units >= 1
 
-  proof units_add_up(row, @sizes, from, to)
+  proof units_add_up(@tree[@size..], @sizes, from, to)
   var joined = @at(from), left = @size + from + 1, right = @size + to
   while left < right {
     invariant 1 <= left <= 2 * @size and 1 <= right <= 2 * @size
@@ -169,10 +186,14 @@ pub fn Frame.span(self, from: Int, to: Int) -> Group {
 
 // Returns the groups that start at these positions, which rise from 0.
 pub fn Frame.split_at(self, starts: [Int]) -> List<Group> {
-  claim result.size == starts.size
-  claim if are_starts(starts, @size) { covers(result, @sizes) }
+  proved require are_starts(starts, @size)
 
-  List.filled_by(starts.size, at => @span(starts[at], starts.get(at + 1) else @size))
+  claim result.size == starts.size and covers(result, @sizes)
+  claim units_in(result) == @sizes.size
+
+  groups = List.filled_by(starts.size, at => @span(starts[at], starts.get(at + 1) else @size))
+  proof units_add_up(groups, @sizes, 0, groups.size)
+  groups
 }
 
 // Returns a frame of those groups.

@@ -19,7 +19,7 @@ proof fn run_starts(ordered: [Int], at: Int) {
 }
 
 // A run of groups holds the units between its two ends.
-proof fn units_add_up(row: [Group], sizes: [Int], from: Int, to: Int) {
+pub proof fn units_add_up(row: [Group], sizes: [Int], from: Int, to: Int) {
   require covers(row, sizes), 0 <= from <= to <= row.size
   decreases to - from
 

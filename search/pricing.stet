@@ -20,17 +20,25 @@ pub type Costs {
   // that would be the same as the last are left out.
   rests: List<List<F64>>,
 }
+  claim every from, costs in @bands { costs.size == @bands.size - from }
+  claim @rests.size >= 1 and every rest in @rests { rest.size == @bands.size + 1 }
+
+// The size of the frame that they're for.
+pub spec fn Costs.frame_size(self) -> Int { @bands.size }
 
 // The most bands that the cheapest cover can have.
 pub spec fn Costs.max_bands(self) -> Int { @rests.size - 1 }
 
 pub fn Costs.new(frame: Frame, price: F64, rules: Rules) -> Costs {
-  claim result.max_bands() <= rules.max_bands
+  claim result.frame_size() == frame.size and result.max_bands() <= rules.max_bands
 
   bands = List.filled_by(frame.size, from => band_costs(frame, from, price, rules))
   var rest = List.filled(frame.size, F64.infinity()) + [0.0]
   var rests: List<List<F64>> = [rest]
   for _ in 0..rules.max_bands {
+    invariant rest.size == frame.size + 1
+    invariant rests.size >= 1 and every layer in rests { layer.size == frame.size + 1 }
+
     next = List.filled_by(frame.size, from => least_sum(bands[from], rest[from + 1..])) + [0.0]
     if next == rest { break }
     rests.push(next)
@@ -41,8 +49,14 @@ pub fn Costs.new(frame: Frame, price: F64, rules: Rules) -> Costs {
 }
 
 fn band_costs(frame: Frame, from: Int, price: F64, rules: Rules) -> List<F64> {
+  proved require 0 <= from < frame.size
+
+  claim result.size == frame.size - from
+
   var costs = List<F64>(), band = frame.at(from)
   for last in from..frame.size {
+    invariant band.units == frame.units_between(from, max(last, from + 1))
+
     if last > from { band = band.join(frame.at(last)) }
     draws = draws_at(price, band, rules)
     cost = F64(draws) + price * variance(band, draws, rules)
@@ -63,14 +77,20 @@ fn least_sum(a: [F64], b: [F64]) -> F64 {
   least
 }
 
-pub fn Costs.of_band(self, from: Int, to: Int) -> F64 { @bands[from][to - from - 1] }
+pub fn Costs.of_band(self, from: Int, to: Int) -> F64 {
+  proved require 0 <= from < to <= @frame_size()
+
+  @bands[from][to - from - 1]
+}
 
 pub fn Costs.of_rest(self, from: Int, max_bands: Int) -> F64 {
+  proved require 0 <= from <= @frame_size() and max_bands >= 0
+
   @rests[min(max_bands, @rests.size - 1)][from]
 }
 
 fn Costs.cheapest(self, frame: Frame, rules: Rules) -> Design {
-  proved require @max_bands() <= rules.max_bands
+  proved require @frame_size() == frame.size and @max_bands() <= rules.max_bands
 
   claim result.fits(frame.sizes, rules)
 
@@ -107,6 +127,7 @@ pub fn balance(
   proved require over.fits(frame.sizes, rules) and within.fits(frame.sizes, rules)
 
   claim result.over.fits(frame.sizes, rules) and result.within.fits(frame.sizes, rules)
+  claim result.costs.frame_size() == frame.size
 
   var steps = 0
   loop {

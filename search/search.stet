@@ -18,6 +18,8 @@ const max_partials = 50_000
 
 // Returns a census to start from. It's within the limit if any is, and otherwise comes closest.
 pub fn starting_census(frame: Frame, limit: F64, rules: Rules) -> Design {
+  proved require rules.min_units <= frame.sizes.size
+
   claim result.fits(frame.sizes, rules)
 
   quick = census.find(frame.coarsened(grid_size), limit, rules)
@@ -53,6 +55,8 @@ pub fn fewest_draws(frame: Frame, start: Design, limit: F64, rules: Rules) -> De
 // Returns a grid with a design's own cuts and some on either side of each. Their spacing is the
 // width of the narrower band beside that cut, divided by zoom.
 fn grid_around(design: Design, frame: Frame, zoom: Int) -> Frame {
+  proved require zoom >= 1
+
   claim result.sizes == frame.sizes
 
   edges = design.bands.map(band => frame.position_of(band.lowest)) + [frame.size]
@@ -111,7 +115,7 @@ spec fn Partial.is_sound(self, size: Int, max_bands: Int) -> Bool {
 // saves a draw and meets the limit can't cost more than `ceiling`. This tries the cuts that are
 // under that, cheapest first, and if it gets through them all then `best` is the best on this grid.
 fn close_gap(edit best: Design, grid: Frame, costs: Costs, limit: F64, rules: Rules) {
-  proved require best.fits(grid.sizes, rules)
+  proved require best.fits(grid.sizes, rules) and costs.frame_size() == grid.size
 
   claim best.fits(grid.sizes, rules)
 
