@@ -2,6 +2,9 @@
 
 pub module
 
+// A panic here would end the caller's program, so every index, sum and contract has to be proved.
+must only panic explicitly
+
 import ./design/band
 import ./design/fraction { written }
 import ./design/goal { Rules, is_valid_input }

@@ -29,7 +29,7 @@ pub spec fn band_variance(sizes: [Int], draws: Int, rate: Ratio) -> Ratio {
 }
 
 pub fn new(all_sizes: [Int], units: [Int], draws: Int) -> Band {
-  proved require 1 <= draws <= units.size
+  proved require 1 <= draws <= units.size and every unit in units { 0 <= unit < all_sizes.size }
 
   claim result.units == units and result.draws == draws
   claim every at, unit in units { result.sizes[at] == all_sizes[unit] }
@@ -68,9 +68,9 @@ fn sum_of_squares(sizes: [Int]) -> Integer {
   sum
 }
 
-pub fn Band.smallest(self) -> Int { @sizes.min() else panic("a band is never empty") }
+pub fn Band.smallest(self) -> Int { @sizes.min() else never }
 
-pub fn Band.largest(self) -> Int { @sizes.max() else panic("a band is never empty") }
+pub fn Band.largest(self) -> Int { @sizes.max() else never }
 
 // Says whether the band is taken whole, so that each of its units is certain to be in the sample.
 pub fn Band.is_certain(self) -> Bool { @draws == @units.size }

@@ -55,6 +55,17 @@ pub fn Fraction.as_written(x: F64) -> Fraction {
   Fraction(ten.pow(max(exponent, 0)).mul_int(digits), ten.pow(max(-exponent, 0)))
 }
 
+// A response rate, which a variance is divided by.
+pub type Rate = Fraction where it.top.sign() > 0
+
+pub fn Fraction.of_rate(rate: F64) -> Rate {
+  claim result.ratio() == written(rate)
+
+  fraction = Fraction.as_written(rate)
+  if fraction.top.sign() <= 0 { panic("a response rate is above 0") }
+  fraction
+}
+
 pub fn Fraction.plus(self, other: Fraction) -> Fraction {
   claim result.ratio() == ratio_sum(@ratio(), other.ratio())
 

@@ -41,9 +41,11 @@ pub InvalidInput is Shown {
 }
 
 pub spec fn is_valid_input(sizes: [Int], goal: Goal) -> Bool {
-  (every size in sizes { size >= 0 })
-    and (any size in sizes { size > 0 })
-    and 0.0 <= goal.cv < F64.infinity()
+  (every size in sizes { size >= 0 }) and (any size in sizes { size > 0 }) and is_valid_goal(goal)
+}
+
+pub spec fn is_valid_goal(goal: Goal) -> Bool {
+  0.0 <= goal.cv < F64.infinity()
     and 0.0 < goal.response_rate <= 1.0
     and goal.max_bands >= 1
     and goal.min_draws >= 1

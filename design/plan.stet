@@ -2,7 +2,7 @@
 
 import big { Integer }
 import ../search/allocate { Design }
-import ../search/frame { Frame, cuts_match }
+import ../search/frame { Frame, cuts_match, max_units, units_add_up }
 import ../search/search
 import ./band { Band, band_variance }
 import ./fraction { Fraction, written }
@@ -23,10 +23,26 @@ pub type Plan {
   pub readonly cv: F64,
   pub readonly saving: Saving,
 }
-  claim are_disjoint(@bands)
+  claim are_disjoint(@bands) and @bands.sum(band => band.draws) <= max_units
 
 // Returns how many units the plan asks, including those that are certain.
-pub fn Plan.total_draws(self) -> Int { @bands.sum(band => band.draws) }
+pub fn Plan.total_draws(self) -> Int {
+  claim result == @bands.sum(band => band.draws)
+
+  draws_in(@bands)
+}
+
+fn draws_in(bands: [Band]) -> Int {
+  proved require bands.sum(band => band.draws) <= max_units
+
+  claim result == bands.sum(band => band.draws)
+
+  prove every at in 0..=bands.size { 0 <= bands[..at].sum(band => band.draws) <= max_units } by {
+    prove bands[at..].sum(band => band.draws) >= 0
+  }
+
+  bands.sum(band => band.draws)
+}
 
 // Draws a simple random sample from each band. The same plan and seed give the same sample.
 pub fn Plan.draw(self, seed: Int) -> Sample {
@@ -117,21 +133,21 @@ pub fn make(sizes: [Int], goal: Goal) -> Plan fails InvalidInput | Unreachable {
 
   rules = Rules.of(sizes, goal)
   total = band.total(sizes)
-  rate = Fraction.as_written(goal.response_rate)
+  rate = Fraction.of_rate(goal.response_rate)
   var bands = search_for_bands(sizes, total, goal, rules)
   is_met = precision.meets(precision.variance(bands, rate), goal.cv, total)
 
   // The search weighs a single band too, but rounding could have made it pass that over.
   everyone = band.of_everyone(sizes, 1)
   simple_draws = saving.simple_draws(everyone, goal, rules)
-  if simple_draws is some(simple) and (not is_met or simple < bands.sum(band => band.draws)) {
+  if simple_draws is some(simple) and (not is_met or simple < draws_in(bands)) {
     bands = simple_bands(sizes, simple)
   }
 
   variance = precision.variance(bands, rate)
   if not precision.meets(variance, goal.cv, total) { fail unreachable.explain(bands, total, goal) }
 
-  draws = bands.sum(band => band.draws)
+  draws = draws_in(bands)
   Plan {
     bands,
     cv: precision.cv_of(variance, total, known: goal.cv),
@@ -149,8 +165,9 @@ fn search_for_bands(sizes: [Int], total: Integer, goal: Goal, rules: Rules) -> L
   proved require rules.max_bands == goal.max_bands and rules.min_draws >= goal.min_draws
 
   claim divides(result, sizes) and keeps_to_limits(result, goal)
+  claim result.sum(band => band.draws) <= sizes.size
 
-  rate = Fraction.as_written(goal.response_rate)
+  rate = Fraction.of_rate(goal.response_rate)
   limit = precision.allowed_variance(goal.cv, total).to_float()
   frame = Frame.of_sizes(sizes)
   census = search.starting_census(frame, limit * (1.0 - rounding), rules)
@@ -179,12 +196,15 @@ fn bands_for(design: Design, sizes: [Int], rules: Rules) -> List<Band> {
   proved require design.fits(sizes, rules)
 
   claim divides(result, sizes) and result.size == design.bands.size
+  claim result.sum(band => band.draws) <= sizes.size
   claim every at, band in result {
     band.draws == design.draws[at] and band.units.size == design.bands[at].units
   }
 
   cuts = design.cuts()
   proof cuts_match(design.bands, sizes, cuts)
+  proof units_add_up(design.bands, sizes, 0, design.bands.size)
+  prove design.total_draws() <= sizes.size
   bands_of(cuts, design.draws, sizes)
 }
 

@@ -37,10 +37,10 @@ pub fn simple_draws(everyone: Band, goal: Goal, rules: Rules) -> Int? {
   claim is_least_simple(result, everyone.sizes, goal, rules)
 
   units = everyone.units.size
-  rate = Fraction.as_written(goal.response_rate)
+  rate = Fraction.of_rate(goal.response_rate)
   total = band.total(everyone.sizes)
   draws = precision.least_int(rules.fewest_draws(units), units + 1, draws => {
-    precision.meets(band.variance(everyone, draws, rate), goal.cv, total)
+    draws >= 1 and precision.meets(band.variance(everyone, draws, rate), goal.cv, total)
   })
 
   proof more_draws_never_hurt(everyone.sizes, goal)
@@ -50,6 +50,8 @@ pub fn simple_draws(everyone: Band, goal: Goal, rules: Rules) -> Int? {
 }
 
 pub fn simple_cv(everyone: Band, draws: Int, goal: Goal) -> F64 {
+  proved require draws >= 1
+
   claim not result.is_finite()
     or is_cv_of(
       band_variance(everyone.sizes, draws, written(goal.response_rate)),
@@ -57,6 +59,6 @@ pub fn simple_cv(everyone: Band, draws: Int, goal: Goal) -> F64 {
       everyone.sizes.sum(),
     )
 
-  variance = band.variance(everyone, draws, Fraction.as_written(goal.response_rate))
+  variance = band.variance(everyone, draws, Fraction.of_rate(goal.response_rate))
   precision.cv_of(variance, band.total(everyone.sizes))
 }

@@ -3,7 +3,7 @@
 import big { Integer }
 import ./band { Band }
 import ./fraction { Fraction }
-import ./goal { Goal }
+import ./goal { Goal, is_valid_goal }
 import ./precision
 
 pub data Unreachable {
@@ -32,9 +32,11 @@ pub Unreachable is Shown {
 
 // Takes the bands of the census that came closest.
 pub fn explain(bands: [Band], total: Integer, goal: Goal) -> Unreachable {
-  variance = precision.variance(bands, Fraction.as_written(goal.response_rate))
+  proved require is_valid_goal(goal)
+
+  variance = precision.variance(bands, Fraction.of_rate(goal.response_rate))
   sufficient_response_rate = precision.least_float(goal.response_rate, 1.0, rate => {
-    precision.meets(precision.variance(bands, Fraction.as_written(rate)), goal.cv, total)
+    precision.meets(precision.variance(bands, Fraction.of_rate(rate)), goal.cv, total)
   })
 
   Unreachable {

@@ -64,7 +64,7 @@ pub fn Design.fullest(bands: [Group], rules: Rules) -> Design {
 pub fn Design.cuts(self) -> List<Int> { @bands[1..].map(band => band.lowest) }
 
 pub fn Design.total_draws(self) -> Int {
-  claim 0 <= result <= max_units
+  claim result == @draws.sum() and 0 <= result <= units_in(@bands)
 
   proof draws_are_at_most_units(@bands, @draws)
   @draws.sum()

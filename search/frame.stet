@@ -217,8 +217,7 @@ pub fn Frame.coarsened(self, max_groups: Int) -> Frame {
     invariant are_starts(starts, @size)
 
     groups = @split_at(starts)
-    widest = groups.find_max_by(group => group.squares * F64(group.units))
-      else panic("a frame is never empty")
+    widest = groups.find_max_by(group => group.squares * F64(group.units)) else never
     group = groups[widest]
     (from, to) = (starts[widest], starts.get(widest + 1) else @size)
 

@@ -102,8 +102,7 @@ fn Costs.cheapest(self, frame: Frame, rules: Rules) -> Design {
     invariant starts.size <= max(@max_bands() - bands_left + 1, 1)
 
     ends = List.filled_by(frame.size - from, step => from + step + 1)
-    from = ends.min_by(to => @of_band(from, to) + @of_rest(to, bands_left))
-      else panic("there's a group left")
+    from = ends.min_by(to => @of_band(from, to) + @of_rest(to, bands_left)) else never
     if from == frame.size { break }
     starts.push(from)
   }
