@@ -9,6 +9,7 @@ import ./design/band
 import ./design/fraction { written }
 import ./design/goal { Rules, is_valid_input }
 import ./design/plan as planning
+import ./design/promises
 import ./design/sample
 import ./design/saving
 import ./design/unreachable
@@ -26,16 +27,16 @@ pub type Unreachable = unreachable.Unreachable
 // Returns a plan that meets the goal with few draws. Each unit is known by its index in `sizes`.
 pub fn plan(sizes: [Int], goal: Goal) -> Plan fails InvalidInput | Unreachable {
   // Every unit is in exactly one band, and equal sizes share a band.
-  claim if succeeds { planning.divides(result.bands, sizes) }
+  claim if succeeds { promises.divides(result.bands, sizes) }
 
   // No band is asked for more units than it holds, and the plan keeps to max_bands and min_draws.
-  claim if succeeds { planning.keeps_to_limits(result.bands, goal) }
+  claim if succeeds { promises.keeps_to_limits(result.bands, goal) }
 
   // The plan meets the target, and its `cv` is the tightest one that it meets.
-  claim if succeeds { planning.meets_target(result.bands, sizes, goal) }
-  claim if succeeds { planning.reports_its_cv(result, sizes, goal) }
+  claim if succeeds { promises.meets_target(result.bands, sizes, goal) }
+  claim if succeeds { promises.reports_its_cv(result, sizes, goal) }
   claim if succeeds {
-    planning.reports_its_saving(result, sizes, goal, Rules.of(sizes, goal))
+    promises.reports_its_saving(result, sizes, goal, Rules.of(sizes, goal))
   }
 
   // If a simple random sample would do, there's a plan, and it takes no more draws than that.

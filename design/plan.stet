@@ -4,13 +4,14 @@ import big { Integer }
 import ../search/allocate { Design }
 import ../search/frame { Frame, cuts_match, max_units, units_add_up }
 import ../search/search
-import ./band { Band, band_variance }
-import ./fraction { Fraction, written }
+import ./band { Band }
+import ./fraction { Fraction }
 import ./goal { Goal, InvalidInput, Rules, is_valid_input }
-import ./partition { is_set_of_units, partition, units_in_band }
-import ./precision { is_cv_of, is_within, total_variance }
+import ./partition { partition, units_in_band }
+import ./precision
+import ./promises { divides, keeps_to_limits, meets_target, reports_its_cv, reports_its_saving }
 import ./sample { Sample, are_disjoint, follows, has_no_unit_twice, is_weighted }
-import ./saving { Saving, is_least_simple, simple_meets }
+import ./saving { Saving, simple_meets }
 import ./unreachable { Unreachable }
 
 // The search's variances are floats, and are well within this share of the exact ones.
@@ -63,54 +64,6 @@ pub fn Plan.draw(self, seed: Int) -> Sample {
   drawn = sample.draw(@bands, seed)
   proof sample.certain_units_are_drawn(drawn.picks, @bands)
   drawn
-}
-
-// Says that the bands hold just these units with their sizes, that each unit is in exactly one, and
-// that all of a band's sizes are below all of the next one's. So equal sizes share a band.
-pub spec fn divides(bands: [Band], sizes: [Int]) -> Bool {
-  (every band in bands { is_set_of_units(band.units, sizes) })
-    and (every band in bands {
-      every at, unit in band.units { band.sizes[at] == sizes[unit] }
-    })
-    and (every unit in 0..sizes.size {
-      any band in bands { band.units.has(unit) }
-    })
-    and (every upper in 0..bands.size {
-      every lower in 0..upper {
-        every a in bands[lower].units {
-          every b in bands[upper].units { sizes[a] < sizes[b] }
-        }
-      }
-    })
-}
-
-// Says that no band is asked for more units than it holds, or for none, and that the bands keep to
-// the goal's max_bands and min_draws.
-pub spec fn keeps_to_limits(bands: [Band], goal: Goal) -> Bool {
-  bands.size <= goal.max_bands and every band in bands {
-    1 <= band.draws <= band.units.size and band.draws >= min(goal.min_draws, band.units.size)
-  }
-}
-
-pub spec fn meets_target(bands: [Band], sizes: [Int], goal: Goal) -> Bool {
-  is_within(total_variance(bands, written(goal.response_rate)), written(goal.cv), sizes.sum())
-}
-
-pub spec fn reports_its_cv(plan: Plan, sizes: [Int], goal: Goal) -> Bool {
-  plan.cv <= goal.cv
-    and is_cv_of(total_variance(plan.bands, written(goal.response_rate)), plan.cv, sizes.sum())
-}
-
-pub spec fn reports_its_saving(plan: Plan, sizes: [Int], goal: Goal, rules: Rules) -> Bool {
-  Saving { simple_draws, draws_saved, simple_cv } = plan.saving
-  draws = plan.bands.sum(band => band.draws)
-  simple_variance = band_variance(sizes, draws, written(goal.response_rate))
-  is_least_simple(simple_draws, sizes, goal, rules)
-    and (not simple_cv.is_finite() or is_cv_of(simple_variance, simple_cv, sizes.sum()))
-    and match simple_draws {
-      some(simple) => draws_saved is some(saved) and saved >= 0 and saved == simple - draws
-      none => draws_saved is none
-    }
 }
 
 pub fn make(sizes: [Int], goal: Goal) -> Plan fails InvalidInput | Unreachable {
