@@ -6,6 +6,21 @@ test "a band is large enough that it will very likely get an answer" {
   expect [1.0, 0.99, 0.9, 0.8, 0.5, 0.1].map(rate => min_units(rate)) == [1, 1, 2, 3, 7, 44]
 }
 
+test "a risk of silence that's barely too high takes another draw" {
+  goal = Goal { cv: 0.1, response_rate: 0.9, silence_risk: 0.00999999 }
+  expect Rules.of([1; 10], goal).min_units == 3
+}
+
+test "a tiny rate of nonresponse keeps its digits" {
+  expect Rules.of([1], Goal { cv: 0.1, response_rate: 0.9999999999999999 }).nonresponse_rate
+    == 1e-16
+}
+
+test "the defaults are those that the README gives" {
+  expect Goal { cv: 0.1 }
+    == Goal { cv: 0.1, response_rate: 1.0, max_bands: 6, min_draws: 2, silence_risk: 0.01 }
+}
+
 test "a population that's smaller than that can still be one band" {
   expect min_units(0.5, units: 4) == 4
   expect min_units(5e-324) == 1000
@@ -23,6 +38,7 @@ test "sizes without a total are refused" {
   expect Rules.of([], Goal { cv: 0.1 }) fails :no_units
   expect Rules.of([3, -1, 2], Goal { cv: 0.1 }) fails :negative_size(1)
   expect Rules.of([0, 0], Goal { cv: 0.1 }) fails :all_sizes_zero
+  expect "{InvalidInput.negative_size(1)}" == "unit 1 has a negative size"
 }
 
 test "each part of a goal is checked" {

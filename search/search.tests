@@ -55,11 +55,22 @@ test "zooming in does as well as weighing every cut at once" {
   expect searched(frame, limit, rules) == best.total_draws()
 }
 
+test "zooming in saves draws where the coarse grid misses the best cuts" {
+  var rng = random.new(1)
+  sizes = skewed_sizes(edit rng, 20_000, 1.0)
+  rules = Rules.of(sizes, Goal { cv: 0.0, max_bands: 8 })
+  limit = (0.0005 * F64(sizes.sum())).powi(2)
+  frame = Frame.of_sizes(sizes)
+  var coarse = starting_census(frame, limit, rules)
+  improve(edit coarse, frame.coarsened(grid_size), limit, rules)
+  expect searched(frame, limit, rules) is some(draws) and draws < coarse.total_draws()
+}
+
 test "a huge max_bands is only used in full if the target needs it" {
   set_time_limit(120s)
   sizes = List.filled_by(600, unit => unit / 4)
   frame = Frame.of_sizes(sizes)
-  for (response_rate, expected) in [(1.0, max_searched_bands), (0.9, 150)] {
+  for (response_rate, expected) in [(1.0, 128), (0.9, 150)] {
     rules = Rules.of(sizes, Goal { cv: 0.0, response_rate, max_bands: Int.max_value() })
     design = fewest_draws(frame, starting_census(frame, 0.0, rules), 0.0, rules)
     expect design?.bands.size == expected and design?.variance == 0.0

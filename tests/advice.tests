@@ -65,3 +65,12 @@ test "only a full response will do for an exact total" {
   why = refusal([9, 9, 9, 13], Goal { cv: 0.0, response_rate: each(0.1, 0.9) })
   expect why?.sufficient_response_rate == 1.0
 }
+
+test "more bands are only suggested if the closest census used all that it could" {
+  sizes = [1, 2, 3, 101, 102, 103, 901, 902, 903]
+  max_bands = each(1..6)
+  goal = Goal { cv: 0.0, response_rate: 0.8, max_bands, min_draws: 5, silence_risk: 0.02 }
+  why = refusal(sizes, goal) else panic("the target is out of reach")
+  expect why.goal == goal and why.best_band_count == min(max_bands, 3)
+  expect "{why}".contains("max_bands") == (max_bands <= 3)
+}

@@ -120,6 +120,18 @@ test "a target that's hit exactly takes no extra draw, and one just below it doe
   expect strata.plan(sizes, Goal { cv: (0.1).nextafter(0.0), max_bands: 1 }).total_draws() == 3
 }
 
+test "a target that a plan just misses takes only the draws that it needs" (seed: u32) {
+  sizes = model.skewed_sizes(seed, 14, 1.2)
+  goal = Goal { cv: 0.1, max_bands: 3 }
+  plan = strata.plan(sizes, goal)
+  expect strata.plan(sizes, Goal { ..goal, cv: plan.cv }).total_draws() == plan.total_draws()
+
+  // The search's floats can't tell this target from the last, so it takes the exact check to.
+  tighter = strata.plan(sizes, Goal { ..goal, cv: plan.cv.nextafter(0.0) })
+  fewest = model.least_cvs(sizes, goal).find_where(cv => cv <= plan.cv * (1.0 - 1e-9))
+  expect fewest is some(draws) and plan.total_draws() <= tighter.total_draws() <= draws
+}
+
 test "populations with nothing to cut" {
   goal = Goal { cv: each(0.0, -0.0), response_rate: each(1.0, 0.9) }
   expect outline(strata.plan([7], goal)) == [(7, 7, 1, 1)]

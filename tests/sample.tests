@@ -1,5 +1,5 @@
 import random
-import strata { Goal, Pick, Plan }
+import strata { Goal, InvalidResponse, Pick, Plan }
 import ./model
 
 fn estimate(picks: [Pick], sizes: [Int]) -> F64 {
@@ -34,6 +34,10 @@ test "a sample has each band's draws, no unit twice, and every certain unit" (se
 test "the seed decides the sample" {
   plan = strata.plan(model.skewed_sizes(1, 200, 1.5), Goal { cv: 0.03 })
   expect plan.draw(7).picks == plan.draw(7).picks and plan.draw(7).picks != plan.draw(8).picks
+
+  // Every bit of it counts, so that a fresh seed gives a fresh sample.
+  expect plan.draw(7).picks != plan.draw(-7).picks
+  for bit in 3..63 { expect plan.draw(7).picks != plan.draw(7 + (1 << bit)).picks }
 }
 
 test "over many draws, the total is unbiased and as precise as predicted" {
@@ -82,6 +86,8 @@ test "respondents stand for their whole bands" {
   expect sample.reweight([small]) fails :silent_band(1)
   expect sample.reweight([]) fails :silent_band(0)
   expect sample.reweight([small, 8, 11]) fails :not_drawn(11)
+  expect "{InvalidResponse.not_drawn(11)}".starts_with("unit 11 answered")
+  expect "{InvalidResponse.silent_band(1)}".starts_with("nobody in band 1 answered")
 }
 
 test "when each unit answers by chance, the total is unbiased and nearly as precise as predicted" {
