@@ -1,9 +1,12 @@
-import strata { Goal }
+import strata { Goal, Unreachable }
 import ./model
 
-test "the saving is measured against the smallest simple sample that would do" (seed: u32) {
-  sizes = model.skewed_sizes(seed, 60, 1.0)
-  goal = Goal { cv: each(0.08, 0.2, 0.7), response_rate: each(1.0, 0.9) }
+fn expect_true_saving(sizes: [Int], goal: Goal) {
+  if model.best_cv(sizes, goal) > goal.cv {
+    expect strata.plan(sizes, goal) fails Unreachable(_)
+    return
+  }
+
   plan = strata.plan(sizes, goal)
   cvs = List.filled_by(61, draws => {
     model.variance(sizes, draws, goal.response_rate).sqrt() / F64(sizes.sum())
@@ -13,6 +16,18 @@ test "the saving is measured against the smallest simple sample that would do" (
   expect plan.saving.simple_draws == simple
   expect plan.saving.draws_saved == simple.map(draws => draws - plan.total_draws())
   expect (plan.saving.simple_cv - cvs[plan.total_draws()]).abs() <= 1e-12
+}
+
+test "the saving is measured against the smallest simple sample that would do" (seed: u32) {
+  goal = Goal { cv: each(0.08, 0.2, 0.7), response_rate: each(1.0, 0.9) }
+  expect_true_saving(model.skewed_sizes(seed, 60, 1.0), goal)
+}
+
+test "a rare giant can put even such a loose target out of reach" {
+  sizes = model.skewed_sizes(3518415891, 60, 1.0)
+  goal = Goal { cv: 0.08, response_rate: 0.9 }
+  expect model.best_cv(sizes, goal) > goal.cv
+  expect_true_saving(sizes, goal)
 }
 
 test "bands can reach a target that no simple sample can" {
