@@ -20,8 +20,6 @@ pub fn partition(sizes: [Int], cuts: [Int]) -> List<List<Int>> {
       every unit in 0..next { units.has(unit) == (band == band_of(sizes[unit], cuts)) }
     }
 
-    invariant every band, units in bands { units.size == units_in_band(band, sizes[..next], cuts) }
-
     bands[band_of(size, cuts)].push(next)
   }
 

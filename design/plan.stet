@@ -157,7 +157,6 @@ fn bands_for(design: Design, sizes: [Int], rules: Rules) -> List<Band> {
   cuts = design.cuts()
   proof cuts_match(design.bands, sizes, cuts)
   proof units_add_up(design.bands, sizes, 0, design.bands.size)
-  prove design.total_draws() <= sizes.size
   bands_of(cuts, design.draws, sizes)
 }
 

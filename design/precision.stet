@@ -72,12 +72,12 @@ pub fn least_int(low: Int, high: Int, passes: fn(Int) -> Bool) -> Int {
   require 0 <= low <= high
 
   claim low <= result <= high
-  claim result == high or passes(result)
+  claim result == high or is_accepted(result, passes)
   claim result == low or is_refused(result - 1, passes)
 
   var from = low, to = high
   while from < to {
-    invariant to == high or passes(to)
+    invariant to == high or is_accepted(to, passes)
     invariant from == low or is_refused(from - 1, passes)
     decreases to - from
 
@@ -93,7 +93,7 @@ pub fn least_float(low: F64, high: F64, passes: fn(F64) -> Bool) -> F64 {
   require 0.0 <= low <= high
 
   claim low <= result <= high
-  claim identical(result, high) or passes(result)
+  claim identical(result, high) or is_accepted(result, passes)
   claim result == low or is_refused(float_before(result), passes)
 
   // -0.0 is the one float here whose bits are out of order.
@@ -105,7 +105,11 @@ pub fn least_float(low: F64, high: F64, passes: fn(F64) -> Bool) -> F64 {
 // The greatest float that's below a positive x.
 pub spec fn float_before(x: F64) -> F64 { F64.from_bits(x.bits().saturating_sub(1)) }
 
-// Says that `passes` returns false. It goes through `answer`, as `returns` needs a named function.
+// These say what `passes` returns. They go through `answer`, as `returns` needs a named function.
+spec fn is_accepted<T>(x: T, passes: fn(T) -> Bool) -> Bool {
+  answer(x, passes) returns _ and answer(x, passes)
+}
+
 spec fn is_refused<T>(x: T, passes: fn(T) -> Bool) -> Bool {
   answer(x, passes) returns _ and not answer(x, passes)
 }

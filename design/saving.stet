@@ -43,9 +43,10 @@ pub fn simple_draws(everyone: Band, goal: Goal, rules: Rules) -> Int? {
     draws >= 1 and precision.meets(band.variance(everyone, draws, rate), goal.cv, total)
   })
 
-  proof more_draws_never_hurt(everyone.sizes, goal)
+  // The bisection ends between a number that misses the target and one that meets it.
   prove draws == rules.fewest_draws(units) or not simple_meets(everyone.sizes, draws - 1, goal)
   prove draws > units or simple_meets(everyone.sizes, draws, goal)
+  proof more_draws_never_hurt(everyone.sizes, goal)
   if draws <= units { draws } else { none }
 }
 

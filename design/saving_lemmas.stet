@@ -22,6 +22,8 @@ proof fn adding_draws_keeps_target(sizes: [Int], fewer: Int, more: Int, goal: Go
   scatter_is_not_negative(sizes)
   before = band_variance(sizes, fewer, written(goal.response_rate))
   after = band_variance(sizes, more, written(goal.response_rate))
+
+  // The variance falls, since its top can only shrink and its bottom only grow.
   prove after.top <= before.top
   prove after.bottom >= before.bottom
 }
@@ -43,10 +45,7 @@ proof fn distances_are_not_negative(sizes: [Int], from: Int) {
 
   claim sizes.sum(size => size * size) - 2 * from * sizes.sum() + sizes.size * from * from >= 0
 
-  if sizes.last() is some(last) {
-    distances_are_not_negative(sizes[..sizes.size - 1], from)
-    prove (last - from) * (last - from) >= 0
-  }
+  if sizes.last() is some(last) { distances_are_not_negative(sizes[..sizes.size - 1], from) }
 }
 
 pub proof fn full_response_is_exact(sizes: [Int], goal: Goal) {

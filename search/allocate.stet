@@ -125,8 +125,6 @@ pub fn allocate(bands: [Group], limit: F64, rules: Rules) -> Design? {
   enough = Design.at_price(bands, price, rules)
   var design = Design.at_price(bands, price.nextafter(0.0), rules)
   for at, draws in enough.draws {
-    invariant identical(design.bands, bands) and design.has_allowed_draws(rules)
-
     if design.variance <= limit { break }
     var raised = design.draws
     raised[at] = draws

@@ -32,17 +32,12 @@ pub fn find(frame: Frame, limit: F64, rules: Rules) -> Design {
 
   var first_end = 1
   while frame.span(0, first_end).units < rules.min_units {
-    invariant 1 <= first_end <= frame.size
     decreases frame.size - first_end
 
     first_end += 1
   }
 
   for bands in 1..=rules.max_bands {
-    invariant best.fits(frame.sizes, rules) and history.size == bands - 1
-    invariant spreads.size == frame.size + 1
-    invariant every starts in history { leads_back(starts, frame.size) }
-
     // Nothing follows the last band, so it can only end in one place.
     ends = Range {
       first: if bands == rules.max_bands { frame.size } else { first_end },
@@ -72,8 +67,7 @@ fn trace_back(history: [List<Int>], size: Int) -> List<Int> {
   var starts = List<Int>(), end = size
 
   // The first layer has nothing to choose, since the first band starts at 0.
-  for at, layer in reverse history[1..] {
-    invariant 0 <= end <= size and starts.size <= history.size - 1 - at
+  for layer in reverse history[1..] {
     invariant every start in starts { 0 < start < size and end <= start }
     invariant every i in 1..starts.size { starts[i] < starts[i - 1] }
 

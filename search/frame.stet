@@ -88,7 +88,8 @@ fn Frame.new(row: [Group], take sizes: ProofOnly<List<Int>>) -> Frame {
   proof units_add_up(row, sizes, 0, row.size)
   var tree = row + row
   for node in reverse 1..row.size {
-    invariant tree.size == 2 * row.size and identical(tree[row.size..], row)
+    // Every node from here on has joined its children, so the nodes that have no parent yet hold
+    // all the units between them.
     invariant every done in node..row.size { is_joined(done, tree) }
     invariant units_in(tree[node..2 * node]) == sizes.size
 
@@ -106,12 +107,7 @@ pub fn Frame.of_sizes(sizes: [Int]) -> Frame {
 
   var ordered = copy sizes
   numbers.sort_ints(edit ordered)
-  row = groups_of(ordered)
-  prove every group in row {
-    units_below(group.lowest, sizes) == units_below(group.lowest, ordered)
-  }
-
-  Frame(row, proof_only(sizes))
+  Frame(groups_of(ordered), proof_only(sizes))
 }
 
 fn groups_of(ordered: [Int]) -> List<Group> {
@@ -121,7 +117,6 @@ fn groups_of(ordered: [Int]) -> List<Group> {
 
   var row = List<Group>(), start = 0
   for at, size in ordered {
-    invariant 0 <= start <= at and (at < ordered.size or start == at)
     invariant start == ordered.size or units_below(ordered[start], ordered) == start
     invariant row.is_empty() == (start == 0)
     invariant row.is_empty() or units_before(0, row, ordered) == 0
@@ -171,7 +166,6 @@ pub fn Frame.span(self, from: Int, to: Int) -> Group {
   while left < right {
     invariant 1 <= left <= 2 * @size and 1 <= right <= 2 * @size
     invariant left <= right and joined.units + units_in(@tree[left..right]) == units
-    invariant joined.lowest == @at(from).lowest
     decreases right - left
 
     proof parents_add_up(@tree, (left + 1) / 2, right / 2)

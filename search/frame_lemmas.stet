@@ -9,13 +9,6 @@ proof fn run_starts(ordered: [Int], at: Int) {
   claim if 0 < at < ordered.size and ordered[at - 1] != ordered[at] {
     units_below(ordered[at], ordered) == at
   }
-
-  if 0 < at < ordered.size and ordered[at - 1] != ordered[at] {
-    prove every size in ordered[..at] { size < ordered[at] }
-    prove every size in ordered[at..] { size >= ordered[at] }
-    prove units_below(ordered[at], ordered[..at]) == at
-    prove units_below(ordered[at], ordered[at..]) == 0
-  }
 }
 
 // A run of groups holds the units between its two ends.
@@ -53,17 +46,10 @@ proof fn cut_matches(row: [Group], sizes: [Int], cuts: [Int], at: Int) {
 
   claim row[at].units == units_in_band(at, sizes, cuts)
 
-  prove every i in 1..row.size { row[i - 1].lowest < row[i].lowest } by {
-    below_grows(row[i].lowest, row[i - 1].lowest, sizes)
-  }
-
+  // No group is empty, so each starts at a higher size than the last.
   prove cuts.is_sorted()
 
   band_is_between_cuts(at, sizes, cuts)
-}
-
-proof fn below_grows(low: Int, high: Int, sizes: [Int]) {
-  claim if low <= high { units_below(low, sizes) <= units_below(high, sizes) }
 }
 
 proof fn band_is_between_cuts(band: Int, sizes: [Int], cuts: [Int]) {

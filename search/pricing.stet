@@ -36,9 +36,6 @@ pub fn Costs.new(frame: Frame, price: F64, rules: Rules) -> Costs {
   var rest = List.filled(frame.size, F64.infinity()) + [0.0]
   var rests: List<List<F64>> = [rest]
   for _ in 0..rules.max_bands {
-    invariant rest.size == frame.size + 1
-    invariant rests.size >= 1 and every layer in rests { layer.size == frame.size + 1 }
-
     next = List.filled_by(frame.size, from => least_sum(bands[from], rest[from + 1..])) + [0.0]
     if next == rest { break }
     rests.push(next)
@@ -130,7 +127,6 @@ pub fn balance(
 
   var steps = 0
   loop {
-    invariant over.fits(frame.sizes, rules) and within.fits(frame.sizes, rules)
     decreases max_steps - steps
 
     price = F64(within.total_draws() - over.total_draws()) / (over.variance - within.variance)

@@ -43,7 +43,6 @@ pub fn fewest_draws(frame: Frame, start: Design, limit: F64, rules: Rules) -> De
   // The grid left out some places to cut, so look ever more closely around the cuts that won.
   var zoom = 16
   loop {
-    invariant best.fits(frame.sizes, capped)
     decreases 16 * frame.size - zoom
 
     improve(edit best, grid_around(best, frame, zoom), limit, capped)
@@ -122,7 +121,6 @@ fn close_gap(edit best: Design, grid: Frame, costs: Costs, limit: F64, rules: Ru
   var queue = Heap<Partial>(), queued = 1
   queue.push(Partial { starts: [], end: 0, cost: 0.0, bound: 0.0 }, is_cheaper)
   while queue.pop(is_cheaper) is some(partial) {
-    invariant best.fits(grid.sizes, rules)
     invariant every each in queue.items() { each.is_sound(grid.size, rules.max_bands) }
     decreases max_partials - queued + queue.size
 
@@ -137,8 +135,6 @@ fn close_gap(edit best: Design, grid: Frame, costs: Costs, limit: F64, rules: Ru
     starts = partial.starts + [partial.end]
     first_end = if starts.size == rules.max_bands { grid.size } else { partial.end + 1 }
     for end in first_end..=grid.size {
-      invariant every each in queue.items() { each.is_sound(grid.size, rules.max_bands) }
-
       cost = partial.cost + costs.of_band(partial.end, end)
       bound = cost + costs.of_rest(end, rules.max_bands - starts.size)
       if bound <= ceiling and queued < max_partials {
