@@ -15,6 +15,7 @@
 5. The sample has just the draws that the plan says, with no unit twice and every certain unit in it.
 6. The weights don't tilt my total: in each band they add up to the units that it holds.
 7. A plan never takes more draws than a simple random sample would.
+8. Each band is drawn at random, and independently of the others, as the predicted CV supposes.
 
 ## Other rules
 - A size may be 0, but not negative. A list that's empty or all zeros is refused.
@@ -23,5 +24,7 @@
 - Giants are only taken whole where that saves draws. A plan may have several such bands, or none, and a crowd of equal giants is sampled.
 - A plan only has more than 128 bands if it can't reach the target with fewer, whatever `max_bands` allows.
 - The simple random sample that a plan is compared with has the same response rate and the same fewest draws.
+- A refusal's `sufficient_response_rate` is the least at which the bands that came closest would meet the target. A much lower rate may do with other bands, since any rise in the rate can allow smaller ones.
+- A refusal's text rounds its advice up, to four digits, so that typing in either number gives a plan.
 - Picks come in order of band and then of unit, and the same plan and seed give the same picks.
 - A unit that's listed twice among the answers counts once.

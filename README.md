@@ -59,16 +59,36 @@ The number of answers also varies by chance. In simulations, that put the real C
 A million different sizes take about 0.2 s to plan with 6 bands, and 5 s with 128. A target that's unreachable, or nearly so, takes about 0.3 s and 8 MB more for each band that's allowed.
 
 ## What's proved
+These are claims on `strata.plan`, `plan.draw` and `sample.reweight`, for every input.
+
+**A plan**
 - Every unit is in exactly one band, and each band's sizes are all below the next one's, so equal sizes share a band.
-- A sample has exactly the draws that each band asks for, from that band's own units, with none twice. So it has every certain unit.
-- `draws_saved` is `simple_draws` less the plan's draws, and is never negative. That `simple_draws` is right is only tested.
+- No band is asked for more units than it holds, or for none. A plan keeps to `max_bands` and `min_draws`.
+- `plan.cv` is at most the target. It's the CV that the formula above gives, rounded up to a float.
+- If a simple random sample could meet the target, there's a plan, and it takes no more draws. So no target is refused at full response.
+- `simple_draws` is the fewest draws with which a simple sample meets the target, and is none just when there's no such number. `draws_saved` is that less the plan's draws. `simple_cv`, if it's finite, is rounded up from the same formula.
+- `plan` fails with `InvalidInput` just when a size is negative, no size is above 0, or a field of the goal is out of its range.
+
+**A sample**
+- It has exactly the draws that each band asks for, from that band's own units. No unit is in it twice, and every certain unit is in it.
+- A pick's weight is its band's units divided by that band's picks. So in each band the weights come to its units, but for a float's rounding.
+- `reweight` returns just the picks that answered, each once, weighted in that same way. It fails just when a unit wasn't drawn or a band has no answer, and it names such a unit or band.
+
+**Panics.** No index, sum or contract in the package's own code can fail, whatever the search's floats come to. That leaves two calls of `panic`, which are described below.
+
+**Where the proofs stop**
+- They read `cv` and `response_rate` as the decimals that Stet's library says they print as. That 0.1 is then a tenth, and 1.0 is full response, is only tested.
+- A simple sample has the same fewest draws as a band. Working out that number from `silence_risk` is only tested.
+- They don't cover time, memory or the stack, or show that a call ends.
 
 ## What's checked on every call
-- A plan meets its target. The search uses floats, and its answer is then checked in exact fractions. It's proved that no plan skips the check, and that the check is the formula above. Reading `cv` and `response_rate` as the decimals that they print as is only tested.
-- No band is asked for more units than it holds, or for none.
+- A plan meets its target. The search uses floats, and its answer is then checked in exact fractions. It's proved that no plan skips the check, and that the check is the formula above.
+- A number that's read as a decimal is finite, and a response rate's decimal is above 0. These are the two calls of `panic`. A goal that breaks either is refused before them.
 
 ## What's only tested
-- A target is only called unreachable if no cuts that the goal allows can meet it, to within a float's rounding, and the advice that comes with that works.
-- A plan keeps to `max_bands`, `min_draws` and `silence_risk`.
-- A plan has the fewest draws of any, on small populations where a plain model can try every plan. On larger ones the search is bounded, so it may miss the very fewest.
-- The weights in each band add up to its units, and simulated surveys are unbiased and about as precise as predicted.
+- A target is only called unreachable if no cuts that the goal allows can meet it, to within a float's rounding. That and `best_cv` are compared with a model that shares no code with the package, on up to 900 units, with every field of the goal varied.
+- A refusal's advice works, both in its fields and as its text prints it.
+- A plan keeps to `silence_risk`.
+- A plan has the fewest draws of any, on up to 16 units, where a plain model can try every plan. On large populations the search is bounded, so it may miss the very fewest.
+- Every sample that a plan allows is equally likely, so the bands are drawn independently. Simulated surveys are unbiased and about as precise as predicted.
+- The order of the picks, which `InvalidInput` is reported, and a Band's `smallest()` and `largest()`.

@@ -12,7 +12,8 @@ pub data Unreachable {
   best_cv: F64,
   // How many bands that takes. If it's the goal's max_bands, then allowing more may do better.
   best_band_count: Int,
-  // A response rate at which the target could be met. A slightly lower one may do too.
+  // The least response rate at which those same bands meet the target. A lower one may do with
+  // others, since a higher rate than the goal's also allows smaller bands.
   sufficient_response_rate: F64,
 }
 

@@ -61,6 +61,15 @@ test "a low response rate that's nearly enough is only raised a little" {
   expect "{why}".ends_with("gives 0.3. Accept that CV, or raise the response rate to 0.2")
 }
 
+test "the advised response rate is enough, though smaller bands may need much less" {
+  sizes = [1, 2, 3, 1000, 1000]
+  why = refusal(sizes, Goal { cv: 0.01, response_rate: 0.8 }) else panic("it's out of reach")
+  expect why.best_band_count == 1 and why.sufficient_response_rate > 0.999
+
+  // At 90%, the two giants may have a band to themselves.
+  expect refusal(sizes, Goal { ..why.goal, response_rate: 0.9 }) is none
+}
+
 test "only a full response will do for an exact total" {
   why = refusal([9, 9, 9, 13], Goal { cv: 0.0, response_rate: each(0.1, 0.9) })
   expect why?.sufficient_response_rate == 1.0
