@@ -111,7 +111,7 @@ pub fn Frame.of_sizes(sizes: [Int]) -> Frame {
 }
 
 fn groups_of(ordered: [Int]) -> List<Group> {
-  proved require ordered.size >= 1 and ordered.is_sorted() and every size in ordered { size >= 0 }
+  proved require ordered.size >= 1 and is_in_order(ordered) and every size in ordered { size >= 0 }
 
   claim covers(result, ordered)
 

@@ -2,9 +2,16 @@
 
 part of frame
 
+// This is is_sorted for a proof's lists, which may be longer than code can take.
+spec fn is_in_order(sizes: [Int]) -> Bool {
+  every j in 0..sizes.size {
+    every i in 0..j { sizes[i] <= sizes[j] }
+  }
+}
+
 // In a sorted list, the units that are below a new size are just those before it.
 proof fn run_starts(ordered: [Int], at: Int) {
-  require ordered.is_sorted()
+  require is_in_order(ordered)
 
   claim if 0 < at < ordered.size and ordered[at - 1] != ordered[at] {
     units_below(ordered[at], ordered) == at
@@ -47,13 +54,13 @@ proof fn cut_matches(row: [Group], sizes: [Int], cuts: [Int], at: Int) {
   claim row[at].units == units_in_band(at, sizes, cuts)
 
   // No group is empty, so each starts at a higher size than the last.
-  prove cuts.is_sorted()
+  prove is_in_order(cuts)
 
   band_is_between_cuts(at, sizes, cuts)
 }
 
 proof fn band_is_between_cuts(band: Int, sizes: [Int], cuts: [Int]) {
-  require cuts.is_sorted(), 0 <= band <= cuts.size
+  require is_in_order(cuts), 0 <= band <= cuts.size
   decreases sizes.size
 
   claim units_in_band(band, sizes, cuts)
@@ -67,7 +74,7 @@ proof fn band_is_between_cuts(band: Int, sizes: [Int], cuts: [Int]) {
 }
 
 proof fn cuts_passed(size: Int, cuts: [Int]) {
-  require cuts.is_sorted()
+  require is_in_order(cuts)
   decreases cuts.size
 
   claim every at, cut in cuts { (cut <= size) == (at < cuts.count(each => each <= size)) }
