@@ -81,6 +81,8 @@ These are claims on `strata.plan`, `plan.draw` and `sample.reweight`, for every 
 - A simple sample has the same fewest draws as a band. Working out that number from `silence_risk` is only tested.
 - They don't cover time, memory or the stack, or show that a call ends.
 
+A project that imports the package proves some of these claims again, the first time that it runs `stet prove`. slow/importer.sh tries that, so run it after you change a proof.
+
 ## What's checked on every call
 - A plan meets its target. The search uses floats, and its answer is then checked in exact fractions. It's proved that no plan skips the check, and that the check is the formula above.
 - A number that's read as a decimal is finite, and a response rate's decimal is above 0. These are the two calls of `panic`. A goal that breaks either is refused before them.
