@@ -94,6 +94,13 @@ test "a refusal is true when there are more sizes than the search's grid holds" 
   expect_true_refusal(sizes, Goal { ..model.varied_goal(seed, 0.0), max_bands: 2 + seed })
 }
 
+test "huge giants don't hide the best cuts among the small units" {
+  // Each run of seven is best cut into three and four, for a CV of √(2 (3 + 20/3) / 4) / total.
+  sizes = List.filled_by(7, unit => 1 + unit) + List.filled_by(7, unit => (10).pow(17) + unit)
+  plan = strata.plan(sizes, Goal { cv: 3.2e-18, response_rate: 0.8 })
+  expect plan.bands.size == 4
+}
+
 test "the advice that comes with a refusal works" (seed: u32) {
   sizes = model.skewed_sizes(seed, 40, 1.5)
   goal = Goal { cv: 0.001, response_rate: 0.75, max_bands: 4 }
