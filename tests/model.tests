@@ -19,6 +19,16 @@ pub fn clumped_sizes(seed: Int, count: Size) -> List<Int> {
   })
 }
 
+// Returns a run of small sizes and a run of giants. From a scale of about 50 bits, a float that
+// holds a giant's square can't tell the small sizes apart. Past 58, this model's sums overflow.
+pub fn far_apart_sizes(seed: Int, bits: Int) -> List<Int> {
+  var rng = random.new(seed)
+  giant = (1 << bits) - rng.below(1 << (bits - 1))
+  count = rng.between(6, 24)
+  List.filled_by(count, unit => 1 + unit)
+    + List.filled_by(count + rng.between(-2, 2), unit => giant + unit)
+}
+
 // Returns a goal with this target, some nonresponse, and none of the defaults taken for granted.
 pub fn varied_goal(seed: Int, cv: F64) -> Goal {
   var rng = random.stream(seed, 1)

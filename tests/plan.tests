@@ -94,6 +94,11 @@ test "a refusal is true when there are more sizes than the search's grid holds" 
   expect_true_refusal(sizes, Goal { ..model.varied_goal(seed, 0.0), max_bands: 2 + seed })
 }
 
+test "a refusal is true however far the giants are from the rest" (seed: u32) {
+  sizes = model.far_apart_sizes(seed, each(20, 40, 52, 56, 57, 58))
+  expect_true_refusal(sizes, Goal { ..model.varied_goal(seed, 0.0), max_bands: 3 + seed % 4 })
+}
+
 test "huge giants don't hide the best cuts among the small units" {
   // Each run of seven is best cut into three and four, for a CV of √(2 (3 + 20/3) / 4) / total.
   sizes = List.filled_by(7, unit => 1 + unit) + List.filled_by(7, unit => (10).pow(17) + unit)
