@@ -8,6 +8,9 @@ import ../design/goal { Rules }
 import ./allocate { Design }
 import ./frame { Frame, are_starts }
 
+// Rounding moves a band's spread by well under this share of it.
+const rounding = 1e-12
+
 // For each position, the least spread of all that's before it, and where its last band then starts.
 // A start that equals the position means that the layer before did as well.
 type Layer { spreads: List<F64>, starts: List<Int> }
@@ -84,6 +87,10 @@ fn trace_back(history: [List<Int>], size: Int) -> List<Int> {
 // either side. That's because spread obeys the quadrangle inequality. Take m units, one more that's
 // u below their mean, and one that's v above it. Adding both raises the spread by at least
 // 2 u v / (m + 1) more than the two raise it separately.
+//
+// If the middle band ends in a lone giant, rounding can hide which start is best, and the bands
+// that end before the giant would notice. So they keep every start that might be. A band that ends
+// later holds the giant too, or starts after all of those.
 fn Layer.fill(edit self, ends: Range, starts: Range, before: [F64], frame: Frame, min_units: Int) {
   proved require leads_back(@starts, frame.size) and @spreads.size == before.size == frame.size + 1
   proved require 0 <= starts.first <= starts.last
@@ -96,13 +103,17 @@ fn Layer.fill(edit self, ends: Range, starts: Range, before: [F64], frame: Frame
   if ends.first > ends.last { return }
   end = (ends.first + ends.last) / 2
   last = min(starts.last, end - 1)
-  var band = frame.span(last, end), least = F64.infinity(), best = starts.first
+  var band = frame.span(last, end), least = F64.infinity()
+  var best = starts.first, last_contender = starts.first
   for start in reverse starts.first..last + 1 {
     invariant band.units == frame.units_between(min(start, last), end)
 
     if start < last { band = frame.at(start).join(band) }
     spread = before[start] + band.spread()
-    if band.units >= min_units and spread < least { (least, best) = (spread, start) }
+    if band.units >= min_units and spread < least {
+      if spread + rounding * band.spread() < least { last_contender = start }
+      (least, best) = (spread, start)
+    }
   }
 
   if least < @spreads[end] {
@@ -110,6 +121,7 @@ fn Layer.fill(edit self, ends: Range, starts: Range, before: [F64], frame: Frame
     @starts[end] = best
   }
 
-  @fill(Range { ..ends, last: end - 1 }, Range { ..starts, last: best }, before, frame, min_units)
+  earlier_starts = Range { ..starts, last: last_contender }
+  @fill(Range { ..ends, last: end - 1 }, earlier_starts, before, frame, min_units)
   @fill(Range { ..ends, first: end + 1 }, Range { ..starts, first: best }, before, frame, min_units)
 }
