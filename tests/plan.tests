@@ -144,6 +144,14 @@ test "a target that a plan just misses takes only the draws that it needs" (seed
   expect fewest is some(draws) and plan.total_draws() <= tighter.total_draws() <= draws
 }
 
+test "allowing more than 128 bands doesn't cost draws where 128 will do" {
+  set_time_limit(120s)
+  sizes = List.filled_by(500, unit => unit * unit)
+  goal = Goal { cv: 0.00011, response_rate: 0.9, max_bands: 128 }
+  plan = strata.plan(sizes, Goal { ..goal, max_bands: 200 })
+  expect plan.total_draws() <= strata.plan(sizes, goal).total_draws() and plan.bands.size <= 128
+}
+
 test "populations with nothing to cut" {
   goal = Goal { cv: each(0.0, -0.0), response_rate: each(1.0, 0.9) }
   expect outline(strata.plan([7], goal)) == [(7, 7, 1, 1)]
