@@ -76,3 +76,18 @@ test "a huge max_bands is only used in full if the target needs it" {
     expect design?.bands.size == expected and design?.variance == 0.0
   }
 }
+
+test "the search only starts from more than 128 bands if no 128 reach the target" (seed: u32) {
+  set_time_limit(120s)
+  var rng = random.new(seed)
+  sizes = skewed_sizes(edit rng, rng.between(450, 700), 0.3 + rng.float())
+  frame = Frame.of_sizes(sizes)
+  rules = Rules.of(sizes, Goal { cv: 0.0, response_rate: 0.9, max_bands: Int.max_value() })
+
+  // The target takes just this many bands.
+  max_bands = rng.between(112, 136)
+  needed = census.find(frame, 0.0, Rules { ..rules, max_bands })
+  start = starting_census(frame, needed.variance, rules)
+  expect start.variance <= needed.variance
+  expect (start.bands.size <= 128) == (needed.bands.size <= 128)
+}
