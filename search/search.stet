@@ -22,8 +22,12 @@ pub fn starting_census(frame: Frame, limit: F64, rules: Rules) -> Design {
 
   claim result.fits(frame.sizes, rules)
 
-  quick = census.find(frame.coarsened(grid_size), limit, rules)
-  if quick.variance <= limit or frame.size <= grid_size { return quick }
+  // The grid may need more bands than finer cuts would, and too many can't be improved on.
+  if frame.size > grid_size {
+    quick = census.find(frame.coarsened(grid_size), limit, rules)
+    if quick.variance <= limit and quick.bands.size <= max_searched_bands { return quick }
+  }
+
   census.find(frame, limit, rules)
 }
 
