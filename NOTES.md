@@ -2,7 +2,7 @@
 
 ## Open questions about the spec
 - **What is the precision target?** It's taken to be the coefficient of variation (CV) of the estimated total, which is its standard error divided by the true total.
-- **How does nonresponse count?** Each band is assumed to get exactly the expected share of answers, from a random part of its sample, and its respondents are weighted up to stand for the whole band. The same rate applies to units that are included for certain. The number of answers really varies, which adds a little error that the target doesn't cover.
+- **How does nonresponse count?** Each band is assumed to get exactly the expected share of answers, from a random part of its sample, and its respondents are weighted up to stand for the whole band. The same rate applies to units that are included for certain. The number of answers really varies, which the target doesn't cover. At 90% response that typically puts the real CV 5% above the prediction, and at worst 28%, so most plans then miss their target. Should it count? Plans would take more draws, more targets would be refused, and `plan.cv` would no longer be the textbook figure.
 - **Unreachable with how many bands?** More bands always help, and the spec gives no number. The caller sets the most that a plan may have, which is 6 by default, and "unreachable" means within that number.
 - **May a giant have a band to itself when it might not answer?** No. The usual formula gives such a band no error, though nobody could stand in for it. A band has to be large enough that it will very likely get an answer, and "unreachable" counts only such bands.
 - **May a size have a fraction?** No. Sizes are whole numbers, so that the target can be checked exactly. Scaling them all, as from hectares to square metres, changes nothing else.
@@ -10,7 +10,7 @@
 ## Rules that must always hold
 1. Each of my units is in exactly one band, and units of equal size are in the same one.
 2. No band is asked for more units than it holds, or for none.
-3. A plan that I'm given meets my target on the sizes that I supplied.
+3. A plan that I'm given meets my target on the sizes that I supplied, if the expected share of each band answers.
 4. I'm only told that my target is unreachable if nonresponse really makes it so.
 5. The sample has just the draws that the plan says, with no unit twice and every certain unit in it.
 6. The weights don't tilt my total: in each band they add up to the units that it holds.

@@ -54,7 +54,9 @@ demo/main.stet is a longer example, with 5,000 firms.
 ## What the prediction means
 A band of N units, whose sizes have variance S², adds N² S² (1 / (n r) − 1 / N) to the total's variance, for n draws at response rate r. So it's the precision for the sizes that you supplied, if just the expected share of each band answers. What you measure will be less precise if it follows size loosely.
 
-The number of answers also varies by chance. In simulations, that put the real CV above the prediction by up to 3% of itself at 90% response, 6% at 80%, 10% at 50% and 13% at 20%. The gap is widest where bands have few draws, so a higher `min_draws` narrows it.
+The number of answers also varies by chance, and the prediction leaves that out. So with nonresponse, the real CV is usually above the target. It can exceed the prediction by up to 41% of itself at 99% response, 28% at 90%, 25% at 80%, 19% at 50% and 17% at 20%. The gap is widest when most of the error comes from a few giants that are taken whole, and a higher `min_draws` doesn't help there. To be safe, ask for a `cv` that's tighter by that factor, such as 0.02 / 1.28.
+
+A survey in which any band gets no answer has no estimate. `silence_risk` is for each band, so six bands may run nearly six times that risk.
 
 A million different sizes take about 0.2 s to plan with 6 bands, and 5 s with 128. A target that's unreachable, or nearly so, takes about 0.3 s and 8 MB more for each band that's allowed.
 
@@ -92,5 +94,5 @@ A project that imports the package proves some of these claims again, the first 
 - A refusal's advice works, both in its fields and as its text prints it.
 - A plan keeps to `silence_risk`.
 - A plan has the fewest draws of any, on up to 16 units, where a plain model can try every plan. On large populations the search is bounded, so it may miss the very fewest.
-- Every sample that a plan allows is equally likely, so the bands are drawn independently. Simulated surveys are unbiased and about as precise as predicted.
+- Every sample that a plan allows is equally likely, so the bands are drawn independently. Simulated surveys are unbiased, and at full response they're as precise as predicted. Answers that vary by chance add no more than the figures above.
 - The order of the picks, which `InvalidInput` is reported, and a Band's `smallest()` and `largest()`.

@@ -50,6 +50,18 @@ pub fn variance(sizes: [Int], draws: Int, rate: F64) -> F64 {
   units * units * squares / (units - 1.0) * (1.0 / (F64(draws) * rate) - 1.0 / units)
 }
 
+// Returns a band's variance if each draw answers by chance, given that at least one does.
+pub fn variance_by_chance(sizes: [Int], draws: Int, rate: F64) -> F64 {
+  silence = (1.0 - rate).powi(draws)
+  var chance = silence, sum = 0.0
+  for answers in 1..=draws {
+    chance *= F64(draws - answers + 1) / F64(answers) * rate / (1.0 - rate)
+    sum += chance * variance(sizes, answers, 1.0)
+  }
+
+  sum / (1.0 - silence)
+}
+
 // Returns the fewest draws that make an answer likely enough, or else the whole population.
 pub fn draws_to_hear_back(population: Int, goal: Goal) -> Int {
   var draws = 1

@@ -1,5 +1,5 @@
 import random
-import strata { Goal, InvalidResponse, Pick, Plan }
+import strata { Goal, InvalidResponse, Pick, Plan, Unreachable }
 import ./model
 
 fn estimate(picks: [Pick], sizes: [Int]) -> F64 {
@@ -106,4 +106,32 @@ test "when each unit answers by chance, the total is unbiased and nearly as prec
   expect (errors.sum() / F64(errors.size)).abs() < 0.04 * plan.cv
   cv = (errors.map(error => error * error).sum() / F64(errors.size)).sqrt()
   expect 0.97 < cv / plan.cv < 1.06
+}
+
+test "two giants who each answer by chance are 28% less precise than predicted" {
+  sizes = [1, 1, 1, 1, 900, 1100]
+  plan = strata.plan(sizes, Goal { cv: 0.035, response_rate: 0.9, min_draws: each(2, 4) })
+  sample = plan.draw(1)
+
+  // Both answer 81 times in 100, with no error, and each answers alone 9 times.
+  errors = [4, 5].map(giant => {
+    estimate(sample.reweight([sample.picks[0].unit, giant]), sizes) / F64(sizes.sum()) - 1.0
+  })
+
+  cv = (errors.map(error => 9.0 * error * error).sum() / 99.0).sqrt()
+  expect (cv / plan.cv).to_fixed(2) == "1.28"
+  expect (model.variance_by_chance([900, 1100], 2, 0.9).sqrt() / 2004.0).is_near(cv, 1e-12)
+}
+
+test "answers that vary by chance add no more to the CV than the README says" (seed: u32) {
+  (response_rate, most) = each((0.99, 1.41), (0.9, 1.28), (0.8, 1.25), (0.5, 1.19), (0.2, 1.17))
+  sizes = model.skewed_sizes(seed, 60, 1.5)
+  goal = Goal { ..model.varied_goal(seed, 0.05), response_rate }
+  plan = strata.plan(sizes, goal) catch Unreachable(why) {
+    strata.plan(sizes, Goal { ..goal, cv: why.best_cv })
+  }
+
+  variances =
+    plan.bands.map(band => model.variance_by_chance(band.sizes, band.draws, response_rate))
+  expect variances.sum().sqrt() / F64(sizes.sum()) <= most * plan.cv
 }
