@@ -4,6 +4,7 @@ fn min_units(response_rate: F64, units: Size = 1000) -> Int {
 
 test "a band is large enough that it will very likely get an answer" {
   expect [1.0, 0.99, 0.9, 0.8, 0.5, 0.1].map(rate => min_units(rate)) == [1, 1, 2, 3, 7, 44]
+  expect min_units(0.001, units: 10_000) == 4603
 }
 
 test "a risk of silence that's barely too high takes another draw" {

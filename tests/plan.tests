@@ -144,6 +144,15 @@ test "a target that a plan just misses takes only the draws that it needs" (seed
   expect fewest is some(draws) and plan.total_draws() <= tighter.total_draws() <= draws
 }
 
+test "the draws are the fewest even where each changes the CV by under a billionth" {
+  // The giants' nonresponse gives nearly all of the variance.
+  sizes = List.filled_by(12, unit => unit + 1) + [1_000_000, 5_000_000]
+  goal = Goal { cv: 0.0, response_rate: 0.9, max_bands: 2 }
+  cvs = model.least_cvs(sizes, goal)
+  draws = each(5..10)
+  expect_fewest_draws(sizes, Goal { ..goal, cv: (cvs[draws - 1] + cvs[draws]) / 2.0 })
+}
+
 test "allowing more than 128 bands doesn't cost draws where 128 will do" {
   set_time_limit(120s)
   sizes = List.filled_by(500, unit => unit * unit)

@@ -40,6 +40,15 @@ test "the seed decides the sample" {
   for bit in 3..63 { expect plan.draw(7).picks != plan.draw(7 + (1 << bit)).picks }
 }
 
+test "a seed that was kept repeats its draw in later versions, however large it is" {
+  plan = strata.plan(List.filled(1000, 1), Goal { cv: 0.1, min_draws: 3 })
+  drawn = [2027, Int.max_value(), Int.min_value()].map(seed => {
+    plan.draw(seed).picks.map(pick => pick.unit)
+  })
+
+  expect drawn == [[69, 525, 999], [55, 98, 482], [272, 475, 812]]
+}
+
 test "over many draws, the total is unbiased and as precise as predicted" {
   sizes = model.skewed_sizes(2, 300, 1.6)
   plan = strata.plan(sizes, Goal { cv: 0.04, max_bands: 4 })
