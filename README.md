@@ -38,7 +38,7 @@ demo/main.stet is a longer example, with 5,000 firms.
 |-|-|-|
 | `cv` | | The most that the total's standard error may be, as a share of the total. For ±4% at 95% confidence, ask for 0.04 / 1.96. |
 | `response_rate` | 1.0 | The share of the units drawn that you expect to answer. |
-| `max_bands` | 6 | The most bands, including those that are taken whole. |
+| `max_bands` | 6 | The most bands, including those that are taken whole. The search for few draws only uses up to 128. |
 | `min_draws` | 2 | The fewest draws in a band that isn't taken whole. |
 | `silence_risk` | 0.01 | The greatest chance that a band may have of getting no answer. It sets the fewest units and draws in a band, which is 3 at 80% response and 7 at 50%. |
 
@@ -58,7 +58,7 @@ The number of answers also varies by chance, and the prediction leaves that out.
 
 A survey in which any band gets no answer has no estimate. `silence_risk` is for each band, so six bands may run nearly six times that risk.
 
-A million different sizes take about 0.2 s to plan with 6 bands, and 5 s with 128. A target that's unreachable, or nearly so, takes about 0.3 s and 8 MB more for each band that's allowed.
+A million different sizes take about 0.2 s to plan with 6 bands, and 5 s with 128. A target that's unreachable, or nearly so, takes about 0.3 s and 8 MB more for each band that's allowed. So don't use a huge `max_bands` to mean no limit. Time and memory then grow with the square of the population, and a refusal takes 17 s and 1 GB for just 20,000 different sizes.
 
 ## What's proved
 These are claims on `strata.plan`, `plan.draw` and `sample.reweight`, for every input.
@@ -90,9 +90,9 @@ A project that imports the package proves some of these claims again, the first 
 - A number that's read as a decimal is finite, and a response rate's decimal is above 0. These are the two calls of `panic`. A goal that breaks either is refused before them.
 
 ## What's only tested
-- A target is only called unreachable if no cuts that the goal allows can meet it, to within a float's rounding. That and `best_cv` are compared with a model that shares no code with the package, on up to 900 units, with every field of the goal varied.
+- A target is only called unreachable if no cuts that the goal allows can meet it, to within a float's rounding. That and `best_cv` are compared with a model that shares no code with the package, on up to 900 units, with sizes up to 2⁵⁸ and every field of the goal varied.
 - A refusal's advice works, both in its fields and as its text prints it.
-- A plan keeps to `silence_risk`.
+- A plan keeps to `silence_risk`, to within a float's rounding.
 - A plan has the fewest draws of any, on up to 16 units, where a plain model can try every plan. On large populations the search is bounded, so it may miss the very fewest.
 - Every sample that a plan allows is equally likely, so the bands are drawn independently. Simulated surveys are unbiased, and at full response they're as precise as predicted. Answers that vary by chance add no more than the figures above.
-- The order of the picks, which `InvalidInput` is reported, and a Band's `smallest()` and `largest()`.
+- The order of the picks, which `InvalidInput` is reported, and a Band's `smallest()`, `largest()` and `is_certain()`.
