@@ -92,7 +92,7 @@ A project that imports the package proves some of these claims again, the first 
 ## What's only tested
 - A target is only called unreachable if no cuts that the goal allows can meet it, to within a float's rounding. That and `best_cv` are compared with a model that shares no code with the package, on up to 900 units, with sizes up to 2⁵⁸ and every field of the goal varied.
 - A refusal's advice works, both in its fields and as its text prints it.
-- A plan keeps to `silence_risk`, to within a float's rounding.
+- A plan keeps to `silence_risk`, but for an allowance for rounding of a billionth of a draw.
 - A plan has the fewest draws of any, on up to 16 units, where a plain model can try every plan. On large populations the search is bounded, so it may miss the very fewest.
 - Every sample that a plan allows is equally likely, so the bands are drawn independently. Simulated surveys are unbiased, and at full response they're as precise as predicted. Answers that vary by chance add no more than the figures above.
 - The order of the picks, which `InvalidInput` is reported, and a Band's `smallest()`, `largest()` and `is_certain()`.
