@@ -83,3 +83,15 @@ test "more bands are only suggested if the closest census used all that it could
   expect why.goal == goal and why.best_band_count == min(max_bands, 3)
   expect "{why}".contains("max_bands") == (max_bands <= 3)
 }
+
+test "more bands aren't suggested once there are 128" {
+  sizes = List.filled_by(300, unit => unit + 1)
+  goal = Goal { cv: 0.0, response_rate: 0.9, max_bands: 127 }
+  below = refusal(sizes, goal) else panic("the target is out of reach")
+  expect below.sufficient_response_rate == 1.0
+  expect "{below}".ends_with("A higher max_bands may help too")
+
+  most = refusal(sizes, Goal { ..goal, max_bands: 128 }) else panic("the target is out of reach")
+  expect most.sufficient_response_rate == 1.0 and most.best_band_count == 128
+  expect "{most}".ends_with("raise the response rate to 1")
+}

@@ -161,6 +161,15 @@ test "allowing more than 128 bands doesn't cost draws where 128 will do" {
   expect plan.total_draws() <= strata.plan(sizes, goal).total_draws() and plan.bands.size <= 128
 }
 
+test "a max_bands over 128 is turned away, whatever the sizes need" {
+  sizes = [1, 2, 3, 1000, 1000]
+  expect strata.plan(sizes, Goal { cv: 0.01, max_bands: 128 }).total_draws() == 4
+
+  max_bands = each(0, 129, Int.max_value())
+  expect strata.plan(sizes, Goal { cv: 0.01, max_bands }) fails InvalidInput.max_bands
+  expect "{InvalidInput.max_bands}" == "max_bands has to be from 1 to 128"
+}
+
 test "populations with nothing to cut" {
   goal = Goal { cv: each(0.0, -0.0), response_rate: each(1.0, 0.9) }
   expect outline(strata.plan([7], goal)) == [(7, 7, 1, 1)]
