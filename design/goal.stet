@@ -47,7 +47,7 @@ pub spec fn is_valid_input(sizes: [Int], goal: Goal) -> Bool {
 pub spec fn is_valid_goal(goal: Goal) -> Bool {
   0.0 <= goal.cv < F64.infinity()
     and 0.0 < goal.response_rate <= 1.0
-    and goal.max_bands >= 1
+    and 1 <= goal.max_bands <= 128
     and goal.min_draws >= 1
     and 0.0 < goal.silence_risk < 1.0
 }

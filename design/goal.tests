@@ -42,6 +42,14 @@ test "sizes without a total are refused" {
   expect "{InvalidInput.negative_size(1)}" == "unit 1 has a negative size"
 }
 
+test "max_bands is checked after the sizes, cv and response_rate, and before the rest" {
+  goal = Goal { cv: 0.1, max_bands: each(0, 129), min_draws: 0, silence_risk: 0.0 }
+  expect Rules.of([0], goal) fails :all_sizes_zero
+  expect Rules.of([1], Goal { ..goal, cv: -1.0 }) fails :cv
+  expect Rules.of([1], Goal { ..goal, response_rate: 0.0 }) fails :response_rate
+  expect Rules.of([1], goal) fails :max_bands
+}
+
 test "each part of a goal is checked" {
   expect Rules.of([1], Goal { cv: each(-0.1, F64.nan(), F64.infinity()) }) fails :cv
   expect Rules.of([1], Goal { cv: 0.1, max_bands: 0 }) fails :max_bands

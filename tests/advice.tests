@@ -95,3 +95,26 @@ test "more bands aren't suggested once there are 128" {
   expect most.sufficient_response_rate == 1.0 and most.best_band_count == 128
   expect "{most}".ends_with("raise the response rate to 1")
 }
+
+test "nothing that a refusal suggests is invalid input" {
+  sizes = List.filled_by(260, unit => unit + 1)
+  goal = Goal {
+    cv: 0.0,
+    response_rate: each(5e-324, 0.9, 0.9999999999999999),
+    max_bands: each(1, 2, 126, 127, 128, 129),
+  }
+
+  why = (refusal(sizes, goal) catch strata.InvalidInput(_) { return }) else panic("it's refused")
+  suggestions = [
+    Goal { ..goal, cv: why.best_cv },
+    Goal { ..goal, cv: number_after("{why}", "every unit gives ") },
+    Goal { ..goal, response_rate: why.sufficient_response_rate },
+    Goal { ..goal, response_rate: number_after("{why}", "response rate to ") },
+    Goal { ..goal, max_bands: goal.max_bands + Int("{why}".contains("higher max_bands")) },
+  ]
+
+  // Whether a goal is valid doesn't depend on the sizes, and one unit is quick to plan for.
+  for suggested in suggestions {
+    expect suggested.max_bands <= 128 and strata.plan([1], suggested).total_draws() == 1
+  }
+}
