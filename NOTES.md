@@ -4,7 +4,6 @@
 - **What is the precision target?** It's taken to be the coefficient of variation (CV) of the estimated total, which is its standard error divided by the true total.
 - **How does nonresponse count?** Each band is assumed to get exactly the expected share of answers, from a random part of its sample, and its respondents are weighted up to stand for the whole band. The same rate applies to units that are included for certain. The number of answers really varies, which the target doesn't cover. At 90% response that typically puts the real CV 5% above the prediction, and at worst 28%, so most plans then miss their target. Should it count? Plans would take more draws, more targets would be refused, and `plan.cv` would no longer be the textbook figure.
 - **Unreachable with how many bands?** More bands always help, and the spec gives no number. The caller sets the most that a plan may have, which is 6 by default, and "unreachable" means within that number.
-- **Should there be a limit on `max_bands`?** There's none, but the package is built for up to 128. With a huge one, a refusal's time and memory grow with the square of the population, so 100,000 different sizes would take some 25 GB. And bands past 128 aren't used to save draws: a target that needs 129 takes nearly all of 100,000 units, where 1,000 bands would take 15,000. Refusing a `max_bands` over 128 would end both, but would turn away callers who now get plans.
 - **Should a refusal advise the very least response rate?** Its `sufficient_response_rate` is the least at which the bands that came closest would meet the target. A higher rate also allows smaller bands, so less may do. On skewed sizes the advice was typically 1 point too high, but over 5 points in a fifth of refusals, and up to 21. Finding the least would repeat the slowest search a few times.
 - **May a giant have a band to itself when it might not answer?** No. The usual formula gives such a band no error, though nobody could stand in for it. A band has to be large enough that it will very likely get an answer, and "unreachable" counts only such bands.
 - **May a size have a fraction?** No. Sizes are whole numbers, so that the target can be checked exactly. Scaling them all, as from hectares to square metres, changes nothing else.
@@ -18,14 +17,15 @@
 6. The weights don't tilt my total: in each band they add up to the units that it holds.
 7. A plan never takes more draws than a simple random sample would.
 8. Each band is drawn at random, and independently of the others, as the predicted CV supposes.
+9. Nothing that a refusal suggests is then rejected as invalid input.
 
 ## Other rules
 - A size may be 0, but not negative. A list that's empty or all zeros is refused.
 - A `cv` of 0 is allowed, and asks for the exact total.
 - A population that's too small for `silence_risk` becomes one band, which is taken whole.
 - Giants are only taken whole where that saves draws. A plan may have several such bands, or none, and a crowd of equal giants is sampled.
-- A plan only has more than 128 bands if it can't reach the target with fewer, to within a float's rounding, whatever `max_bands` allows.
 - The simple random sample that a plan is compared with has the same response rate and the same fewest draws.
+- A refusal's text suggests a higher `max_bands` just when the closest plan uses them all, and they're under 128.
 - A refusal's text rounds its advice up, to four digits, so that typing in either number gives a plan.
 - Picks come in order of band and then of unit, and the same plan and seed give the same picks.
 - A unit that's listed twice among the answers counts once.

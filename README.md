@@ -38,7 +38,7 @@ demo/main.stet is a longer example, with 5,000 firms.
 |-|-|-|
 | `cv` | | The most that the total's standard error may be, as a share of the total. For ±4% at 95% confidence, ask for 0.04 / 1.96. |
 | `response_rate` | 1.0 | The share of the units drawn that you expect to answer. |
-| `max_bands` | 6 | The most bands, including those that are taken whole. The search for few draws only uses up to 128. |
+| `max_bands` | 6 | The most bands, including those that are taken whole. It has to be from 1 to 128. |
 | `min_draws` | 2 | The fewest draws in a band that isn't taken whole. |
 | `silence_risk` | 0.01 | The greatest chance that a band may have of getting no answer. It sets the fewest units and draws in a band, which is 3 at 80% response and 7 at 50%. |
 
@@ -58,7 +58,7 @@ The number of answers also varies by chance, and the prediction leaves that out.
 
 A survey in which any band gets no answer has no estimate. `silence_risk` is for each band, so six bands may run nearly six times that risk.
 
-A million different sizes take about 0.2 s to plan with 6 bands, and 5 s with 128. A target that's unreachable, or nearly so, takes about 0.3 s and 8 MB more for each band that's allowed. So don't use a huge `max_bands` to mean no limit. Time and memory then grow with the square of the population, and a refusal takes 17 s and 1 GB for just 20,000 different sizes.
+A million different sizes take about 0.2 s to plan with 6 bands, and 5 s with 128. A target that's unreachable, or nearly so, takes about 0.3 s and 8 MB more for each band that's allowed.
 
 ## What's proved
 These are claims on `strata.plan`, `plan.draw` and `sample.reweight`, for every input.

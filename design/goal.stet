@@ -2,12 +2,16 @@
 
 import ./fraction { Fraction }
 
+// The highest max_bands that's allowed. A refusal's time and memory grow with the number of bands,
+// and the search for few draws grows with its cube.
+pub const band_limit = 128
+
 pub data Goal {
   // The most that the total's standard error may be, as a share of the total. 0.02 is 2%.
   cv: F64,
   // The share of the units drawn that are expected to answer.
   response_rate: F64 = 1.0,
-  // This counts the bands that are taken whole, too.
+  // This counts the bands that are taken whole, too. It can be from 1 to 128.
   max_bands: Int = 6,
   // The fewest draws in a band that isn't taken whole. It takes two to estimate a variance.
   min_draws: Int = 2,
@@ -33,7 +37,7 @@ pub InvalidInput is Shown {
       :all_sizes_zero => "every size is 0, so there's no total to measure precision against"
       :cv => "cv has to be a finite number that's at least 0"
       :response_rate => "response_rate has to be above 0 and at most 1"
-      :max_bands => "max_bands has to be at least 1"
+      :max_bands => "max_bands has to be from 1 to {band_limit}"
       :min_draws => "min_draws has to be at least 1"
       :silence_risk => "silence_risk has to be above 0 and below 1"
     }
@@ -73,7 +77,7 @@ pub fn Rules.of(sizes: [Int], goal: Goal) -> Rules fails InvalidInput {
   if sizes.all(size => size == 0) { fail :all_sizes_zero }
   if not (goal.cv.is_finite() and goal.cv >= 0.0) { fail :cv }
   if not (0.0 < goal.response_rate <= 1.0) { fail :response_rate }
-  if goal.max_bands < 1 { fail :max_bands }
+  if not (1 <= goal.max_bands <= band_limit) { fail :max_bands }
   if goal.min_draws < 1 { fail :min_draws }
   if not (0.0 < goal.silence_risk < 1.0) { fail :silence_risk }
 

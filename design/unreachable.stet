@@ -3,7 +3,7 @@
 import big { Integer }
 import ./band { Band }
 import ./fraction { Fraction }
-import ./goal { Goal, is_valid_goal }
+import ./goal { Goal, band_limit, is_valid_goal }
 import ./precision
 
 pub data Unreachable {
@@ -19,7 +19,7 @@ pub data Unreachable {
 
 pub Unreachable is Shown {
   fn text(self) -> Text {
-    hint = if @best_band_count == @goal.max_bands {
+    hint = if @best_band_count == @goal.max_bands and @goal.max_bands < band_limit {
       ". A higher max_bands may help too"
     } else {
       ""

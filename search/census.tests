@@ -46,7 +46,7 @@ test "a giant that can't stand alone gets the best company" {
 
 test "it stops adding bands once the limit is met" {
   sizes = [1, 2, 3, 101, 102, 103, 901, 902, 903]
-  rules = Rules.of(sizes, Goal { cv: 0.0, response_rate: 0.9, max_bands: Int.max_value() })
+  rules = Rules.of(sizes, Goal { cv: 0.0, response_rate: 0.9, max_bands: 128 })
   frame = Frame.of_sizes(sizes)
   expect find(frame, 1e9, rules).bands.size == 1
 

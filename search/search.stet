@@ -9,10 +9,6 @@ import ./pricing { Costs }
 // How many places to cut are weighed at once. The time for that grows with its square.
 const grid_size = 256
 
-// The work of zooming grows with the cube of the number of bands. So whatever max_bands allows, a
-// design only has more than this many if that's the only way to reach the target.
-const max_searched_bands = 128
-
 // How many partial designs close_gap may queue. That's all of them if there are up to 15 sizes.
 const max_partials = 50_000
 
@@ -22,10 +18,9 @@ pub fn starting_census(frame: Frame, limit: F64, rules: Rules) -> Design {
 
   claim result.fits(frame.sizes, rules)
 
-  // The grid may need more bands than finer cuts would, and too many can't be improved on.
   if frame.size > grid_size {
     quick = census.find(frame.coarsened(grid_size), limit, rules)
-    if quick.variance <= limit and quick.bands.size <= max_searched_bands { return quick }
+    if quick.variance <= limit { return quick }
   }
 
   census.find(frame, limit, rules)
@@ -38,10 +33,7 @@ pub fn fewest_draws(frame: Frame, start: Design, limit: F64, rules: Rules) -> De
   claim if result is some(design) { design.fits(frame.sizes, rules) }
 
   var best = try allocate(start.bands, limit, rules)
-  if best.bands.size > max_searched_bands { return best }
-
-  capped = Rules { ..rules, max_bands: min(rules.max_bands, max_searched_bands) }
-  improve(edit best, frame.coarsened(grid_size), limit, capped)
+  improve(edit best, frame.coarsened(grid_size), limit, rules)
   if frame.size <= grid_size { return best }
 
   // The grid left out some places to cut, so look ever more closely around the cuts that won.
@@ -49,7 +41,7 @@ pub fn fewest_draws(frame: Frame, start: Design, limit: F64, rules: Rules) -> De
   loop {
     decreases 16 * frame.size - zoom
 
-    improve(edit best, grid_around(best, frame, zoom), limit, capped)
+    improve(edit best, grid_around(best, frame, zoom), limit, rules)
     if zoom >= frame.size { return best }
     zoom *= 4
   }

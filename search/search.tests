@@ -66,28 +66,11 @@ test "zooming in saves draws where the coarse grid misses the best cuts" {
   expect searched(frame, limit, rules) is some(draws) and draws < coarse.total_draws()
 }
 
-test "a huge max_bands is only used in full if the target needs it" {
+test "all 128 bands are used where each saves draws" {
   set_time_limit(120s)
   sizes = List.filled_by(600, unit => unit / 4)
   frame = Frame.of_sizes(sizes)
-  for (response_rate, expected) in [(1.0, 128), (0.9, 150)] {
-    rules = Rules.of(sizes, Goal { cv: 0.0, response_rate, max_bands: Int.max_value() })
-    design = fewest_draws(frame, starting_census(frame, 0.0, rules), 0.0, rules)
-    expect design?.bands.size == expected and design?.variance == 0.0
-  }
-}
-
-test "the search only starts from more than 128 bands if no 128 reach the target" (seed: u32) {
-  set_time_limit(120s)
-  var rng = random.new(seed)
-  sizes = skewed_sizes(edit rng, rng.between(450, 700), 0.3 + rng.float())
-  frame = Frame.of_sizes(sizes)
-  rules = Rules.of(sizes, Goal { cv: 0.0, response_rate: 0.9, max_bands: Int.max_value() })
-
-  // The target takes just this many bands.
-  max_bands = rng.between(112, 136)
-  needed = census.find(frame, 0.0, Rules { ..rules, max_bands })
-  start = starting_census(frame, needed.variance, rules)
-  expect start.variance <= needed.variance
-  expect (start.bands.size <= 128) == (needed.bands.size <= 128)
+  rules = Rules.of(sizes, Goal { cv: 0.0, max_bands: 128 })
+  design = fewest_draws(frame, starting_census(frame, 0.0, rules), 0.0, rules)
+  expect design?.bands.size == 128 and design?.variance == 0.0
 }

@@ -153,14 +153,6 @@ test "the draws are the fewest even where each changes the CV by under a billion
   expect_fewest_draws(sizes, Goal { ..goal, cv: (cvs[draws - 1] + cvs[draws]) / 2.0 })
 }
 
-test "allowing more than 128 bands doesn't cost draws where 128 will do" {
-  set_time_limit(120s)
-  sizes = List.filled_by(500, unit => unit * unit)
-  goal = Goal { cv: 0.00011, response_rate: 0.9, max_bands: 128 }
-  plan = strata.plan(sizes, Goal { ..goal, max_bands: 200 })
-  expect plan.total_draws() <= strata.plan(sizes, goal).total_draws() and plan.bands.size <= 128
-}
-
 test "a max_bands over 128 is turned away, whatever the sizes need" {
   sizes = [1, 2, 3, 1000, 1000]
   expect strata.plan(sizes, Goal { cv: 0.01, max_bands: 128 }).total_draws() == 4
@@ -178,7 +170,7 @@ test "populations with nothing to cut" {
 
 test "with full response every target can be met" (sizes: List<u32>, max_bands: u8) {
   all = sizes.map(size => Int(size)) + [1]
-  goal = Goal { cv: each(0.0, 1e-9, 0.03), max_bands: 1 + Int(max_bands) }
+  goal = Goal { cv: each(0.0, 1e-9, 0.03), max_bands: 1 + Int(max_bands) % 128 }
   expect_sound(strata.plan(all, goal), all, goal)
 }
 
@@ -193,7 +185,7 @@ test "extreme sizes and goals get a sound plan or advice that works" {
   goal = Goal {
     cv: each(0.0, 5e-324, 1e-20, 1e-10, 0.1, 1e300),
     response_rate: each(5e-324, 1e-9, 0.8, 0.9999999999999999, 1.0),
-    max_bands: each(1, 3, top),
+    max_bands: each(1, 3, 128),
     min_draws: each(1, 2, top),
   }
 
