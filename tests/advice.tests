@@ -61,18 +61,44 @@ test "a low response rate that's nearly enough is only raised a little" {
   expect "{why}".ends_with("gives 0.3. Accept that CV, or raise the response rate to 0.2")
 }
 
-test "the advised response rate is enough, though smaller bands may need much less" {
-  sizes = [1, 2, 3, 1000, 1000]
-  why = refusal(sizes, Goal { cv: 0.01, response_rate: 0.8 }) else panic("it's out of reach")
-  expect why.best_band_count == 1 and why.sufficient_response_rate > 0.999
-
-  // At 90%, the two giants may have a band to themselves.
-  expect refusal(sizes, Goal { ..why.goal, response_rate: 0.9 }) is none
+fn expect_advice(sizes: [Int], goal: Goal, rate: F64, printed: F64) {
+  why = refusal(sizes, goal) else panic("the target is out of reach")
+  expect (why.sufficient_response_rate - rate).abs() <= 1e-6
+  expect number_after("{why}", "response rate to ") == printed
+  expect refusal(sizes, Goal { ..goal, response_rate: why.sufficient_response_rate }) is none
+  expect refusal(sizes, Goal { ..goal, response_rate: printed }) is none
 }
 
-test "only a full response will do for an exact total" {
-  why = refusal([9, 9, 9, 13], Goal { cv: 0.0, response_rate: each(0.1, 0.9) })
-  expect why?.sufficient_response_rate == 1.0
+test "the advised response rate counts on the smaller bands that it allows" {
+  // At 90%, the two giants may have a band to themselves.
+  sizes = [1, 2, 3, 1000, 1000]
+  goal = Goal { cv: 0.01, response_rate: 0.8 }
+  why = refusal(sizes, goal) else panic("the target is out of reach")
+  expect why.best_band_count == 1
+  expect "{why}".ends_with(
+    "even asking every unit gives 0.3047. Accept that CV, or raise the response rate to 0.9"
+  )
+
+  expect_advice(sizes, goal, 0.9, printed: 0.9)
+  expect_advice(sizes, Goal { ..goal, silence_risk: 0.001 }, 0.968377, printed: 0.9684)
+  expect_advice(sizes, Goal { ..goal, max_bands: 1 }, 0.999731, printed: 0.9998)
+}
+
+test "smaller bands may need a higher response rate than the one that allows them" {
+  sizes = [1, 2, 3, 900, 1100]
+  goal = Goal { cv: 0.03, response_rate: 0.8 }
+  expect_advice(sizes, goal, 0.916982, printed: 0.917)
+  expect refusal(sizes, Goal { ..goal, response_rate: 0.9169 }) is not none
+}
+
+test "a lone giant is advised the response rate at which it may stand alone" {
+  expect_advice([1, 2, 3, 4, 5, 6, 1000], Goal { cv: 0.01, response_rate: 0.989 }, 0.99, 0.99)
+}
+
+test "an exact total takes a full response, unless each size may have its own band" {
+  goal = Goal { cv: 0.0, response_rate: each(0.1, 0.9) }
+  expect_advice([9, 9, 9, 13], goal, 0.99, printed: 0.99)
+  expect refusal([9, 9, 9, 13], Goal { ..goal, max_bands: 1 })?.sufficient_response_rate == 1.0
 }
 
 test "more bands are only suggested if the closest census used all that it could" {
