@@ -40,15 +40,54 @@ test "a reader who types in either printed number gets a plan" (seed: u32) {
   expect why.sufficient_response_rate <= response_rate <= why.sufficient_response_rate * 1.001
 }
 
-test "the advised response rate is just what the closest census needs" (seed: u32) {
-  sizes = model.skewed_sizes(seed, 30, 1.5)
-  goal = demanding_goal(seed, each(0.01, 0.3, 0.6, 0.9))
+// Expects a refusal, whose advice gives a plan and is the least that does. Returns that advice.
+fn expect_least_advice(sizes: [Int], goal: Goal) -> F64 {
   why = refusal(sizes, goal) else panic("the target is out of reach")
-  expect refusal(sizes, Goal { ..goal, response_rate: why.sufficient_response_rate }) is none
+  advised = why.sufficient_response_rate
+  expect refusal(sizes, Goal { ..goal, response_rate: advised }) is none
+  expect refusal(sizes, Goal { ..goal, response_rate: advised * (1.0 - 1e-6) }) is not none
 
-  // The variance of a census is in proportion to the odds against an answer.
-  odds = (1.0 - goal.response_rate) / goal.response_rate * (goal.cv / why.best_cv).powi(2)
-  expect why.sufficient_response_rate.is_near(1.0 / (1.0 + odds), 1e-12)
+  printed = number_after("{why}", "response rate to ")
+  expect refusal(sizes, Goal { ..goal, response_rate: printed }) is none
+  advised
+}
+
+// Expects the model to agree with the advice, for a target that's from 1 to 1,000 times too tight.
+fn expect_model_advice(sizes: [Int], seed: Int, loose: Goal) {
+  var rng = random.stream(seed, 2)
+  goal = Goal { ..loose, cv: model.best_cv(sizes, loose) * (0.001).pow(0.001 + rng.float()) }
+  if goal.cv == 0.0 { return }
+
+  advised = expect_least_advice(sizes, goal)
+  above = min(advised * (1.0 + 1e-8), 1.0)
+  expect model.best_cv(sizes, Goal { ..goal, response_rate: above }) <= goal.cv
+  expect model.best_cv(sizes, Goal { ..goal, response_rate: advised * (1.0 - 1e-8) }) > goal.cv
+}
+
+test "the advised response rate gives a plan, and a millionth less doesn't" (seed: u32) {
+  sizes = model.skewed_sizes(seed, 30, 1.5)
+  _ = expect_least_advice(sizes, demanding_goal(seed, each(0.01, 0.3, 0.6, 0.9)))
+}
+
+test "no bands could meet the target at a lower response rate than is advised" (seed: u32) {
+  count = 2 + seed % 60
+  sizes = each(
+    model.skewed_sizes(seed, count, 1.8),
+    model.clumped_sizes(seed, count),
+    model.far_apart_sizes(seed, 20 + seed % 39),
+  )
+
+  expect_model_advice(sizes, seed, model.varied_goal(seed, 0.0))
+}
+
+test "the advice is the least when there are more sizes than the search's grid holds" {
+  set_time_limit(120s)
+  seed = each(0..8)
+  smooth = List.filled_by(700, unit => unit * unit)
+  sizes = each(model.skewed_sizes(seed, 900, 2.5), model.clumped_sizes(seed, 700), smooth)
+  expect Set.of(sizes).size > 256
+  goal = Goal { cv: 0.0, response_rate: each(0.01, 0.3), max_bands: 2 + seed }
+  expect_model_advice(sizes, seed, goal)
 }
 
 test "a low response rate that's nearly enough is only raised a little" {
