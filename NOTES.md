@@ -4,7 +4,6 @@
 - **What is the precision target?** It's taken to be the coefficient of variation (CV) of the estimated total, which is its standard error divided by the true total.
 - **How does nonresponse count?** Each band is assumed to get exactly the expected share of answers, from a random part of its sample, and its respondents are weighted up to stand for the whole band. The same rate applies to units that are included for certain. The number of answers really varies, which the target doesn't cover. At 90% response that typically puts the real CV 5% above the prediction, and at worst 28%, so most plans then miss their target. Should it count? Plans would take more draws, more targets would be refused, and `plan.cv` would no longer be the textbook figure.
 - **Unreachable with how many bands?** More bands always help, and the spec gives no number. The caller sets the most that a plan may have, which is 6 by default, and "unreachable" means within that number.
-- **Should a refusal advise the very least response rate?** Its `sufficient_response_rate` is the least at which the bands that came closest would meet the target. A higher rate also allows smaller bands, so less may do. On skewed sizes the advice was typically 1 point too high, but over 5 points in a fifth of refusals, and up to 21. Finding the least would repeat the slowest search a few times.
 - **May a giant have a band to itself when it might not answer?** No. The usual formula gives such a band no error, though nobody could stand in for it. A band has to be large enough that it will very likely get an answer, and "unreachable" counts only such bands.
 - **May a size have a fraction?** No. Sizes are whole numbers, so that the target can be checked exactly. Scaling them all, as from hectares to square metres, changes nothing else.
 
@@ -18,6 +17,7 @@
 7. A plan never takes more draws than a simple random sample would.
 8. Each band is drawn at random, and independently of the others, as the predicted CV supposes.
 9. Nothing that a refusal suggests is then rejected as invalid input.
+10. The response rate that a refusal advises gives me a plan, and one that's lower by a millionth of itself doesn't.
 
 ## Other rules
 - A size may be 0, but not negative. A list that's empty or all zeros is refused.

@@ -45,7 +45,7 @@ demo/main.stet is a longer example, with 5,000 firms.
 ## What you get
 | Call | Result |
 |-|-|
-| `plan(sizes, goal)` | A Plan, with `bands`, the predicted `cv`, `total_draws()` and `saving`. It fails with `InvalidInput`, or with `Unreachable`, which has the `best_cv` that you could ask for and a `sufficient_response_rate`. |
+| `plan(sizes, goal)` | A Plan, with `bands`, the predicted `cv`, `total_draws()` and `saving`. It fails with `InvalidInput`, or with `Unreachable`, which has the `best_cv` that you could ask for and a `sufficient_response_rate`, the least at which the same call gives a plan. |
 | `plan.bands[i]` | A Band, with `units`, `sizes`, `draws`, `smallest()`, `largest()`, `weight()` and `is_certain()`. |
 | `plan.saving` | `simple_draws` is what a simple random sample would take, and `draws_saved` is the difference. Both are none if no simple sample can meet the target. `simple_cv` is a simple sample's CV with the plan's number of draws. |
 | `plan.draw(seed)` | A Sample, whose `picks` each have a `unit`, a `band` and a `weight`. Those weights suppose that everyone answers. |

@@ -80,9 +80,14 @@ pub fn Rules.of(sizes: [Int], goal: Goal) -> Rules fails InvalidInput {
   if not (1 <= goal.max_bands <= band_limit) { fail :max_bands }
   if goal.min_draws < 1 { fail :min_draws }
   if not (0.0 < goal.silence_risk < 1.0) { fail :silence_risk }
+  Rules(sizes.size, goal)
+}
+
+pub fn Rules.new(population: Int, goal: Goal) -> Rules {
+  proved require population >= 1 and is_valid_goal(goal)
 
   nonresponse = Fraction.as_written(1.0).plus(Fraction.as_written(-goal.response_rate))
-  min_units = draws_to_hear_back(goal).to_int_clamped(1, sizes.size)
+  min_units = draws_to_hear_back(goal, population)
   Rules {
     response_rate: goal.response_rate,
     nonresponse_rate: nonresponse.to_float(),
@@ -92,10 +97,12 @@ pub fn Rules.of(sizes: [Int], goal: Goal) -> Rules fails InvalidInput {
   }
 }
 
-// Returns the least n for which (1 - response_rate)^n is at most silence_risk.
-fn draws_to_hear_back(goal: Goal) -> F64 {
+// Returns the least n for which (1 - response_rate)^n is at most silence_risk, or else `most`.
+pub fn draws_to_hear_back(goal: Goal, most: Int) -> Int {
+  require most >= 1
+
   // Rounding mustn't add a draw where the two are equal, as 0.1^2 and 0.01 are.
-  (goal.silence_risk.ln() / (-goal.response_rate).log1p() - 1e-9).ceil()
+  (goal.silence_risk.ln() / (-goal.response_rate).log1p() - 1e-9).ceil().to_int_clamped(1, most)
 }
 
 pub fn Rules.fewest_draws(self, units: Int) -> Int { min(@min_draws, units) }

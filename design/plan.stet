@@ -98,7 +98,9 @@ pub fn make(sizes: [Int], goal: Goal) -> Plan fails InvalidInput | Unreachable {
   }
 
   variance = precision.variance(bands, rate)
-  if not precision.meets(variance, goal.cv, total) { fail unreachable.explain(bands, total, goal) }
+  if not precision.meets(variance, goal.cv, total) {
+    fail unreachable.explain(bands, sizes, total, goal, rules)
+  }
 
   draws = draws_in(bands)
   Plan {
@@ -123,7 +125,7 @@ fn search_for_bands(sizes: [Int], total: Integer, goal: Goal, rules: Rules) -> L
   rate = Fraction.of_rate(goal.response_rate)
   limit = precision.allowed_variance(goal.cv, total).to_float()
   frame = Frame.of_sizes(sizes)
-  census = search.starting_census(frame, limit * (1.0 - rounding), rules)
+  census = starting_census(frame, total, goal, rules)
 
   // The generous limit admits a design that hits the target exactly. If it admits one that just
   // misses, the strict limit is safe. If nothing meets that, only the census is left.
@@ -136,6 +138,14 @@ fn search_for_bands(sizes: [Int], total: Integer, goal: Goal, rules: Rules) -> L
   bands_for(census, sizes, rules)
 }
 
+// If this census meets the target there's a plan, since the search falls back on it.
+pub fn starting_census(frame: Frame, total: Integer, goal: Goal, rules: Rules) -> Design {
+  proved require rules.min_units <= frame.sizes.size
+
+  limit = precision.allowed_variance(goal.cv, total).to_float()
+  search.starting_census(frame, limit * (1.0 - rounding), rules)
+}
+
 fn simple_bands(sizes: [Int], draws: Int) -> List<Band> {
   proved require 1 <= draws <= sizes.size
 
@@ -145,7 +155,7 @@ fn simple_bands(sizes: [Int], draws: Int) -> List<Band> {
   [band.of_everyone(sizes, draws)]
 }
 
-fn bands_for(design: Design, sizes: [Int], rules: Rules) -> List<Band> {
+pub fn bands_for(design: Design, sizes: [Int], rules: Rules) -> List<Band> {
   proved require design.fits(sizes, rules)
 
   claim divides(result, sizes) and result.size == design.bands.size

@@ -1,9 +1,12 @@
 // Explains why nonresponse puts a target out of reach, and what would bring it back.
 
 import big { Integer }
+import ../search/frame { Frame }
+import ../search/least_rate
 import ./band { Band }
 import ./fraction { Fraction }
-import ./goal { Goal, band_limit, is_valid_goal }
+import ./goal { Goal, Rules, band_limit, draws_to_hear_back, is_valid_input }
+import ./plan { bands_for, starting_census }
 import ./precision
 
 pub data Unreachable {
@@ -12,8 +15,8 @@ pub data Unreachable {
   best_cv: F64,
   // How many bands that takes. If it's the goal's max_bands, then allowing more may do better.
   best_band_count: Int,
-  // The least response rate at which those same bands meet the target. A lower one may do with
-  // others, since a higher rate than the goal's also allows smaller bands.
+  // The least response rate that gives a plan, with the rest of the goal as it is. That plan may
+  // have other bands, since a higher rate allows smaller ones.
   sufficient_response_rate: F64,
 }
 
@@ -32,20 +35,57 @@ pub Unreachable is Shown {
 }
 
 // Takes the bands of the census that came closest.
-pub fn explain(bands: [Band], total: Integer, goal: Goal) -> Unreachable {
-  proved require is_valid_goal(goal)
+pub fn explain(
+  closest: [Band],
+  sizes: [Int],
+  total: Integer,
+  goal: Goal,
+  rules: Rules,
+) -> Unreachable {
+  proved require is_valid_input(sizes, goal) and rules.min_units <= sizes.size
 
-  variance = precision.variance(bands, Fraction.of_rate(goal.response_rate))
-  sufficient_response_rate = precision.least_float(goal.response_rate, 1.0, rate => {
-    precision.meets(precision.variance(bands, Fraction.of_rate(rate)), goal.cv, total)
-  })
-
+  variance = precision.variance(closest, Fraction.of_rate(goal.response_rate))
   Unreachable {
     goal,
     best_cv: precision.cv_of(variance, total),
-    best_band_count: bands.size,
-    sufficient_response_rate,
+    best_band_count: closest.size,
+    sufficient_response_rate: sufficient_rate(sizes, total, goal, rules),
   }
+}
+
+fn sufficient_rate(sizes: [Int], total: Integer, goal: Goal, rules: Rules) -> F64 {
+  proved require is_valid_input(sizes, goal) and rules.min_units <= sizes.size
+
+  frame = Frame.of_sizes(sizes)
+  limit = precision.allowed_variance(goal.cv, total).to_float()
+  best = bands_for(least_rate.find(frame, limit, goal, rules), sizes, rules)
+  var rate = rate_for(best, sizes.size, total, goal)
+
+  // Those bands would do, but where others tie with them in floats, a call at that rate may find
+  // the others and just miss. So this tries what that call would start from.
+  while rate < 1.0 {
+    advised = Goal { ..goal, response_rate: rate }
+    new_rules = Rules(sizes.size, advised)
+    bands = bands_for(starting_census(frame, total, advised, new_rules), sizes, new_rules)
+    if meets_at(rate, bands, total, goal) { break }
+    rate = rate_for(bands, sizes.size, total, advised)
+  }
+
+  rate
+}
+
+// Returns the least rate, from the goal's up, at which these bands are allowed and meet the target.
+fn rate_for(bands: [Band], population: Int, total: Integer, goal: Goal) -> F64 {
+  proved require population >= 1 and 0.0 < goal.response_rate <= 1.0
+
+  precision.least_float(goal.response_rate, 1.0, response_rate => {
+    min_units = draws_to_hear_back(Goal { ..goal, response_rate }, population)
+    bands.all(band => band.units.size >= min_units) and meets_at(response_rate, bands, total, goal)
+  })
+}
+
+fn meets_at(rate: F64, bands: [Band], total: Integer, goal: Goal) -> Bool {
+  precision.meets(precision.variance(bands, Fraction.of_rate(rate)), goal.cv, total)
 }
 
 // Keeps four digits, and rounds up so that a reader who follows the advice gets a plan.

@@ -7,7 +7,7 @@ import ./frame { Frame, are_starts }
 import ./pricing { Costs }
 
 // How many places to cut are weighed at once. The time for that grows with its square.
-const grid_size = 256
+pub const grid_size = 256
 
 // How many partial designs close_gap may queue. That's all of them if there are up to 15 sizes.
 const max_partials = 50_000
@@ -49,7 +49,7 @@ pub fn fewest_draws(frame: Frame, start: Design, limit: F64, rules: Rules) -> De
 
 // Returns a grid with a design's own cuts and some on either side of each. Their spacing is the
 // width of the narrower band beside that cut, divided by zoom.
-fn grid_around(design: Design, frame: Frame, zoom: Int) -> Frame {
+pub fn grid_around(design: Design, frame: Frame, zoom: Int) -> Frame {
   proved require zoom >= 1
 
   claim result.sizes == frame.sizes

@@ -14,10 +14,17 @@ fn main() {
   if (estimate / F64(sizes.sum()) - 1.0).abs() > 0.04 { panic("the estimate is 4 CVs out") }
 
   // A refusal is the slow case, since it has to rule out every cut.
-  _ = strata.plan(sizes, Goal { cv: 0.0001, response_rate: 0.9 }) catch strata.Unreachable(why) {
-    Console.print("{why}")
-    return
-  }
+  Console.print("{refusal(sizes, Goal { cv: 0.0001, response_rate: 0.9 })}")
 
+  // At 1% response a band needs 459 units, so the advice has that many smallest bands to choose
+  // from.
+  why = refusal(sizes, Goal { cv: 0.01, response_rate: 0.01 })
+  Console.print("{why}")
+  _ = strata.plan(sizes, Goal { ..why.goal, response_rate: why.sufficient_response_rate })
+  _ = refusal(sizes, Goal { ..why.goal, response_rate: why.sufficient_response_rate * 0.999999 })
+}
+
+fn refusal(sizes: [Int], goal: Goal) -> strata.Unreachable {
+  _ = strata.plan(sizes, goal) catch strata.Unreachable(why) { return why }
   panic("that target should be out of reach")
 }

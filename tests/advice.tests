@@ -90,6 +90,18 @@ test "the advice is the least when there are more sizes than the search's grid h
   expect_model_advice(sizes, seed, goal)
 }
 
+test "the advice works where floats can't tell which of two cuts is better" {
+  // The cuts on either side of the middle unit differ only by these few added to each size.
+  (extras, cv) = each(
+    ([0, 2, 14, 8, 8, 0, 5, 4, 6], 0.138),
+    ([0, 0, 12, 3, 7, 12, 0, 0, 0], 0.162),
+    ([14, 0, 0, 3, 8, 0, 0, 7, 4], 0.18),
+  )
+
+  sizes = List.filled_by(9, unit => unit * (10).pow(16) + extras[unit])
+  _ = expect_least_advice(sizes, Goal { cv, response_rate: 0.3, max_bands: 2, silence_risk: 0.25 })
+}
+
 test "a low response rate that's nearly enough is only raised a little" {
   // S² is 4 and the total is 40, so a census has a CV of √((1 - r) / r) / 10.
   sizes = [9, 9, 9, 13]

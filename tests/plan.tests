@@ -119,7 +119,7 @@ test "a refusal says what's wrong and what to do" {
   why = refusal(farms, Goal { cv: 0.05, response_rate: 0.8 }) else panic("it's out of reach")
   expect "{why}"
     == "nonresponse makes a CV of 0.05 unreachable: at a response rate of 0.8, even "
-      + "asking every unit gives 0.3131. Accept that CV, or raise the response rate to 0.9937"
+      + "asking every unit gives 0.3131. Accept that CV, or raise the response rate to 0.9883"
 
   narrow = refusal(farms, Goal { ..why.goal, max_bands: 1 }) else panic("it's out of reach")
   expect "{narrow}".ends_with(". A higher max_bands may help too")
@@ -189,8 +189,12 @@ test "extreme sizes and goals get a sound plan or advice that works" {
     min_draws: each(1, 2, top),
   }
 
-  reachable = Goal { ..goal, cv: refusal(sizes, goal)?.best_cv else goal.cv }
+  why = refusal(sizes, goal)
+  reachable = Goal { ..goal, cv: why?.best_cv else goal.cv }
   expect_sound(strata.plan(sizes, reachable), sizes, reachable)
+
+  raised = Goal { ..goal, response_rate: why?.sufficient_response_rate else goal.response_rate }
+  expect_sound(strata.plan(sizes, raised), sizes, raised)
 }
 
 expect strata.plan([], Goal { cv: 0.1 }) fails InvalidInput.no_units
