@@ -5,7 +5,7 @@ import ../search/frame { Frame }
 import ../search/least_rate
 import ./band { Band }
 import ./fraction { Fraction }
-import ./goal { Goal, Rules, band_limit, draws_to_hear_back, is_valid_input }
+import ./goal { Goal, Rules, band_limit, is_valid_input }
 import ./plan { bands_for, starting_census }
 import ./precision
 
@@ -58,8 +58,9 @@ fn sufficient_rate(sizes: [Int], total: Integer, goal: Goal, rules: Rules) -> F6
 
   frame = Frame.of_sizes(sizes)
   limit = precision.allowed_variance(goal.cv, total).to_float()
-  best = bands_for(least_rate.find(frame, limit, goal, rules), sizes, rules)
-  var rate = rate_for(best, sizes.size, total, goal)
+  best = least_rate.find(frame, limit, goal, rules)
+  allowed = least_rate.rate_for_bands(best, goal, rules)
+  var rate = rate_to_meet(bands_for(best, sizes, rules), allowed, total, goal)
 
   // Those bands would do, but where others tie with them in floats, a call at that rate may find
   // the others and just miss. So this tries what that call would start from.
@@ -68,20 +69,17 @@ fn sufficient_rate(sizes: [Int], total: Integer, goal: Goal, rules: Rules) -> F6
     new_rules = Rules(sizes.size, advised)
     bands = bands_for(starting_census(frame, total, advised, new_rules), sizes, new_rules)
     if meets_at(rate, bands, total, goal) { break }
-    rate = rate_for(bands, sizes.size, total, advised)
+    rate = rate_to_meet(bands, rate, total, goal)
   }
 
   rate
 }
 
-// Returns the least rate, from the goal's up, at which these bands are allowed and meet the target.
-fn rate_for(bands: [Band], population: Int, total: Integer, goal: Goal) -> F64 {
-  proved require population >= 1 and 0.0 < goal.response_rate <= 1.0
+// Returns the least rate, from `lowest` up, at which these bands meet the target.
+fn rate_to_meet(bands: [Band], lowest: F64, total: Integer, goal: Goal) -> F64 {
+  proved require 0.0 < lowest <= 1.0
 
-  precision.least_float(goal.response_rate, 1.0, response_rate => {
-    min_units = draws_to_hear_back(Goal { ..goal, response_rate }, population)
-    bands.all(band => band.units.size >= min_units) and meets_at(response_rate, bands, total, goal)
-  })
+  precision.least_float(lowest, 1.0, rate => meets_at(rate, bands, total, goal))
 }
 
 fn meets_at(rate: F64, bands: [Band], total: Integer, goal: Goal) -> Bool {

@@ -76,11 +76,15 @@ fn improve(edit best: Design, grid: Frame, limit: F64, goal: Goal, rules: Rules)
   }
 }
 
-// Returns the least rate at which a census meets the limit, and its smallest band is allowed.
 fn rate_for(design: Design, limit: F64, goal: Goal, rules: Rules) -> F64 {
+  max(rate_for_bands(design, goal, rules), rate_for_variance(design, limit))
+}
+
+// Returns the least rate that allows a design's smallest band, or the goal's if that's higher.
+pub fn rate_for_bands(design: Design, goal: Goal, rules: Rules) -> F64 {
   smallest = design.bands.map(band => band.units).min() else never
-  allowed = least_float(0.0, 1.0, rate => min_units_at(rate, goal, rules) <= smallest)
-  max(allowed, rate_for_variance(design, limit))
+  least = least_float(0.0, 1.0, rate => min_units_at(rate, goal, rules) <= smallest)
+  max(least, goal.response_rate)
 }
 
 // Returns the rate r at which a census's variance, (1 - r) / r times its spreads, is the limit.
