@@ -54,6 +54,22 @@ pub fn plan(sizes: [Int], goal: Goal) -> Plan fails InvalidInput | Unreachable {
     written(goal.response_rate).top != written(goal.response_rate).bottom
   }
 
+  // These two give advice_gives_a_plan, below.
+  claim if planning.census_meets(sizes, goal) { succeeds }
+  claim if fails Unreachable(why) {
+    unreachable.is_sufficient(why.sufficient_response_rate, sizes, goal)
+  }
+
   proof saving.full_response_is_exact(sizes, goal)
   planning.make(sizes, goal)
+}
+
+// The response rate that a refusal advises is valid input, and gives a plan. If it's 1.0, that
+// follows from plan's claim about full response.
+pub proof fn advice_gives_a_plan(sizes: [Int], goal: Goal) {
+  claim if plan(sizes, goal) fails Unreachable(why) {
+    advised = Goal { ..goal, response_rate: why.sufficient_response_rate }
+    is_valid_input(sizes, advised)
+      and if plan(sizes, advised) fails _ { advised.response_rate == 1.0 }
+  }
 }

@@ -12,7 +12,7 @@ import ./precision
 import ./promises { divides, keeps_to_limits, meets_target, reports_its_cv, reports_its_saving }
 import ./sample { Sample, are_disjoint, follows, has_no_unit_twice, is_weighted }
 import ./saving { Saving, simple_meets }
-import ./unreachable { Unreachable }
+import ./unreachable { Unreachable, is_sufficient }
 
 // The search's variances are floats, and are well within this share of the exact ones.
 const rounding = 1e-12
@@ -84,6 +84,9 @@ pub fn make(sizes: [Int], goal: Goal) -> Plan fails InvalidInput | Unreachable {
     }
   }
 
+  claim if census_meets(sizes, goal) { succeeds }
+  claim if fails Unreachable(why) { is_sufficient(why.sufficient_response_rate, sizes, goal) }
+
   rules = Rules.of(sizes, goal)
   total = band.total(sizes)
   rate = Fraction.of_rate(goal.response_rate)
@@ -95,6 +98,7 @@ pub fn make(sizes: [Int], goal: Goal) -> Plan fails InvalidInput | Unreachable {
   simple_draws = saving.simple_draws(everyone, goal, rules)
   if simple_draws is some(simple) and (not is_met or simple < draws_in(bands)) {
     bands = simple_bands(sizes, simple)
+    prove meets_target(bands, sizes, goal)
   }
 
   variance = precision.variance(bands, rate)
@@ -118,9 +122,12 @@ pub fn make(sizes: [Int], goal: Goal) -> Plan fails InvalidInput | Unreachable {
 fn search_for_bands(sizes: [Int], total: Integer, goal: Goal, rules: Rules) -> List<Band> {
   proved require is_valid_input(sizes, goal) and rules.min_units <= sizes.size
   proved require rules.max_bands == goal.max_bands and rules.min_draws >= goal.min_draws
+  proved require identical(total, band.total(sizes))
+  proved require if Rules(sizes.size, goal) returns usual { identical(rules, usual) }
 
   claim divides(result, sizes) and keeps_to_limits(result, goal)
   claim result.sum(band => band.draws) <= sizes.size
+  claim if census_meets(sizes, goal) { meets_target(result, sizes, goal) }
 
   rate = Fraction.of_rate(goal.response_rate)
   limit = precision.allowed_variance(goal.cv, total).to_float()
@@ -138,8 +145,26 @@ fn search_for_bands(sizes: [Int], total: Integer, goal: Goal, rules: Rules) -> L
   bands_for(census, sizes, rules)
 }
 
-// If this census meets the target there's a plan, since the search falls back on it.
-pub fn starting_census(frame: Frame, total: Integer, goal: Goal, rules: Rules) -> Design {
+// Returns the bands of the census that the search starts from. It falls back on them, so if they
+// meet the target, there's a plan.
+pub fn census_bands(sizes: [Int], goal: Goal) -> List<Band> {
+  proved require is_valid_input(sizes, goal)
+
+  rules = Rules(sizes.size, goal)
+  bands_for(starting_census(Frame.of_sizes(sizes), band.total(sizes), goal, rules), sizes, rules)
+}
+
+pub spec fn census_meets(sizes: [Int], goal: Goal) -> Bool {
+  opaque
+
+  claim if result { is_valid_input(sizes, goal) }
+
+  is_valid_input(sizes, goal)
+    and census_bands(sizes, goal) returns _
+    and meets_target(census_bands(sizes, goal), sizes, goal)
+}
+
+fn starting_census(frame: Frame, total: Integer, goal: Goal, rules: Rules) -> Design {
   proved require rules.min_units <= frame.sizes.size
 
   limit = precision.allowed_variance(goal.cv, total).to_float()

@@ -6,7 +6,7 @@ import ../search/least_rate
 import ./band { Band }
 import ./fraction { Fraction }
 import ./goal { Goal, Rules, band_limit, is_valid_input }
-import ./plan { bands_for, starting_census }
+import ./plan { bands_for, census_bands, census_meets }
 import ./precision
 
 pub data Unreachable {
@@ -34,6 +34,12 @@ pub Unreachable is Shown {
   }
 }
 
+// Says that a rate is valid, and is either full response or one at which a census meets the target.
+pub spec fn is_sufficient(response_rate: F64, sizes: [Int], goal: Goal) -> Bool {
+  advised = Goal { ..goal, response_rate }
+  is_valid_input(sizes, advised) and (response_rate == 1.0 or census_meets(sizes, advised))
+}
+
 // Takes the bands of the census that came closest.
 pub fn explain(
   closest: [Band],
@@ -43,6 +49,9 @@ pub fn explain(
   rules: Rules,
 ) -> Unreachable {
   proved require is_valid_input(sizes, goal) and rules.min_units <= sizes.size
+  proved require total.value() == sizes.sum()
+
+  claim is_sufficient(result.sufficient_response_rate, sizes, goal)
 
   variance = precision.variance(closest, Fraction.of_rate(goal.response_rate))
   Unreachable {
@@ -55,6 +64,9 @@ pub fn explain(
 
 fn sufficient_rate(sizes: [Int], total: Integer, goal: Goal, rules: Rules) -> F64 {
   proved require is_valid_input(sizes, goal) and rules.min_units <= sizes.size
+  proved require total.value() == sizes.sum()
+
+  claim is_sufficient(result, sizes, goal)
 
   frame = Frame.of_sizes(sizes)
   limit = precision.allowed_variance(goal.cv, total).to_float()
@@ -65,9 +77,7 @@ fn sufficient_rate(sizes: [Int], total: Integer, goal: Goal, rules: Rules) -> F6
   // Those bands would do, but where others tie with them in floats, a call at that rate may find
   // the others and just miss. So this tries what that call would start from.
   while rate < 1.0 {
-    advised = Goal { ..goal, response_rate: rate }
-    new_rules = Rules(sizes.size, advised)
-    bands = bands_for(starting_census(frame, total, advised, new_rules), sizes, new_rules)
+    bands = census_bands(sizes, Goal { ..goal, response_rate: rate })
     if meets_at(rate, bands, total, goal) { break }
     rate = rate_to_meet(bands, rate, total, goal)
   }
