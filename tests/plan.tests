@@ -153,6 +153,15 @@ test "the draws are the fewest even where each changes the CV by under a billion
   expect_fewest_draws(sizes, Goal { ..goal, cv: (cvs[draws - 1] + cvs[draws]) / 2.0 })
 }
 
+// These are too large for the model. Each takes another draw if the search gives up much sooner.
+test "a plan takes few draws where many cuts come close to the best" {
+  squares = List.filled_by(200, unit => (unit + 1) * (unit + 1))
+  expect strata.plan(squares, Goal { cv: 0.05, response_rate: 0.9 }).total_draws() <= 11
+
+  sizes = List.filled_by(80, unit => unit + 1)
+  expect strata.plan(sizes, Goal { cv: 0.002, max_bands: 20 }).total_draws() <= 59
+}
+
 test "a max_bands over 128 is turned away, whatever the sizes need" {
   sizes = [1, 2, 3, 1000, 1000]
   expect strata.plan(sizes, Goal { cv: 0.01, max_bands: 128 }).total_draws() == 4
