@@ -1,17 +1,13 @@
 # Notes
 
 ## Open questions about the spec
-- **What is the precision target?** It's taken to be the coefficient of variation (CV) of the estimated total, which is its standard error divided by the true total.
-- **How does nonresponse count?** Each band is assumed to get exactly the expected share of answers, from a random part of its sample, and its respondents are weighted up to stand for the whole band. The same rate applies to units that are included for certain. The number of answers really varies, which the target doesn't cover. At 90% response that typically puts the real CV 5% above the prediction, and at worst 28%, so most plans then miss their target. Should it count? Plans would take more draws, more targets would be refused, and `plan.cv` would no longer be the textbook figure.
-- **Unreachable with how many bands?** More bands always help, and the spec gives no number. The caller sets the most that a plan may have, which is 6 by default, and "unreachable" means within that number.
-- **May a giant have a band to itself when it might not answer?** No. The usual formula gives such a band no error, though nobody could stand in for it. A band has to be large enough that it will very likely get an answer, and "unreachable" counts only such bands.
-- **May a size have a fraction?** No. Sizes are whole numbers, so that the target can be checked exactly. Scaling them all, as from hectares to square metres, changes nothing else.
+None.
 
 ## Rules that must always hold
 1. Each of my units is in exactly one band, and units of equal size are in the same one.
 2. No band is asked for more units than it holds, or for none.
 3. A plan that I'm given meets my target on the sizes that I supplied, if the expected share of each band answers.
-4. I'm only told that my target is unreachable if nonresponse really makes it so, to within a float's rounding.
+4. I'm only told that my target is unreachable if nonresponse really makes it so, though a refusal may be wrong in a float's last digit.
 5. The sample has just the draws that the plan says, with no unit twice and every certain unit in it.
 6. The weights don't tilt my total: in each band they add up to the units that it holds.
 7. A plan never takes more draws than a simple random sample would.
@@ -20,6 +16,11 @@
 10. The response rate that a refusal advises gives me a plan, and one that's lower by a millionth of itself doesn't.
 
 ## Other rules
+- The precision target is the coefficient of variation (CV) of the estimated total, which is its standard error divided by the true total.
+- The target supposes that just the expected share of each band answers, from a random part of its sample, and that those are weighted up to stand for the whole band. The same rate applies to units that are included for certain. It doesn't cover chance in how many answer.
+- "Unreachable" means within the goal's `max_bands`.
+- A band has to be large enough that it will very likely get an answer, and "unreachable" counts only such bands. So a giant that might not answer can't have a band to itself, since nobody could stand in for it.
+- Sizes are whole numbers, so that the target can be checked exactly. Scaling them all, as from hectares to square metres, changes nothing else.
 - A size may be 0, but not negative. A list that's empty or all zeros is refused.
 - A `cv` of 0 is allowed, and asks for the exact total.
 - A population that's too small for `silence_risk` becomes one band, which is taken whole.
@@ -27,5 +28,6 @@
 - The simple random sample that a plan is compared with has the same response rate and the same fewest draws.
 - A refusal's text suggests a higher `max_bands` just when the closest plan uses them all, and they're under 128.
 - A refusal's text rounds its advice up, to four digits, so that typing in either number gives a plan.
+- The advised rate uses the allowance for rounding in `silence_risk`, so a least rate of 0.9 may be 0.8999999999 in `sufficient_response_rate`. It prints as 0.9.
 - Picks come in order of band and then of unit, and the same plan and seed give the same picks.
 - A unit that's listed twice among the answers counts once.

@@ -58,7 +58,7 @@ The number of answers also varies by chance, and the prediction leaves that out.
 
 A survey in which any band gets no answer has no estimate. `silence_risk` is for each band, so six bands may run nearly six times that risk.
 
-A million different sizes take about 0.2 s to plan with 6 bands, and 5 s with 128. A target that's unreachable, or nearly so, takes about 0.3 s and 8 MB more for each band that's allowed.
+A million different sizes take about 0.2 s to plan with 6 bands, and 5 s with 128. A target that's nearly unreachable takes about 0.3 s and 8 MB more for each band that's allowed. A refusal takes about three times as long as that, to find its advice: 5 s with 6 bands, and two minutes and 1 GB with 128.
 
 ## What's proved
 These are claims on `strata.plan`, `plan.draw` and `sample.reweight`, for every input.
@@ -69,7 +69,8 @@ These are claims on `strata.plan`, `plan.draw` and `sample.reweight`, for every 
 - `plan.cv` is at most the target. It's the CV that the formula above gives, rounded up to a float.
 - If a simple random sample could meet the target, there's a plan, and it takes no more draws. So no target is refused at full response.
 - `simple_draws` is the fewest draws with which a simple sample meets the target, and is none just when there's no such number. `draws_saved` is that less the plan's draws. `simple_cv`, if it's finite, is rounded up from the same formula.
-- `plan` fails with `InvalidInput` just when a size is negative, no size is above 0, or a field of the goal is out of its range.
+- `plan` fails with `InvalidInput` just when a size is negative, no size is above 0, or a field of the goal is out of its range. That includes any `max_bands` over 128.
+- A refusal's `sufficient_response_rate` is valid input, and the same call at that rate gives a plan. That it's the least such rate is only tested.
 
 **A sample**
 - It has exactly the draws that each band asks for, from that band's own units. No unit is in it twice, and every certain unit is in it.
@@ -87,12 +88,14 @@ A project that imports the package proves some of these claims again, the first 
 
 ## What's checked on every call
 - A plan meets its target. The search uses floats, and its answer is then checked in exact fractions. It's proved that no plan skips the check, and that the check is the formula above.
+- A response rate under 1 is only advised once it's been tried, in that same exact check, on the bands that a call at that rate would fall back on.
 - A number that's read as a decimal is finite, and a response rate's decimal is above 0. These are the two calls of `panic`. A goal that breaks either is refused before them.
 
 ## What's only tested
 - A target is only called unreachable if no cuts that the goal allows can meet it, to within a float's rounding. That and `best_cv` are compared with a model that shares no code with the package, on up to 900 units, with sizes up to 2⁵⁸ and every field of the goal varied.
-- A refusal's advice works, both in its fields and as its text prints it.
+- The advised response rate is the least, in that a millionth less is refused. It's compared with that same model.
+- A refusal's `best_cv` gives a plan, as do both numbers that its text prints. The text only suggests a higher `max_bands` if that's allowed.
 - A plan keeps to `silence_risk`, but for an allowance for rounding of a billionth of a draw.
-- A plan has the fewest draws of any, on up to 16 units, where a plain model can try every plan. On large populations the search is bounded, so it may miss the very fewest.
+- A plan has the fewest draws of any, on up to 16 units, where a plain model can try every plan. On large populations the search is bounded, so it may miss the very fewest. Two such plans, of 80 and 200 units, are held to the draws that they take now.
 - Every sample that a plan allows is equally likely, so the bands are drawn independently. Simulated surveys are unbiased, and at full response they're as precise as predicted. Answers that vary by chance add no more than the figures above.
 - The order of the picks, which `InvalidInput` is reported, and a Band's `smallest()`, `largest()` and `is_certain()`.
