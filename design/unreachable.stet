@@ -75,7 +75,8 @@ fn sufficient_rate(sizes: [Int], total: Integer, goal: Goal, rules: Rules) -> F6
   var rate = rate_to_meet(bands_for(best, sizes, rules), allowed, total, goal)
 
   // Those bands would do, but where others tie with them in floats, a call at that rate may find
-  // the others and just miss. So this tries what that call would start from.
+  // the others and just miss. So this tries what that call would start from. Each miss raises the
+  // rate, and it's rare to have even one.
   while rate < 1.0 {
     bands = census_bands(sizes, Goal { ..goal, response_rate: rate })
     if meets_at(rate, bands, total, goal) { break }

@@ -56,6 +56,7 @@ fn improve(edit best: Design, grid: Frame, limit: F64, goal: Goal, rules: Rules)
   var from = min_units_at(least.nextafter(0.0), goal, rules), to = rules.min_units
   var min_units = from
   while from <= to {
+    invariant from > to or from <= min_units <= to
     decreases to - from
 
     found = census.find(grid, 0.0, Rules { ..rules, min_units })
