@@ -4,9 +4,11 @@
 None.
 
 ## Rules that must always hold
+These hold at any noise.
+
 1. Each of my units is in exactly one band, and units of equal size are in the same one.
 2. No band is asked for more units than it holds, or for none.
-3. A plan that I'm given meets my target on the sizes that I supplied, if the expected share of each band answers.
+3. A plan that I'm given meets my target on the sizes that I supplied, at the noise that I gave, if the expected share of each band answers.
 4. I'm only told that my target is unreachable if nonresponse really makes it so, though a refusal may be wrong in a float's last digit.
 5. The sample has just the draws that the plan says, with no unit twice and every certain unit in it.
 6. The weights don't tilt my total: in each band they add up to the units that it holds.
@@ -14,20 +16,26 @@ None.
 8. Each band is drawn at random, and independently of the others, as the predicted CV supposes.
 9. Nothing that a refusal suggests is then rejected as invalid input.
 10. The response rate that a refusal advises gives me a plan, and one that's lower by a millionth of itself doesn't.
+11. The same plan never gives a lower CV at a higher noise.
+12. A noise that's worked out for me is never rejected as invalid input.
 
 ## Other rules
-- The precision target is the coefficient of variation (CV) of the estimated total, which is its standard error divided by the true total.
+- The precision target is the coefficient of variation (CV) of the estimated total, which is its standard error divided by the total of the sizes.
+- A noise counts as the decimal that it prints as, however small, and a plan that hits the target exactly meets it.
+- A goal's noise is checked after all the other input.
 - The target supposes that just the expected share of each band answers, from a random part of its sample, and that those are weighted up to stand for the whole band. The same rate applies to units that are included for certain. It doesn't cover chance in how many answer.
 - "Unreachable" means within the goal's `max_bands`.
 - A band has to be large enough that it will very likely get an answer, and "unreachable" counts only such bands. So a giant that might not answer can't have a band to itself, since nobody could stand in for it.
 - Sizes are whole numbers, so that the target can be checked exactly. Scaling them all, as from hectares to square metres, changes nothing else.
 - A size may be 0, but not negative. A list that's empty or all zeros is refused.
-- A `cv` of 0 is allowed, and asks for the exact total.
+- A `cv` of 0 is allowed, and asks for the exact total. With any noise, that takes a full response from every unit whose size is above 0.
 - A population that's too small for `silence_risk` becomes one band, which is taken whole.
-- Giants are only taken whole where that saves draws. A plan may have several such bands, or none, and a crowd of equal giants is sampled.
-- The simple random sample that a plan is compared with has the same response rate and the same fewest draws.
-- A refusal's text suggests a higher `max_bands` just when the closest plan uses them all, and they're under 128.
+- Giants are only taken whole where that saves draws. A plan may have several such bands, or none, and a crowd of equal giants is sampled, unless its noise calls for them all.
+- The simple random sample that a plan is compared with has the same response rate, noise and fewest draws.
+- A refusal's text suggests a higher `max_bands` just when the closest plan uses them all, they're under 128, and noise alone doesn't exceed what the target allows.
+- A refusal's text only names the noise if it's above 0.
 - A refusal's text rounds its advice up, to four digits, so that typing in either number gives a plan.
 - The advised rate uses the allowance for rounding in `silence_risk`, so a least rate of 0.9 may be 0.8999999999 in `sufficient_response_rate`. It prints as 0.9.
 - Picks come in order of band and then of unit, and the same plan and seed give the same picks.
 - A unit that's listed twice among the answers counts once.
+- Past figures that are exactly in proportion to their sizes have a noise of exactly 0, if those sizes are under 2⁵³.
