@@ -1,7 +1,7 @@
 // A band of units that's sampled by itself, and the exact variance that it adds to the total.
 
 import big { Integer }
-import ./fraction { Fraction, Ratio }
+import ./fraction { Fraction, Ratio, ratio_product, ratio_sum }
 
 pub type Band {
   // Indexes into the list of sizes that the plan was made for, in order.
@@ -11,21 +11,33 @@ pub type Band {
   // How many of them are drawn.
   pub readonly draws: Int,
   scatter: Integer,
+  squares: Integer,
 } where sizes.size == units.size
   claim 1 <= @draws <= @units.size
-  claim @scatter.value() == scatter_of(@sizes)
+  claim @scatter.value() == scatter_of(@sizes) and @squares.value() == squares_of(@sizes)
+
+// For N sizes, this is N times the mean M of their squares.
+pub spec fn squares_of(sizes: [Int]) -> Int { sizes.sum(size => size * size) }
 
 // For N sizes, this is N (N - 1) times their variance S².
 pub spec fn scatter_of(sizes: [Int]) -> Int {
-  sizes.size * sizes.sum(size => size * size) - sizes.sum() * sizes.sum()
+  sizes.size * squares_of(sizes) - sizes.sum() * sizes.sum()
 }
 
-// This is the textbook N² S² (1 / (n r) - 1 / N), for n draws from N units at response rate r.
-pub spec fn band_variance(sizes: [Int], draws: Int, rate: Ratio) -> Ratio {
-  Ratio {
-    top: scatter_of(sizes) * (sizes.size * rate.bottom - draws * rate.top),
-    bottom: max(sizes.size - 1, 1) * draws * rate.top,
-  }
+// This is N (S² + noise² M).
+pub spec fn spread_of(sizes: [Int], noise: Ratio) -> Ratio {
+  ratio_sum(
+    Ratio { top: scatter_of(sizes), bottom: max(sizes.size - 1, 1) },
+    ratio_product(ratio_product(noise, noise), Ratio { top: squares_of(sizes), bottom: 1 }),
+  )
+}
+
+// This is N² (S² + noise² M) (1 / (n r) - 1 / N), for n draws from N units at response rate r.
+pub spec fn band_variance(sizes: [Int], draws: Int, rate: Ratio, noise: Ratio) -> Ratio {
+  ratio_product(spread_of(sizes, noise), Ratio {
+    top: sizes.size * rate.bottom - draws * rate.top,
+    bottom: draws * rate.top,
+  })
 }
 
 pub fn new(all_sizes: [Int], units: [Int], draws: Int) -> Band {
@@ -36,8 +48,9 @@ pub fn new(all_sizes: [Int], units: [Int], draws: Int) -> Band {
 
   sizes = units.map(unit => all_sizes[unit])
   sum = total(sizes)
-  scatter = sum_of_squares(sizes).mul_int(sizes.size).sub(sum.mul(sum))
-  Band { units, sizes, draws, scatter }
+  squares = sum_of_squares(sizes)
+  scatter = squares.mul_int(sizes.size).sub(sum.mul(sum))
+  Band { units, sizes, draws, scatter, squares }
 }
 
 // Returns a band of the whole population, which is how a simple random sample sees it.
@@ -60,7 +73,7 @@ pub fn total(sizes: [Int]) -> Integer {
 }
 
 fn sum_of_squares(sizes: [Int]) -> Integer {
-  claim result.value() == sizes.sum(size => size * size)
+  claim result.value() == squares_of(sizes)
 
   var sum = Integer.from_int(0)
   for size in sizes { sum = sum.add(Integer.from_i128(i128(size) * size)) }
@@ -79,11 +92,18 @@ pub fn Band.is_certain(self) -> Bool { @draws == @units.size }
 pub fn Band.weight(self) -> F64 { F64(@units.size) / F64(@draws) }
 
 // Returns the variance of the band's estimated total, if it were given this many draws.
-pub fn variance(band: Band, draws: Int, rate: Fraction) -> Fraction {
+pub fn variance(band: Band, draws: Int, rate: Fraction, noise: Fraction) -> Fraction {
   require draws >= 1, rate.top.sign() > 0
 
-  claim result.ratio() == band_variance(band.sizes, draws, rate.ratio())
+  claim result.ratio() == band_variance(band.sizes, draws, rate.ratio(), noise.ratio())
 
   unheard = rate.bottom.mul_int(band.sizes.size).sub(rate.top.mul_int(draws))
-  Fraction(band.scatter.mul(unheard), rate.top.mul_int(max(band.sizes.size - 1, 1)).mul_int(draws))
+  spread(band, noise).times(Fraction(unheard, rate.top.mul_int(draws)))
+}
+
+fn spread(band: Band, noise: Fraction) -> Fraction {
+  claim result.ratio() == spread_of(band.sizes, noise.ratio())
+
+  from_sizes = Fraction(band.scatter, Integer.from_int(max(band.sizes.size - 1, 1)))
+  from_sizes.plus(noise.times(noise).times(Fraction.whole(band.squares)))
 }

@@ -1,6 +1,6 @@
-fn variance_of(sizes: [Int], draws: Int, rate: F64) -> F64 {
+fn variance_of(sizes: [Int], draws: Int, rate: F64, noise: F64 = 0.0) -> F64 {
   band = new(sizes, List.filled_by(sizes.size, unit => unit), draws)
-  variance(band, draws, Fraction.as_written(rate)).to_float()
+  variance(band, draws, Fraction.as_written(rate), Fraction.as_written(noise)).to_float()
 }
 
 test "a band describes the units that it was given" {
@@ -23,6 +23,29 @@ test "the variance is that of the estimates from every possible pair of answers"
   expect variance_of(sizes, 2, 1.0) == expected
   expect variance_of(sizes, 4, 0.5) == expected
   expect variance_of(sizes, 5, 0.4) == expected
+}
+
+test "with noise, it's their average over every way that the measurements may fall" {
+  // Each unit measures half or one and a half times its size, which is a noise of 0.5.
+  sizes = [0, 4, 6, 30, 59]
+  var squared_errors = List<F64>()
+  for ways in 0..32 {
+    measured = List.filled_by(5, unit => F64(sizes[unit]) * (0.5 + F64((ways >> unit) & 1)))
+    for j in 0..5 {
+      for i in 0..j {
+        squared_errors.push((2.5 * (measured[i] + measured[j]) - measured.sum()).powi(2))
+      }
+    }
+  }
+
+  expected = squared_errors.sum() / 320.0
+  expect variance_of(sizes, 2, 1.0, noise: 0.5) == expected
+  expect variance_of(sizes, 4, 0.5, noise: 0.5) == expected
+}
+
+test "a lone unit has only its noise, and only if it may not answer" {
+  expect variance_of([10], 1, 0.8, noise: 0.3) == 2.25
+  expect variance_of([10], 1, 1.0, noise: 0.3) == 0.0
 }
 
 test "there's no variance if everyone answers or all are alike" {

@@ -6,6 +6,9 @@ import ./fraction { Fraction }
 // and the search for few draws grows with its cube.
 pub const band_limit = 128
 
+// The highest noise that's allowed.
+pub const noise_limit = 100.0
+
 pub data Goal {
   // The most that the total's standard error may be, as a share of the total. 0.02 is 2%.
   cv: F64,
@@ -17,6 +20,9 @@ pub data Goal {
   min_draws: Int = 2,
   // The greatest chance that a band may have of getting no answer at all.
   silence_risk: F64 = 0.01,
+  // How far what's measured strays from being proportional to size: its standard deviation, as a
+  // share of what's expected for that unit. It can be from 0 to 100, and 0.3 is 30%.
+  noise: F64 = 0.0,
 }
 
 pub type InvalidInput =
@@ -28,6 +34,7 @@ pub type InvalidInput =
   | max_bands
   | min_draws
   | silence_risk
+  | noise
 
 pub InvalidInput is Shown {
   fn text(self) -> Text {
@@ -40,6 +47,7 @@ pub InvalidInput is Shown {
       :max_bands => "max_bands has to be from 1 to {band_limit}"
       :min_draws => "min_draws has to be at least 1"
       :silence_risk => "silence_risk has to be above 0 and below 1"
+      :noise => "noise has to be from 0 to {noise_limit}"
     }
   }
 }
@@ -54,6 +62,15 @@ pub spec fn is_valid_goal(goal: Goal) -> Bool {
     and 1 <= goal.max_bands <= 128
     and goal.min_draws >= 1
     and 0.0 < goal.silence_risk < 1.0
+    and is_valid_noise(goal.noise)
+}
+
+pub spec fn is_valid_noise(noise: F64) -> Bool { 0.0 <= noise <= 100.0 }
+
+pub fn check_noise(noise: F64) fails InvalidInput {
+  claim succeeds == is_valid_noise(noise)
+
+  if not (0.0 <= noise <= noise_limit) { fail :noise }
 }
 
 // A goal as it applies to one population.
@@ -61,6 +78,7 @@ pub data Rules {
   response_rate: F64,
   // This is 1 - response_rate, without the digits that a float's subtraction would lose.
   nonresponse_rate: F64,
+  noise: F64,
   max_bands: Int,
   // The fewest units that a band may hold. The whole population is always enough.
   min_units: Int,
@@ -80,6 +98,7 @@ pub fn Rules.of(sizes: [Int], goal: Goal) -> Rules fails InvalidInput {
   if not (1 <= goal.max_bands <= band_limit) { fail :max_bands }
   if goal.min_draws < 1 { fail :min_draws }
   if not (0.0 < goal.silence_risk < 1.0) { fail :silence_risk }
+  check_noise(goal.noise)
   Rules(sizes.size, goal)
 }
 
@@ -91,6 +110,7 @@ pub fn Rules.new(population: Int, goal: Goal) -> Rules {
   Rules {
     response_rate: goal.response_rate,
     nonresponse_rate: nonresponse.to_float(),
+    noise: goal.noise,
     max_bands: goal.max_bands,
     min_units,
     min_draws: max(goal.min_draws, min_units),

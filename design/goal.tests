@@ -18,8 +18,14 @@ test "a tiny rate of nonresponse keeps its digits" {
 }
 
 test "the defaults are those that the README gives" {
-  expect Goal { cv: 0.1 }
-    == Goal { cv: 0.1, response_rate: 1.0, max_bands: 6, min_draws: 2, silence_risk: 0.01 }
+  expect Goal { cv: 0.1 } == Goal {
+    cv: 0.1,
+    response_rate: 1.0,
+    max_bands: 6,
+    min_draws: 2,
+    silence_risk: 0.01,
+    noise: 0.0,
+  }
 }
 
 test "a population that's smaller than that can still be one band" {

@@ -90,8 +90,9 @@ pub fn make(sizes: [Int], goal: Goal) -> Plan fails InvalidInput | Unreachable {
   rules = Rules.of(sizes, goal)
   total = band.total(sizes)
   rate = Fraction.of_rate(goal.response_rate)
+  noise = Fraction.as_written(goal.noise)
   var bands = search_for_bands(sizes, total, goal, rules)
-  is_met = precision.meets(precision.variance(bands, rate), goal.cv, total)
+  is_met = precision.meets(precision.variance(bands, rate, noise), goal.cv, total)
 
   // The search weighs a single band too, but rounding could have made it pass that over.
   everyone = band.of_everyone(sizes, 1)
@@ -101,7 +102,7 @@ pub fn make(sizes: [Int], goal: Goal) -> Plan fails InvalidInput | Unreachable {
     prove meets_target(bands, sizes, goal)
   }
 
-  variance = precision.variance(bands, rate)
+  variance = precision.variance(bands, rate, noise)
   if not precision.meets(variance, goal.cv, total) {
     fail unreachable.explain(bands, sizes, total, goal, rules)
   }
@@ -130,6 +131,7 @@ fn search_for_bands(sizes: [Int], total: Integer, goal: Goal, rules: Rules) -> L
   claim if census_meets(sizes, goal) { meets_target(result, sizes, goal) }
 
   rate = Fraction.of_rate(goal.response_rate)
+  noise = Fraction.as_written(goal.noise)
   limit = precision.allowed_variance(goal.cv, total).to_float()
   frame = Frame.of_sizes(sizes)
   census = starting_census(frame, total, goal, rules)
@@ -139,7 +141,7 @@ fn search_for_bands(sizes: [Int], total: Integer, goal: Goal, rules: Rules) -> L
   for margin in [rounding, -rounding] {
     design = search.fewest_draws(frame, census, limit * (1.0 + margin), rules) else break
     bands = bands_for(design, sizes, rules)
-    if precision.meets(precision.variance(bands, rate), goal.cv, total) { return bands }
+    if precision.meets(precision.variance(bands, rate, noise), goal.cv, total) { return bands }
   }
 
   bands_for(census, sizes, rules)

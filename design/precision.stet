@@ -5,11 +5,11 @@ import ./band { Band, band_variance }
 import ./fraction { Fraction, Ratio, ratio_is_at_most, ratio_product, ratio_sum, written }
 
 // Bands are drawn separately, so their variances add up.
-pub spec fn total_variance(bands: [Band], rate: Ratio) -> Ratio {
+pub spec fn total_variance(bands: [Band], rate: Ratio, noise: Ratio) -> Ratio {
   last = bands.last() else return Ratio { top: 0, bottom: 1 }
   ratio_sum(
-    total_variance(bands[..bands.size - 1], rate),
-    band_variance(last.sizes, last.draws, rate),
+    total_variance(bands[..bands.size - 1], rate, noise),
+    band_variance(last.sizes, last.draws, rate, noise),
   )
 }
 
@@ -19,16 +19,16 @@ pub spec fn is_within(variance: Ratio, cv: Ratio, total: Int) -> Bool {
   ratio_is_at_most(variance, ratio_product(error, error))
 }
 
-pub fn variance(bands: [Band], rate: Fraction) -> Fraction {
+pub fn variance(bands: [Band], rate: Fraction, noise: Fraction) -> Fraction {
   require rate.top.sign() > 0
 
-  claim result.ratio() == total_variance(bands, rate.ratio())
+  claim result.ratio() == total_variance(bands, rate.ratio(), noise.ratio())
 
   var sum = Fraction.whole(Integer.from_int(0))
   for at, next in bands {
-    invariant sum.ratio() == total_variance(bands[..at], rate.ratio())
+    invariant sum.ratio() == total_variance(bands[..at], rate.ratio(), noise.ratio())
 
-    sum = sum.plus(band.variance(next, next.draws, rate))
+    sum = sum.plus(band.variance(next, next.draws, rate, noise))
   }
 
   sum

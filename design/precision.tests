@@ -5,10 +5,17 @@ fn two_bands(upper_draws: Int) -> List<Band> {
   [band.new(sizes, [0, 1, 2], 1), band.new(sizes, [3, 4], upper_draws)]
 }
 
+fn variance_of(bands: [Band], rate: F64, noise: F64 = 0.0) -> F64 {
+  variance(bands, Fraction.as_written(rate), Fraction.as_written(noise)).to_float()
+}
+
 test "the bands' variances add up" {
-  expect variance(two_bands(1), Fraction.as_written(1.0)).to_float() == 106.0
-  expect variance(two_bands(2), Fraction.as_written(1.0)).to_float() == 6.0
-  expect variance(two_bands(2), Fraction.as_written(0.5)).to_float() == 115.0
+  expect variance_of(two_bands(1), 1.0) == 106.0
+  expect variance_of(two_bands(2), 1.0) == 6.0
+  expect variance_of(two_bands(2), 0.5) == 115.0
+
+  // The squared sizes come to 14 and 4468, so noise adds (14 * 2 + 4468) / 4.
+  expect variance_of(two_bands(1), 1.0, noise: 0.5) == 106.0 + 1124.0
 }
 
 test "a target that's hit exactly is met, and the next float below it isn't" {

@@ -1,12 +1,12 @@
 // What the claims on strata.plan mean. None of this runs.
 
-import ./band { Band, band_variance }
-import ./fraction { written }
+import ./band { Band }
+import ./fraction { Ratio, written }
 import ./goal { Goal, Rules }
 import ./partition { is_set_of_units }
 import ./plan { Plan }
 import ./precision { is_cv_of, is_within, total_variance }
-import ./saving { Saving, is_least_simple }
+import ./saving { Saving, is_least_simple, simple_variance }
 
 // Says that the bands hold just these units with their sizes, that each unit is in exactly one, and
 // that all of a band's sizes are below all of the next one's. So equal sizes share a band.
@@ -35,24 +35,28 @@ pub spec fn keeps_to_limits(bands: [Band], goal: Goal) -> Bool {
   }
 }
 
+// The bands' variance at the goal's response rate and noise.
+pub spec fn variance_for(bands: [Band], goal: Goal) -> Ratio {
+  total_variance(bands, written(goal.response_rate), written(goal.noise))
+}
+
 // Says that the bands' exact CV, by the textbook formula, is at most the goal's.
 pub spec fn meets_target(bands: [Band], sizes: [Int], goal: Goal) -> Bool {
-  is_within(total_variance(bands, written(goal.response_rate)), written(goal.cv), sizes.sum())
+  is_within(variance_for(bands, goal), written(goal.cv), sizes.sum())
 }
 
 // Says that plan.cv is the tightest target that the plan meets, and is no more than the goal's.
 pub spec fn reports_its_cv(plan: Plan, sizes: [Int], goal: Goal) -> Bool {
-  plan.cv <= goal.cv
-    and is_cv_of(total_variance(plan.bands, written(goal.response_rate)), plan.cv, sizes.sum())
+  plan.cv <= goal.cv and is_cv_of(variance_for(plan.bands, goal), plan.cv, sizes.sum())
 }
 
 // Says that each part of plan.saving is what its comment says.
 pub spec fn reports_its_saving(plan: Plan, sizes: [Int], goal: Goal, rules: Rules) -> Bool {
   Saving { simple_draws, draws_saved, simple_cv } = plan.saving
   draws = plan.bands.sum(band => band.draws)
-  simple_variance = band_variance(sizes, draws, written(goal.response_rate))
   is_least_simple(simple_draws, sizes, goal, rules)
-    and (not simple_cv.is_finite() or is_cv_of(simple_variance, simple_cv, sizes.sum()))
+    and (not simple_cv.is_finite()
+      or is_cv_of(simple_variance(sizes, draws, goal), simple_cv, sizes.sum()))
     and match simple_draws {
       some(simple) => draws_saved is some(saved) and saved >= 0 and saved == simple - draws
       none => draws_saved is none

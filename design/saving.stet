@@ -2,8 +2,8 @@
 
 part saving_lemmas
 
-import ./band { Band, band_variance, scatter_of }
-import ./fraction { Fraction, written }
+import ./band { Band, band_variance, scatter_of, squares_of }
+import ./fraction { Fraction, Ratio, written }
 import ./goal { Goal, Rules }
 import ./precision { is_cv_of, is_within }
 
@@ -17,9 +17,13 @@ pub data Saving {
   simple_cv: F64,
 }
 
+pub spec fn simple_variance(sizes: [Int], draws: Int, goal: Goal) -> Ratio {
+  band_variance(sizes, draws, written(goal.response_rate), written(goal.noise))
+}
+
 // Says that a simple random sample with this many draws meets the target.
 pub spec fn simple_meets(sizes: [Int], draws: Int, goal: Goal) -> Bool {
-  is_within(band_variance(sizes, draws, written(goal.response_rate)), written(goal.cv), sizes.sum())
+  is_within(simple_variance(sizes, draws, goal), written(goal.cv), sizes.sum())
 }
 
 // Says that a simple sample of an allowed size meets the target just if it has `least` draws or
@@ -38,9 +42,10 @@ pub fn simple_draws(everyone: Band, goal: Goal, rules: Rules) -> Int? {
 
   units = everyone.units.size
   rate = Fraction.of_rate(goal.response_rate)
+  noise = Fraction.as_written(goal.noise)
   total = band.total(everyone.sizes)
   draws = precision.least_int(rules.fewest_draws(units), units + 1, draws => {
-    draws >= 1 and precision.meets(band.variance(everyone, draws, rate), goal.cv, total)
+    draws >= 1 and precision.meets(band.variance(everyone, draws, rate, noise), goal.cv, total)
   })
 
   // The bisection ends between a number that misses the target and one that meets it.
@@ -54,12 +59,9 @@ pub fn simple_cv(everyone: Band, draws: Int, goal: Goal) -> F64 {
   proved require draws >= 1
 
   claim not result.is_finite()
-    or is_cv_of(
-      band_variance(everyone.sizes, draws, written(goal.response_rate)),
-      result,
-      everyone.sizes.sum(),
-    )
+    or is_cv_of(simple_variance(everyone.sizes, draws, goal), result, everyone.sizes.sum())
 
-  variance = band.variance(everyone, draws, Fraction.of_rate(goal.response_rate))
+  rate = Fraction.of_rate(goal.response_rate)
+  variance = band.variance(everyone, draws, rate, Fraction.as_written(goal.noise))
   precision.cv_of(variance, band.total(everyone.sizes))
 }

@@ -20,8 +20,8 @@ proof fn adding_draws_keeps_target(sizes: [Int], fewer: Int, more: Int, goal: Go
   claim if simple_meets(sizes, fewer, goal) { simple_meets(sizes, more, goal) }
 
   scatter_is_not_negative(sizes)
-  before = band_variance(sizes, fewer, written(goal.response_rate))
-  after = band_variance(sizes, more, written(goal.response_rate))
+  before = simple_variance(sizes, fewer, goal)
+  after = simple_variance(sizes, more, goal)
 
   // The variance falls, since its top can only shrink and its bottom only grow.
   prove after.top <= before.top
@@ -43,7 +43,7 @@ proof fn scatter_is_not_negative(sizes: [Int]) {
 proof fn distances_are_not_negative(sizes: [Int], from: Int) {
   decreases sizes.size
 
-  claim sizes.sum(size => size * size) - 2 * from * sizes.sum() + sizes.size * from * from >= 0
+  claim squares_of(sizes) - 2 * from * sizes.sum() + sizes.size * from * from >= 0
 
   if sizes.last() is some(last) { distances_are_not_negative(sizes[..sizes.size - 1], from) }
 }

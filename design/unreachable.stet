@@ -53,7 +53,8 @@ pub fn explain(
 
   claim is_sufficient(result.sufficient_response_rate, sizes, goal)
 
-  variance = precision.variance(closest, Fraction.of_rate(goal.response_rate))
+  noise = Fraction.as_written(goal.noise)
+  variance = precision.variance(closest, Fraction.of_rate(goal.response_rate), noise)
   Unreachable {
     goal,
     best_cv: precision.cv_of(variance, total),
@@ -94,7 +95,8 @@ fn rate_to_meet(bands: [Band], lowest: F64, total: Integer, goal: Goal) -> F64 {
 }
 
 fn meets_at(rate: F64, bands: [Band], total: Integer, goal: Goal) -> Bool {
-  precision.meets(precision.variance(bands, Fraction.of_rate(rate)), goal.cv, total)
+  variance = precision.variance(bands, Fraction.of_rate(rate), Fraction.as_written(goal.noise))
+  precision.meets(variance, goal.cv, total)
 }
 
 // Keeps four digits, and rounds up so that a reader who follows the advice gets a plan.

@@ -53,7 +53,7 @@ pub fn Design.at_price(bands: [Group], price: F64, rules: Rules) -> Design {
 }
 
 // Returns the least variance that these bands allow. Each is taken whole, unless its units are
-// alike.
+// sure to measure alike.
 pub fn Design.fullest(bands: [Group], rules: Rules) -> Design {
   proved require are_usable(bands)
 
@@ -90,7 +90,7 @@ pub fn variance(band: Group, draws: Int, rules: Rules) -> F64 {
   require 1 <= draws <= band.units
 
   unheard = F64(band.units - draws) + F64(draws) * rules.nonresponse_rate
-  band.spread() * unheard / (F64(draws) * rules.response_rate)
+  band.noisy_spread(rules.noise) * unheard / (F64(draws) * rules.response_rate)
 }
 
 // Returns the allowed number of draws for which draws + price * variance is least.
@@ -98,7 +98,7 @@ pub fn draws_at(price: F64, band: Group, rules: Rules) -> Int {
   claim min(rules.min_draws, band.units) <= result <= band.units
 
   // One more draw than n removes worth / (n (n + 1)) of cost, and adds 1.
-  worth = price * band.spread() * F64(band.units) / rules.response_rate
+  worth = price * band.noisy_spread(rules.noise) * F64(band.units) / rules.response_rate
   ((worth + 0.25).sqrt() - 0.5).ceil().to_int_clamped(rules.fewest_draws(band.units), band.units)
 }
 

@@ -32,9 +32,15 @@ pub fn Group.join(self, above: Group) -> Group {
   }
 }
 
-// Returns N S², which is all that a band's variance needs to know of its sizes.
+// Returns N S², which is all that a band's variance needs to know of its sizes if there's no noise.
 pub fn Group.spread(self) -> F64 {
   if @units == 1 { 0.0 } else { @squares * F64(@units) / F64(@units - 1) }
+}
+
+// Returns N (S² + noise² M), where M is the mean of the squared sizes.
+pub fn Group.noisy_spread(self, noise: F64) -> F64 {
+  mean = F64(@lowest) + @mean_excess
+  @spread() + noise * noise * (@squares + F64(@units) * mean * mean)
 }
 
 pub spec fn units_below(size: Int, sizes: [Int]) -> Int { sizes.count(each => each < size) }

@@ -16,6 +16,9 @@ test "every span agrees with a plain calculation" (first: u8, rest: List<u8>) {
       group = frame.span(from, to)
       expect group.units == inside.size and group.lowest == inside.min()
       expect (group.squares - squares).abs() <= squares * 1e-12
+
+      noisy = group.spread() + 0.25 * F64(inside.sum(size => size * size))
+      expect (group.noisy_spread(0.5) - noisy).abs() <= noisy * 1e-12
     }
   }
 }

@@ -19,6 +19,12 @@ pub fn clumped_sizes(seed: Int, count: Size) -> List<Int> {
   })
 }
 
+// Returns sizes with many ties and some zeros, which only noise can make worth drawing.
+pub fn few_sizes(seed: Int, count: Size) -> List<Int> {
+  var rng = random.new(seed)
+  List.filled_by(count, unit => if unit == 0 { 7 } else { [0, 7, 8, 50, 300][rng.below(5)] })
+}
+
 // Returns a run of small sizes and a run of giants. From a scale of about 50 bits, a float that
 // holds a giant's square can't tell the small sizes apart. Past 58, this model's sums overflow.
 pub fn far_apart_sizes(seed: Int, bits: Int) -> List<Int> {
@@ -41,22 +47,29 @@ pub fn varied_goal(seed: Int, cv: F64) -> Goal {
   }
 }
 
-// Returns N² S² (1 / (n r) - 1 / N).
-pub fn variance(sizes: [Int], draws: Int, rate: F64) -> F64 {
-  if sizes.size == 1 { return 0.0 }
+// Returns a noise from one that hardly matters to the most that's allowed.
+pub fn varied_noise(seed: Int) -> F64 {
+  var rng = random.stream(seed, 3)
+  [0.001, 0.03, 0.1, 0.3, 1.0, 100.0][rng.below(6)]
+}
+
+// Returns N² (S² + noise² M) (1 / (n r) - 1 / N).
+pub fn variance(sizes: [Int], draws: Int, rate: F64, noise: F64) -> F64 {
   units = F64(sizes.size)
   mean = F64(sizes.sum()) / units
   squares = sizes.map(size => (F64(size) - mean).powi(2)).sum()
-  units * units * squares / (units - 1.0) * (1.0 / (F64(draws) * rate) - 1.0 / units)
+  s_squared = if sizes.size == 1 { 0.0 } else { squares / (units - 1.0) }
+  m = sizes.map(size => F64(size).powi(2)).sum() / units
+  units * units * (s_squared + noise * noise * m) * (1.0 / (F64(draws) * rate) - 1.0 / units)
 }
 
 // Returns a band's variance if each draw answers by chance, given that at least one does.
-pub fn variance_by_chance(sizes: [Int], draws: Int, rate: F64) -> F64 {
+pub fn variance_by_chance(sizes: [Int], draws: Int, rate: F64, noise: F64) -> F64 {
   silence = (1.0 - rate).powi(draws)
   var chance = silence, sum = 0.0
   for answers in 1..=draws {
     chance *= F64(draws - answers + 1) / F64(answers) * rate / (1.0 - rate)
-    sum += chance * variance(sizes, answers, 1.0)
+    sum += chance * variance(sizes, answers, 1.0, noise)
   }
 
   sum / (1.0 - silence)
@@ -88,7 +101,7 @@ fn least_variances(sizes: [Int], min_units: Int, goal: Goal) -> List<F64> {
     if sizes.get(end) == sizes[end - 1] { continue }
     rest = least_variances(sizes[end..], min_units, Goal { ..goal, max_bands: goal.max_bands - 1 })
     for draws in min(max(min_units, goal.min_draws), end)..=end {
-      first = variance(sizes[..end], draws, goal.response_rate)
+      first = variance(sizes[..end], draws, goal.response_rate, goal.noise)
       for more, others in rest {
         least[draws + more] = min(least[draws + more], first + others)
       }
@@ -117,7 +130,7 @@ pub fn best_cv(sizes: [Int], goal: Goal) -> F64 {
       if units < min_units { continue }
 
       spread = F64(units * squares - sum * sum) / F64(max(units - 1, 1))
-      last = spread * (1.0 / goal.response_rate - 1.0)
+      last = (spread + goal.noise * goal.noise * F64(squares)) * (1.0 / goal.response_rate - 1.0)
       for k in 1..=goal.max_bands {
         least[end][k] = min(least[end][k], least[start][k - 1] + last)
       }

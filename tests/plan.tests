@@ -46,7 +46,8 @@ fn expect_fewest_draws(sizes: [Int], goal: Goal) {
     expect_sound(plan, sizes, goal)
     expect plan.total_draws() == fewest
 
-    variances = plan.bands.map(band => model.variance(band.sizes, band.draws, goal.response_rate))
+    variances =
+      plan.bands.map(band => model.variance(band.sizes, band.draws, goal.response_rate, goal.noise))
     expect (plan.cv - variances.sum().sqrt() / F64(sizes.sum())).abs() <= 1e-12
   } else {
     why = refusal(sizes, goal) else panic("the target is out of reach")
@@ -75,6 +76,14 @@ test "a plan has the fewest draws of any, or else there's no plan at all" (seed:
 test "the draws are still the fewest at any min_draws and silence_risk" (seed: u32, tight: u8) {
   sizes = model.skewed_sizes(seed, 1 + seed % 15, 1.2)
   expect_fewest_draws(sizes, model.varied_goal(seed, 0.50001 / F64(1 + tight % 40)))
+}
+
+test "the draws are still the fewest at any noise" (seed: u32, tight: u8) {
+  sizes = each(model.skewed_sizes(seed, 1 + seed % 15, 1.2), model.few_sizes(seed, 14))
+  varied = model.varied_goal(seed, 0.50001 / F64(1 + tight % 40))
+  noise = model.varied_noise(seed)
+  expect_fewest_draws(sizes, Goal { ..varied, noise })
+  expect_fewest_draws(sizes, Goal { ..varied, response_rate: 1.0, noise })
 }
 
 test "a target is refused just when it's out of reach, whatever the rest of the goal" (seed: u32) {

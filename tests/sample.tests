@@ -129,7 +129,7 @@ test "two giants who each answer by chance are 28% less precise than predicted" 
 
   cv = (errors.map(error => 9.0 * error * error).sum() / 99.0).sqrt()
   expect (cv / plan.cv).to_fixed(2) == "1.28"
-  expect (model.variance_by_chance([900, 1100], 2, 0.9).sqrt() / 2004.0).is_near(cv, 1e-12)
+  expect (model.variance_by_chance([900, 1100], 2, 0.9, 0.0).sqrt() / 2004.0).is_near(cv, 1e-12)
 }
 
 test "answers that vary by chance add no more to the CV than the README says" (seed: u32) {
@@ -140,7 +140,8 @@ test "answers that vary by chance add no more to the CV than the README says" (s
     strata.plan(sizes, Goal { ..goal, cv: why.best_cv })
   }
 
-  variances =
-    plan.bands.map(band => model.variance_by_chance(band.sizes, band.draws, response_rate))
+  variances = plan.bands.map(
+    band => model.variance_by_chance(band.sizes, band.draws, response_rate, goal.noise)
+  )
   expect variances.sum().sqrt() / F64(sizes.sum()) <= most * plan.cv
 }

@@ -9,7 +9,7 @@ fn expect_true_saving(sizes: [Int], goal: Goal) {
 
   plan = strata.plan(sizes, goal)
   cvs = List.filled_by(61, draws => {
-    model.variance(sizes, draws, goal.response_rate).sqrt() / F64(sizes.sum())
+    model.variance(sizes, draws, goal.response_rate, goal.noise).sqrt() / F64(sizes.sum())
   })
 
   simple = cvs[2..].find_where(cv => cv <= goal.cv).map(extra => 2 + extra)
@@ -20,6 +20,12 @@ fn expect_true_saving(sizes: [Int], goal: Goal) {
 
 test "the saving is measured against the smallest simple sample that would do" (seed: u32) {
   goal = Goal { cv: each(0.08, 0.2, 0.7), response_rate: each(1.0, 0.9) }
+  expect_true_saving(model.skewed_sizes(seed, 60, 1.0), goal)
+}
+
+test "the simple sample has the same noise as the plan" (seed: u32) {
+  noise = model.varied_noise(seed)
+  goal = Goal { cv: each(0.08, 0.2, 0.7), response_rate: each(1.0, 0.9), noise }
   expect_true_saving(model.skewed_sizes(seed, 60, 1.0), goal)
 }
 

@@ -1,0 +1,59 @@
+// Plans for measurements that only roughly follow size.
+
+import strata { Goal, InvalidInput, Plan }
+
+const three_sizes: List<Int> = List.filled(8, 10) + List.filled(4, 100) + [1000]
+const zeros_and_sevens: List<Int> = [0, 0, 0, 0, 0, 7, 7, 7, 7]
+
+fn draws_of(plan: Plan) -> List<Int> { plan.bands.map(band => band.draws) }
+
+test "equal sizes take more draws with noise" {
+  sizes = List.filled(100, 10)
+  expect strata.plan(sizes, Goal { cv: 0.05 }).total_draws() == 2
+
+  goal = Goal { cv: 0.05, noise: 0.3 }
+  plan = strata.plan(sizes, goal)
+  expect plan.total_draws() == 27 and plan.cv.to_fixed(6) == "0.049329"
+  expect plan.saving.simple_draws == 27
+  expect strata.plan(sizes, Goal { ..goal, response_rate: 0.8 }).total_draws() == 34
+}
+
+test "a noisy plan that hits the target exactly meets it" {
+  sizes = List.filled(100, 10)
+  goal = Goal { cv: 0.06, noise: 0.3 }
+  plan = strata.plan(sizes, goal)
+  expect plan.total_draws() == 20 and plan.cv == 0.06
+  expect strata.plan(sizes, Goal { ..goal, cv: (0.06).nextafter(0.0) }).total_draws() == 21
+  expect strata.plan(sizes, Goal { ..goal, noise: (0.3).nextafter(1.0) }).total_draws() == 21
+}
+
+test "more noise sends draws to the larger units" {
+  plan = strata.plan(three_sizes, Goal { cv: 0.05, noise: 0.3 })
+  expect plan.bands.map(band => band.units.size) == [8, 4, 1]
+  expect draws_of(plan) == [2, 2, 1] and plan.cv.to_fixed(6) == "0.041739"
+
+  noisier = strata.plan(three_sizes, Goal { cv: 0.05, noise: 0.5 })
+  expect noisier.bands.map(band => band.units.size) == [8, 4, 1]
+  expect draws_of(noisier) == [2, 3, 1] and noisier.cv.to_fixed(6) == "0.042376"
+  expect noisier.saving.simple_draws == 13 and noisier.saving.draws_saved == 7
+  expect noisier.saving.simple_cv.to_fixed(6) == "0.801201"
+}
+
+test "with noise, an exact total takes every unit whose size is above 0" {
+  expect strata.plan(zeros_and_sevens, Goal { cv: 0.0 }).total_draws() == 4
+  expect draws_of(strata.plan(zeros_and_sevens, Goal { cv: 0.0, noise: 0.2 })) == [2, 4]
+}
+
+test "a goal's noise has to be from 0 to 100" {
+  noise = each(-0.1, 100.5, F64.infinity(), F64.nan())
+  expect strata.plan(three_sizes, Goal { cv: 0.05, noise }) fails InvalidInput.noise
+  expect "{InvalidInput.noise}" == "noise has to be from 0 to 100"
+  expect strata.plan(three_sizes, Goal { cv: 0.05, noise: 100.0 }).total_draws() == 13
+  expect strata.plan(three_sizes, Goal { cv: 0.05, noise: -0.0 }).total_draws() == 5
+}
+
+test "noise is checked after all the other input" {
+  goal = Goal { cv: 0.05, noise: -1.0 }
+  expect strata.plan([1], Goal { ..goal, silence_risk: 0.0 }) fails InvalidInput.silence_risk
+  expect strata.plan([0], goal) fails InvalidInput.all_sizes_zero
+}
