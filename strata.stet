@@ -54,6 +54,11 @@ pub fn plan(sizes: [Int], goal: Goal) -> Plan fails InvalidInput | Unreachable {
     written(goal.response_rate).top != written(goal.response_rate).bottom
   }
 
+  // A refusal says whether noise alone is to blame.
+  claim if fails Unreachable(why) {
+    why.is_noise_too_high == unreachable.noise_alone_misses(sizes, goal)
+  }
+
   // These two give advice_gives_a_plan, below.
   claim if planning.census_meets(sizes, goal) { succeeds }
   claim if fails Unreachable(why) {

@@ -40,6 +40,14 @@ pub spec fn band_variance(sizes: [Int], draws: Int, rate: Ratio, noise: Ratio) -
   })
 }
 
+// This is noise² (1 / r - 1) times the sum of the squared sizes.
+pub spec fn noise_floor_of(sizes: [Int], rate: Ratio, noise: Ratio) -> Ratio {
+  ratio_product(ratio_product(noise, noise), Ratio {
+    top: squares_of(sizes) * (rate.bottom - rate.top),
+    bottom: rate.top,
+  })
+}
+
 pub fn new(all_sizes: [Int], units: [Int], draws: Int) -> Band {
   proved require 1 <= draws <= units.size and every unit in units { 0 <= unit < all_sizes.size }
 
@@ -106,4 +114,13 @@ fn spread(band: Band, noise: Fraction) -> Fraction {
 
   from_sizes = Fraction(band.scatter, Integer.from_int(max(band.sizes.size - 1, 1)))
   from_sizes.plus(noise.times(noise).times(Fraction.whole(band.squares)))
+}
+
+// Returns the variance that noise leaves when every unit is asked, however they're cut into bands.
+pub fn noise_floor(sizes: [Int], rate: Fraction, noise: Fraction) -> Fraction {
+  require rate.top.sign() > 0
+
+  claim result.ratio() == noise_floor_of(sizes, rate.ratio(), noise.ratio())
+
+  noise.times(noise).times(Fraction(sum_of_squares(sizes).mul(rate.bottom.sub(rate.top)), rate.top))
 }

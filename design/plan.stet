@@ -12,7 +12,7 @@ import ./precision
 import ./promises { divides, keeps_to_limits, meets_target, reports_its_cv, reports_its_saving }
 import ./sample { Sample, are_disjoint, follows, has_no_unit_twice, is_weighted }
 import ./saving { Saving, simple_meets }
-import ./unreachable { Unreachable, is_sufficient }
+import ./unreachable { Unreachable, is_sufficient, noise_alone_misses }
 
 // The search's variances are floats, and are well within this share of the exact ones.
 const rounding = 1e-12
@@ -86,6 +86,7 @@ pub fn make(sizes: [Int], goal: Goal) -> Plan fails InvalidInput | Unreachable {
 
   claim if census_meets(sizes, goal) { succeeds }
   claim if fails Unreachable(why) { is_sufficient(why.sufficient_response_rate, sizes, goal) }
+  claim if fails Unreachable(why) { why.is_noise_too_high == noise_alone_misses(sizes, goal) }
 
   rules = Rules.of(sizes, goal)
   total = band.total(sizes)

@@ -3,11 +3,11 @@
 import big { Integer }
 import ../search/frame { Frame }
 import ../search/least_rate
-import ./band { Band }
-import ./fraction { Fraction }
+import ./band { Band, noise_floor_of }
+import ./fraction { Fraction, written }
 import ./goal { Goal, Rules, band_limit, is_valid_input }
 import ./plan { bands_for, census_bands, census_meets }
-import ./precision
+import ./precision { is_within }
 
 pub data Unreachable {
   goal: Goal,
@@ -18,26 +18,34 @@ pub data Unreachable {
   // The least response rate that gives a plan, with the rest of the goal as it is. That plan may
   // have other bands, since a higher rate allows smaller ones.
   sufficient_response_rate: F64,
+  // Whether noise alone puts the target out of reach at this response rate, whatever the bands.
+  is_noise_too_high: Bool = false,
 }
 
 pub Unreachable is Shown {
   fn text(self) -> Text {
-    hint = if @best_band_count == @goal.max_bands and @goal.max_bands < band_limit {
-      ". A higher max_bands may help too"
-    } else {
-      ""
-    }
-
-    "nonresponse makes a CV of {@goal.cv} unreachable: at a response rate of {@goal.response_rate}, "
-      + "even asking every unit gives {rounded_up(@best_cv)}. Accept that CV, or raise the "
-      + "response rate to {rounded_up(@sufficient_response_rate)}{hint}"
+    noise = if @goal.noise > 0.0 { " and a noise of {@goal.noise}" } else { "" }
+    hint = if @may_need_more_bands() { ". A higher max_bands may help too" } else { "" }
+    "nonresponse makes a CV of {@goal.cv} unreachable: at a response rate of {@goal.response_rate}"
+      + "{noise}, even asking every unit gives {rounded_up(@best_cv)}. Accept that CV, or raise "
+      + "the response rate to {rounded_up(@sufficient_response_rate)}{hint}"
   }
+}
+
+fn Unreachable.may_need_more_bands(self) -> Bool {
+  @best_band_count == @goal.max_bands and @goal.max_bands < band_limit and not @is_noise_too_high
 }
 
 // Says that a rate is valid, and is either full response or one at which a census meets the target.
 pub spec fn is_sufficient(response_rate: F64, sizes: [Int], goal: Goal) -> Bool {
   advised = Goal { ..goal, response_rate }
   is_valid_input(sizes, advised) and (response_rate == 1.0 or census_meets(sizes, advised))
+}
+
+// Says that the variance that noise leaves when everyone is asked is more than the target allows.
+pub spec fn noise_alone_misses(sizes: [Int], goal: Goal) -> Bool {
+  floor = noise_floor_of(sizes, written(goal.response_rate), written(goal.noise))
+  not is_within(floor, written(goal.cv), sizes.sum())
 }
 
 // Takes the bands of the census that came closest.
@@ -52,14 +60,17 @@ pub fn explain(
   proved require total.value() == sizes.sum()
 
   claim is_sufficient(result.sufficient_response_rate, sizes, goal)
+  claim result.is_noise_too_high == noise_alone_misses(sizes, goal)
 
+  rate = Fraction.of_rate(goal.response_rate)
   noise = Fraction.as_written(goal.noise)
-  variance = precision.variance(closest, Fraction.of_rate(goal.response_rate), noise)
+  variance = precision.variance(closest, rate, noise)
   Unreachable {
     goal,
     best_cv: precision.cv_of(variance, total),
     best_band_count: closest.size,
     sufficient_response_rate: sufficient_rate(sizes, total, goal, rules),
+    is_noise_too_high: not precision.meets(band.noise_floor(sizes, rate, noise), goal.cv, total),
   }
 }
 

@@ -2,7 +2,8 @@
 // no plan can meet the target, so this search has to be exhaustive.
 //
 // Such a census has a variance of (1 - r) / r times the sum of its bands' spreads. The least sum is
-// found by dynamic programming, with a layer for each band that's allowed.
+// found by dynamic programming, with a layer for each band that's allowed. Noise adds the same to
+// every census, so it has no say in the cuts.
 
 import ../design/goal { Rules }
 import ./allocate { Design }

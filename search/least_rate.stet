@@ -65,7 +65,7 @@ fn improve(edit best: Design, grid: Frame, limit: F64, goal: Goal, rules: Rules)
 
     // No bands this large can do with a lower rate than this census's variance needs. If that rate
     // allows smaller bands, only they can do better. Otherwise only larger ones can.
-    allowed = min_units_at(rate_for_variance(found, limit), goal, rules)
+    allowed = min_units_at(rate_for_variance(found, limit, rules), goal, rules)
     if allowed < min_units {
       to = min_units - 1
     } else {
@@ -78,7 +78,7 @@ fn improve(edit best: Design, grid: Frame, limit: F64, goal: Goal, rules: Rules)
 }
 
 fn rate_for(design: Design, limit: F64, goal: Goal, rules: Rules) -> F64 {
-  max(rate_for_bands(design, goal, rules), rate_for_variance(design, limit))
+  max(rate_for_bands(design, goal, rules), rate_for_variance(design, limit, rules))
 }
 
 // Returns the least rate that allows a design's smallest band, or the goal's if that's higher.
@@ -89,8 +89,8 @@ pub fn rate_for_bands(design: Design, goal: Goal, rules: Rules) -> F64 {
 }
 
 // Returns the rate r at which a census's variance, (1 - r) / r times its spreads, is the limit.
-fn rate_for_variance(design: Design, limit: F64) -> F64 {
-  spread = design.bands.map(band => band.spread()).sum()
+fn rate_for_variance(design: Design, limit: F64, rules: Rules) -> F64 {
+  spread = design.bands.map(band => band.noisy_spread(rules.noise)).sum()
   if spread == 0.0 { 0.0 } else { spread / (spread + limit) }
 }
 

@@ -10,7 +10,7 @@ fn large_population(seed: Int, giants: Int) -> List<Int> {
 test "no min_units does with a lower rate than the one that's found" {
   set_time_limit(120s)
   sizes = large_population(1, giants: each(0, 3, 25))
-  goal = Goal { cv: 0.0, response_rate: 0.1, max_bands: 3 }
+  goal = Goal { cv: 0.0, response_rate: 0.1, max_bands: 3, noise: each(0.0, 0.3) }
   rules = Rules.of(sizes, goal)
   frame = Frame.of_sizes(sizes)
   expect frame.size > large_frame

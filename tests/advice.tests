@@ -28,7 +28,7 @@ fn number_after(text: Str, words: Str) -> F64 {
 
 test "a reader who types in either printed number gets a plan" (seed: u32) {
   sizes = model.skewed_sizes(seed, 30, 1.5)
-  goal = demanding_goal(seed, each(0.3, 0.8))
+  goal = Goal { ..demanding_goal(seed, each(0.3, 0.8)), noise: each(0.0, model.varied_noise(seed)) }
   why = refusal(sizes, goal) else panic("the target is out of reach")
 
   cv = number_after("{why}", "every unit gives ")
@@ -77,7 +77,8 @@ test "no bands could meet the target at a lower response rate than is advised" (
     model.far_apart_sizes(seed, 20 + seed % 39),
   )
 
-  expect_model_advice(sizes, seed, model.varied_goal(seed, 0.0))
+  noise = each(0.0, model.varied_noise(seed))
+  expect_model_advice(sizes, seed, Goal { ..model.varied_goal(seed, 0.0), noise })
 }
 
 test "the advice is the least when there are more sizes than the search's grid holds" {
@@ -87,7 +88,7 @@ test "the advice is the least when there are more sizes than the search's grid h
   sizes = each(model.skewed_sizes(seed, 900, 2.5), model.clumped_sizes(seed, 700), smooth)
   expect Set.of(sizes).size > 256
   goal = Goal { cv: 0.0, response_rate: each(0.01, 0.3), max_bands: 2 + seed }
-  expect_model_advice(sizes, seed, goal)
+  expect_model_advice(sizes, seed, Goal { ..goal, noise: each(0.0, model.varied_noise(seed)) })
 }
 
 test "the advice works where floats can't tell which of two cuts is better" {
@@ -179,6 +180,7 @@ test "nothing that a refusal suggests is invalid input" {
     cv: 0.0,
     response_rate: each(5e-324, 0.9, 0.9999999999999999),
     max_bands: each(1, 2, 126, 127, 128, 129),
+    noise: each(0.0, 100.0),
   }
 
   why = (refusal(sizes, goal) catch strata.InvalidInput(_) { return }) else panic("it's refused")
@@ -190,8 +192,58 @@ test "nothing that a refusal suggests is invalid input" {
     Goal { ..goal, max_bands: goal.max_bands + Int("{why}".contains("higher max_bands")) },
   ]
 
-  // Whether a goal is valid doesn't depend on the sizes, and one unit is quick to plan for.
+  // Whether a goal is valid doesn't depend on the sizes, and one unit is quick to plan for. Only
+  // noise could put its target out of reach, and no suggestion changes that.
   for suggested in suggestions {
-    expect suggested.max_bands <= 128 and strata.plan([1], suggested).total_draws() == 1
+    expect suggested.max_bands <= 128
+    expect strata.plan([1], Goal { ..suggested, noise: 0.0 }).total_draws() == 1
   }
+}
+
+test "a refusal names its noise, and only suggests more bands if noise leaves them a chance" {
+  sizes = [1, 2, 3, 900, 1100]
+  goal = Goal { cv: 0.05, response_rate: 0.9, max_bands: 2, noise: 0.3 }
+  why = refusal(sizes, goal) else panic("the target is out of reach")
+  expect "{why}"
+    == "nonresponse makes a CV of 0.05 unreachable: at a response rate of 0.9 and a noise of 0.3, "
+      + "even asking every unit gives 0.07826. Accept that CV, or raise the response rate to 0.9567"
+  expect why.sufficient_response_rate.to_fixed(6) == "0.956612"
+
+  looser = refusal(sizes, Goal { ..goal, cv: 0.075 }) else panic("the target is out of reach")
+  expect "{looser}".ends_with("raise the response rate to 0.9074. A higher max_bands may help too")
+}
+
+test "more bands are still suggested where noise alone hits the target exactly" {
+  // Noise leaves 0.28² * 0.25 * 25, whose root is a tenth of the total. Two bands leave no more.
+  goal = Goal { cv: 0.1, response_rate: 0.8, max_bands: 1, silence_risk: 0.5, noise: 0.28 }
+  why = refusal([3, 4], goal) else panic("the target is out of reach")
+  expect not why.is_noise_too_high and "{why}".contains("max_bands")
+  expect strata.plan([3, 4], Goal { ..goal, max_bands: 2 }).cv == 0.1
+
+  tighter = refusal([3, 4], Goal { ..goal, cv: (0.1).nextafter(0.0) }) else panic("it's refused")
+  expect tighter.is_noise_too_high and not "{tighter}".contains("max_bands")
+}
+
+test "noise is blamed just when a band for each unit wouldn't be enough" (seed: u32) {
+  sizes = model.skewed_sizes(seed, 30, 1.5)
+  goal = Goal { ..demanding_goal(seed, 0.8), noise: each(0.0, 0.003, 0.01, 0.03) }
+  why = refusal(sizes, goal) else panic("the target is out of reach")
+  alone = sizes.map(size => model.variance([size], 1, goal.response_rate, goal.noise)).sum()
+  expect why.is_noise_too_high == (alone.sqrt() / F64(sizes.sum()) > goal.cv)
+}
+
+test "with noise, an exact total takes a full response even if each size has its own band" {
+  goal = Goal { cv: 0.0, response_rate: 0.9, noise: 0.2 }
+  expect refusal([0, 0, 0, 0, 0, 7, 7, 7, 7], goal)?.sufficient_response_rate == 1.0
+}
+
+test "a lone giant's noise can put a target out of reach" {
+  sizes = [1, 2, 3, 4, 5, 6, 1000]
+  goal = Goal { cv: 0.04, response_rate: 0.99, noise: 0.5 }
+  expect strata.plan(sizes, Goal { ..goal, noise: 0.0 }).total_draws() == 3
+
+  why = refusal(sizes, goal) else panic("the target is out of reach")
+  expect why.best_cv.to_fixed(6) == "0.049221"
+  expect why.sufficient_response_rate.to_fixed(6) == "0.993373"
+  expect strata.plan(sizes, Goal { ..goal, cv: 0.05 }).total_draws() == 4
 }

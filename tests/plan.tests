@@ -89,7 +89,8 @@ test "the draws are still the fewest at any noise" (seed: u32, tight: u8) {
 test "a target is refused just when it's out of reach, whatever the rest of the goal" (seed: u32) {
   count = 17 + seed % 50
   sizes = each(model.skewed_sizes(seed, count, 1.8), model.clumped_sizes(seed, count))
-  expect_true_refusal(sizes, model.varied_goal(seed, 0.0))
+  noise = each(0.0, model.varied_noise(seed))
+  expect_true_refusal(sizes, Goal { ..model.varied_goal(seed, 0.0), noise })
 }
 
 test "a refusal is true when there are more sizes than the search's grid holds" {
@@ -100,12 +101,18 @@ test "a refusal is true when there are more sizes than the search's grid holds" 
   smooth = List.filled_by(900, unit => unit * unit)
   sizes = each(model.skewed_sizes(seed, 900, 2.5), model.clumped_sizes(seed, 900), smooth)
   expect Set.of(sizes).size > 256
-  expect_true_refusal(sizes, Goal { ..model.varied_goal(seed, 0.0), max_bands: 2 + seed })
+  noise = each(0.0, model.varied_noise(seed))
+  expect_true_refusal(sizes, Goal { ..model.varied_goal(seed, 0.0), max_bands: 2 + seed, noise })
 }
 
 test "a refusal is true however far the giants are from the rest" (seed: u32) {
   sizes = model.far_apart_sizes(seed, each(20, 40, 52, 56, 57, 58))
-  expect_true_refusal(sizes, Goal { ..model.varied_goal(seed, 0.0), max_bands: 3 + seed % 4 })
+  noise = each(0.0, model.varied_noise(seed))
+  expect_true_refusal(sizes, Goal {
+    ..model.varied_goal(seed, 0.0),
+    max_bands: 3 + seed % 4,
+    noise,
+  })
 }
 
 test "huge giants don't hide the best cuts among the small units" {
@@ -117,7 +124,7 @@ test "huge giants don't hide the best cuts among the small units" {
 
 test "the advice that comes with a refusal works" (seed: u32) {
   sizes = model.skewed_sizes(seed, 40, 1.5)
-  goal = Goal { cv: 0.001, response_rate: 0.75, max_bands: 4 }
+  goal = Goal { cv: 0.001, response_rate: 0.75, max_bands: 4, noise: each(0.0, 0.3) }
   why = refusal(sizes, goal) else panic("the target is out of reach")
   expect strata.plan(sizes, Goal { ..goal, cv: why.best_cv }).cv == why.best_cv
   expect refusal(sizes, Goal { ..goal, cv: why.best_cv.nextafter(0.0) }) is not none
