@@ -86,3 +86,8 @@ pub fn Fraction.is_at_most(self, other: Fraction) -> Bool {
 
 // Returns the nearest float, which is infinity if the fraction is too large for one.
 pub fn Fraction.to_float(self) -> F64 { @top.divide_to_float(@bottom) else F64.infinity() }
+
+// Returns the float that's nearest to this over a divisor above 0, or infinity as to_float does.
+pub fn Fraction.divide_to_float(self, divisor: Fraction) -> F64 {
+  @top.mul(divisor.bottom).divide_to_float(@bottom.mul(divisor.top)) else F64.infinity()
+}

@@ -1,6 +1,7 @@
 // What the caller asks for, and the rules that this sets for every band.
 
 import ./fraction { Fraction }
+import ./search_scale
 
 // The highest max_bands that's allowed. A refusal's time and memory grow with the number of bands,
 // and the search for few draws grows with its cube.
@@ -78,6 +79,7 @@ pub data Rules {
   response_rate: F64,
   // This is 1 - response_rate, without the digits that a float's subtraction would lose.
   nonresponse_rate: F64,
+  // This is the noise that the search works with, to go with search_scale.limit.
   noise: F64,
   max_bands: Int,
   // The fewest units that a band may hold. The whole population is always enough.
@@ -110,7 +112,7 @@ pub fn Rules.new(population: Int, goal: Goal) -> Rules {
   Rules {
     response_rate: goal.response_rate,
     nonresponse_rate: nonresponse.to_float(),
-    noise: goal.noise,
+    noise: search_scale.noise(goal),
     max_bands: goal.max_bands,
     min_units,
     min_draws: max(goal.min_draws, min_units),

@@ -12,6 +12,7 @@ import ./precision
 import ./promises { divides, keeps_to_limits, meets_target, reports_its_cv, reports_its_saving }
 import ./sample { Sample, are_disjoint, follows, has_no_unit_twice, is_weighted }
 import ./saving { Saving, simple_meets }
+import ./search_scale
 import ./unreachable { Unreachable, is_sufficient, noise_alone_misses }
 
 // The search's variances are floats, and are well within this share of the exact ones.
@@ -133,7 +134,7 @@ fn search_for_bands(sizes: [Int], total: Integer, goal: Goal, rules: Rules) -> L
 
   rate = Fraction.of_rate(goal.response_rate)
   noise = Fraction.as_written(goal.noise)
-  limit = precision.allowed_variance(goal.cv, total).to_float()
+  limit = search_scale.limit(goal, total)
   frame = Frame.of_sizes(sizes)
   census = starting_census(frame, total, goal, rules)
 
@@ -170,7 +171,7 @@ pub spec fn census_meets(sizes: [Int], goal: Goal) -> Bool {
 fn starting_census(frame: Frame, total: Integer, goal: Goal, rules: Rules) -> Design {
   proved require rules.min_units <= frame.sizes.size
 
-  limit = precision.allowed_variance(goal.cv, total).to_float()
+  limit = search_scale.limit(goal, total)
   search.starting_census(frame, limit * (1.0 - rounding), rules)
 }
 

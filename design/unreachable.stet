@@ -8,6 +8,7 @@ import ./fraction { Fraction, written }
 import ./goal { Goal, Rules, band_limit, is_valid_input }
 import ./plan { bands_for, census_bands, census_meets }
 import ./precision { is_within }
+import ./search_scale
 
 pub data Unreachable {
   goal: Goal,
@@ -81,7 +82,7 @@ fn sufficient_rate(sizes: [Int], total: Integer, goal: Goal, rules: Rules) -> F6
   claim is_sufficient(result, sizes, goal)
 
   frame = Frame.of_sizes(sizes)
-  limit = precision.allowed_variance(goal.cv, total).to_float()
+  limit = search_scale.limit(goal, total)
   best = least_rate.find(frame, limit, goal, rules)
   allowed = least_rate.rate_for_bands(best, goal, rules)
   var rate = rate_to_meet(bands_for(best, sizes, rules), allowed, total, goal)

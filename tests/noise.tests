@@ -1,6 +1,7 @@
 // Plans for measurements that only roughly follow size.
 
-import strata { Goal, InvalidInput, Plan }
+import strata { Goal, InvalidInput, Plan, Unreachable }
+import ./model
 
 const three_sizes: List<Int> = List.filled(8, 10) + List.filled(4, 100) + [1000]
 const zeros_and_sevens: List<Int> = [0, 0, 0, 0, 0, 7, 7, 7, 7]
@@ -41,7 +42,9 @@ test "more noise sends draws to the larger units" {
 
 test "with noise, an exact total takes every unit whose size is above 0" {
   expect strata.plan(zeros_and_sevens, Goal { cv: 0.0 }).total_draws() == 4
-  expect draws_of(strata.plan(zeros_and_sevens, Goal { cv: 0.0, noise: 0.2 })) == [2, 4]
+
+  noise = each(0.2, 1e-200, 5e-324)
+  expect draws_of(strata.plan(zeros_and_sevens, Goal { cv: 0.0, noise })) == [2, 4]
 }
 
 test "a goal's noise has to be from 0 to 100" {
@@ -56,4 +59,36 @@ test "noise is checked after all the other input" {
   goal = Goal { cv: 0.05, noise: -1.0 }
   expect strata.plan([1], Goal { ..goal, silence_risk: 0.0 }) fails InvalidInput.silence_risk
   expect strata.plan([0], goal) fails InvalidInput.all_sizes_zero
+}
+
+// Returns the draws that a plan takes, or else the response rate that's advised.
+fn outcome(sizes: [Int], goal: Goal) -> F64 {
+  plan = strata.plan(sizes, goal) catch Unreachable(why) { return why.sufficient_response_rate }
+  F64(plan.total_draws())
+}
+
+test "a noise that's too faint for a float to square is planned for like any other" (seed: u32) {
+  // At such targets no band may add variance by its sizes, so only cv / noise matters.
+  sizes = model.few_sizes(seed, 40)
+  goal = Goal {
+    cv: 0.0,
+    response_rate: each(1.0, 0.9, 0.5),
+    max_bands: 4 + seed % 2,
+    silence_risk: 0.3,
+  }
+
+  digits = 1 + Int(seed) % 29
+  outcomes = [-30, -101, -160, -200, -322].map(exponent => {
+    (cv, noise) = (F64.from_decimal(digits, exponent), F64.from_decimal(53, exponent))
+    outcome(sizes, Goal { ..goal, cv, noise })
+  })
+
+  expect outcomes.all(found => (found / outcomes[0] - 1.0).abs() <= 1e-12)
+}
+
+test "a faint noise takes no more draws at an ordinary target" (seed: u32) {
+  sizes = model.skewed_sizes(seed, 30, 1.5)
+  goal = model.varied_goal(seed, 0.0500001)
+  faint = Goal { ..goal, noise: each(1e-30, 1e-200, 5e-324) }
+  expect outcome(sizes, faint).is_near(outcome(sizes, goal), 1e-12)
 }

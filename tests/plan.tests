@@ -205,6 +205,7 @@ test "any input gets a sound plan or a reason" (sizes: List<Int>, goal: Goal) {
 }
 
 test "extreme sizes and goals get a sound plan or advice that works" {
+  set_time_limit(120s)
   top = Int.max_value()
   sizes = [0, 0, 1, 2, 3, 5, 1 << 32, top - 3, top - 2, top - 1, top, top]
   goal = Goal {
@@ -212,6 +213,7 @@ test "extreme sizes and goals get a sound plan or advice that works" {
     response_rate: each(5e-324, 1e-9, 0.8, 0.9999999999999999, 1.0),
     max_bands: each(1, 3, 128),
     min_draws: each(1, 2, top),
+    noise: each(0.0, 5e-324, 1e-9, 100.0),
   }
 
   why = refusal(sizes, goal)
