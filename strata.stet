@@ -35,6 +35,7 @@ pub fn plan(sizes: [Int], goal: Goal) -> Plan fails InvalidInput | Unreachable {
   // The plan meets the target, and its `cv` is the tightest one that it meets.
   claim if succeeds { promises.meets_target(result.bands, sizes, goal) }
   claim if succeeds { promises.reports_its_cv(result, sizes, goal) }
+  claim if succeeds { promises.remembers_its_goal(result, sizes, goal) }
   claim if succeeds {
     promises.reports_its_saving(result, sizes, goal, Rules.of(sizes, goal))
   }

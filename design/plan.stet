@@ -5,10 +5,10 @@ import ../search/allocate { Design }
 import ../search/frame { Frame, cuts_match, max_units, units_add_up }
 import ../search/search
 import ./band { Band }
-import ./fraction { Fraction }
-import ./goal { Goal, InvalidInput, Rules, is_valid_input }
+import ./fraction { Fraction, Rate, Ratio, written }
+import ./goal { Goal, InvalidInput, Rules, check_noise, is_valid_input, is_valid_noise }
 import ./partition { partition, units_in_band }
-import ./precision
+import ./precision { is_cv_of, total_variance }
 import ./promises { divides, keeps_to_limits, meets_target, reports_its_cv, reports_its_saving }
 import ./sample { Sample, are_disjoint, follows, has_no_unit_twice, is_weighted }
 import ./saving { Saving, simple_meets }
@@ -24,8 +24,29 @@ pub type Plan {
   // The predicted CV of the estimated total, which is at most the target.
   pub readonly cv: F64,
   pub readonly saving: Saving,
+  rate: Rate,
+  total: Integer,
 }
   claim are_disjoint(@bands) and @bands.sum(band => band.draws) <= max_units
+
+// The response rate that the plan was made for, and the total of its sizes.
+internal spec fn Plan.response_rate(self) -> Ratio { @rate.ratio() }
+
+internal spec fn Plan.total_size(self) -> Int { @total.value() }
+
+// Returns the CV that the plan's bands, draws and response rate would give at this noise. It's
+// rounded up as `cv` is, and may exceed the target.
+pub fn Plan.cv_at_noise(self, noise: F64) -> F64 fails InvalidInput {
+  spec exact = total_variance(@bands, @response_rate(), written(noise))
+
+  claim succeeds == is_valid_noise(noise)
+  claim if succeeds {
+    not result.is_finite() or is_cv_of(exact, result, @total_size())
+  }
+
+  check_noise(noise)
+  precision.cv_of(precision.variance(@bands, @rate, Fraction.as_written(noise)), @total)
+}
 
 // Returns how many units the plan asks, including those that are certain.
 pub fn Plan.total_draws(self) -> Int {
@@ -72,6 +93,7 @@ pub fn make(sizes: [Int], goal: Goal) -> Plan fails InvalidInput | Unreachable {
   claim if succeeds { keeps_to_limits(result.bands, goal) }
   claim if succeeds { meets_target(result.bands, sizes, goal) }
   claim if succeeds { reports_its_cv(result, sizes, goal) }
+  claim if succeeds { promises.remembers_its_goal(result, sizes, goal) }
   claim if succeeds {
     reports_its_saving(result, sizes, goal, Rules.of(sizes, goal))
   }
@@ -118,6 +140,8 @@ pub fn make(sizes: [Int], goal: Goal) -> Plan fails InvalidInput | Unreachable {
       draws_saved: simple_draws.map(simple => simple - draws),
       simple_cv: saving.simple_cv(everyone, draws, goal),
     },
+    rate,
+    total,
   }
 }
 

@@ -50,6 +50,11 @@ pub spec fn reports_its_cv(plan: Plan, sizes: [Int], goal: Goal) -> Bool {
   plan.cv <= goal.cv and is_cv_of(variance_for(plan.bands, goal), plan.cv, sizes.sum())
 }
 
+// Says that plan.cv_at_noise works from the goal's response rate and the total of these sizes.
+pub spec fn remembers_its_goal(plan: Plan, sizes: [Int], goal: Goal) -> Bool {
+  plan.response_rate() == written(goal.response_rate) and plan.total_size() == sizes.sum()
+}
+
 // Says that each part of plan.saving is what its comment says.
 pub spec fn reports_its_saving(plan: Plan, sizes: [Int], goal: Goal, rules: Rules) -> Bool {
   Saving { simple_draws, draws_saved, simple_cv } = plan.saving

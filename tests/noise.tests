@@ -92,3 +92,44 @@ test "a faint noise takes no more draws at an ordinary target" (seed: u32) {
   faint = Goal { ..goal, noise: each(1e-30, 1e-200, 5e-324) }
   expect outcome(sizes, faint).is_near(outcome(sizes, goal), 1e-12)
 }
+
+test "a plan gives its CV at another noise, even where that's over the target" {
+  exact = strata.plan(List.filled(100, 10), Goal { cv: 0.05 })
+  expect exact.cv == 0.0 and exact.cv_at_noise(0.3) == 0.21
+
+  plan = strata.plan(three_sizes, Goal { cv: 0.05, noise: 0.3 })
+  expect plan.cv_at_noise(0.0) == 0.0 and plan.cv_at_noise(0.3) == plan.cv
+  expect plan.cv_at_noise(0.5).to_fixed(6) == "0.069565"
+}
+
+test "a noise that's asked of a plan has to be from 0 to 100" {
+  plan = strata.plan(List.filled(100, 10), Goal { cv: 0.05 })
+  expect plan.cv_at_noise(each(-0.1, 100.5, F64.infinity(), F64.nan())) fails InvalidInput.noise
+  expect plan.cv_at_noise(100.0) == 70.0
+}
+
+// Returns a plan for this target, or else for the tightest that's within reach.
+fn closest_plan(sizes: [Int], goal: Goal) -> Plan {
+  strata.plan(sizes, goal) catch Unreachable(why) {
+    strata.plan(sizes, Goal { ..goal, cv: why.best_cv })
+  }
+}
+
+test "the CV at another noise is that of the plan's own draws and response rate" (seed: u32) {
+  sizes = model.skewed_sizes(seed, 30, 1.5)
+  goal = Goal { ..model.varied_goal(seed, 0.1), noise: each(0.0, 0.2) }
+  plan = closest_plan(sizes, goal)
+  noise = model.varied_noise(seed)
+  variances =
+    plan.bands.map(band => model.variance(band.sizes, band.draws, goal.response_rate, noise))
+  expected = variances.sum().sqrt() / F64(sizes.sum())
+  expect (plan.cv_at_noise(noise) / expected - 1.0).abs() <= 1e-12
+}
+
+test "the same plan never gives a lower CV at a higher noise, even by one float" (seed: u32) {
+  sizes = each(model.skewed_sizes(seed, 30, 1.5), model.few_sizes(seed, 30))
+  plan = closest_plan(sizes, model.varied_goal(seed, 0.1))
+  noise = min(model.varied_noise(seed), 99.0)
+  noises = [0.0, 5e-324, 1e-200, 1e-8, noise.nextafter(0.0), noise, noise.nextafter(100.0), 100.0]
+  expect noises.map(level => plan.cv_at_noise(level)).is_sorted()
+}
