@@ -8,6 +8,7 @@ must only panic explicitly
 import ./design/band
 import ./design/fraction { written }
 import ./design/goal { Rules, is_valid_input }
+import ./design/pilot
 import ./design/plan as planning
 import ./design/promises
 import ./design/sample
@@ -21,6 +22,7 @@ pub type Saving = saving.Saving
 pub type Sample = sample.Sample
 pub type Pick = sample.Pick
 pub type InvalidInput = goal.InvalidInput
+pub type InvalidPilot = pilot.InvalidPilot
 pub type InvalidResponse = sample.InvalidResponse
 pub type Unreachable = unreachable.Unreachable
 
@@ -78,4 +80,16 @@ pub proof fn advice_gives_a_plan(sizes: [Int], goal: Goal) {
     is_valid_input(sizes, advised)
       and if plan(sizes, advised) fails _ { advised.response_rate == 1.0 }
   }
+}
+
+// Returns the noise for a goal, from pairs of a size and what was measured in a pilot or a past
+// survey. It's the standard deviation of measurement / size over its mean, leaving out sizes of 0.
+pub fn noise_of(pairs: [(Int, F64)]) -> F64 fails InvalidPilot {
+  // A goal or a plan always accepts the noise.
+  claim if succeeds { pilot.are_usable(pairs) and goal.is_valid_noise(result) }
+
+  // A failure is the first that applies.
+  claim if fails InvalidPilot(fault) { pilot.is_first_fault(fault, pairs) }
+
+  pilot.noise_of(pairs)
 }

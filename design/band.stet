@@ -80,7 +80,7 @@ pub fn total(sizes: [Int]) -> Integer {
   Integer.from_i128(sum)
 }
 
-fn sum_of_squares(sizes: [Int]) -> Integer {
+pub fn sum_of_squares(sizes: [Int]) -> Integer {
   claim result.value() == squares_of(sizes)
 
   var sum = Integer.from_int(0)

@@ -139,3 +139,10 @@ pub fn best_cv(sizes: [Int], goal: Goal) -> F64 {
 
   least[sizes.size][goal.max_bands].sqrt() / F64(sizes.sum())
 }
+
+// Returns the standard deviation of measurement / size over its mean, leaving out sizes of 0.
+pub fn noise_of(pairs: [(Int, F64)]) -> F64 {
+  ratios = pairs.filter(pair => pair.0 != 0).map(pair => pair.1 / F64(pair.0))
+  mean = ratios.sum() / F64(ratios.size)
+  (ratios.map(ratio => (ratio - mean).powi(2)).sum() / F64(ratios.size - 1)).sqrt() / mean
+}

@@ -1,0 +1,89 @@
+// Works out the noise from a pilot or a past survey, given pairs of a size and a measurement.
+
+import ./band
+import ./goal { is_valid_noise, noise_limit }
+
+pub type InvalidPilot =
+  | bad_pair(Int)  // This holds the pair's index.
+  | too_few_pairs
+  | all_measurements_zero
+  | too_noisy(F64)  // This holds what the noise would be.
+
+pub InvalidPilot is Shown {
+  fn text(self) -> Text {
+    match self {
+      :bad_pair(at) =>
+        "pair {at} has a negative size, or a measurement that's negative or not finite"
+      :too_few_pairs => "it takes at least two pairs whose sizes are above 0 to work out a noise"
+      :all_measurements_zero => "every pair whose size is above 0 has a measurement of 0"
+      :too_noisy(noise) => "the noise would be {noise}, which is over {noise_limit}"
+    }
+  }
+}
+
+spec fn is_sound(pair: (Int, F64)) -> Bool { pair.0 >= 0 and 0.0 <= pair.1 < F64.infinity() }
+
+// Says that this failure applies to the pairs, and that no earlier one does. Whether they're too
+// noisy is left to floats.
+pub spec fn is_first_fault(fault: InvalidPilot, pairs: [(Int, F64)]) -> Bool {
+  are_sound = every pair in pairs { is_sound(pair) }
+  are_enough = pairs.count(pair => pair.0 > 0) >= 2
+  match fault {
+    :bad_pair(at) => pairs.find_where(pair => not is_sound(pair)) == at
+    :too_few_pairs => are_sound and not are_enough
+    :all_measurements_zero => are_sound and are_enough and not are_usable(pairs)
+    :too_noisy(noise) => are_usable(pairs) and not is_valid_noise(noise)
+  }
+}
+
+// Says that the pairs have a noise, though it may be too high.
+pub spec fn are_usable(pairs: [(Int, F64)]) -> Bool {
+  (every pair in pairs { is_sound(pair) })
+    and pairs.count(pair => pair.0 > 0) >= 2
+    and (any pair in pairs { pair.0 > 0 and pair.1 > 0.0 })
+}
+
+pub fn noise_of(pairs: [(Int, F64)]) -> F64 fails InvalidPilot {
+  claim if succeeds { are_usable(pairs) and is_valid_noise(result) }
+  claim if fails InvalidPilot(fault) { is_first_fault(fault, pairs) }
+
+  first_bad = pairs.find_where(((size, measured)) => {
+    size < 0 or not (measured.is_finite() and measured >= 0.0)
+  })
+
+  if first_bad is some(at) { fail :bad_pair(at) }
+  kept = pairs.filter(((size, _)) => size > 0)
+  if kept.size < 2 { fail :too_few_pairs }
+  if kept.all(((_, measured)) => measured == 0.0) { fail :all_measurements_zero }
+
+  noise = deviation_over_mean(whole_ratios(kept))
+  if not (0.0 <= noise <= noise_limit) { fail :too_noisy(noise) }
+  noise
+}
+
+// Returns whole numbers that are in proportion to each measurement over its size. The measurements
+// are scaled first, so that their unit can't make a ratio too small for a float.
+fn whole_ratios(pairs: [(Int, F64)]) -> List<Int> {
+  measurements = scaled_to_62_bits(pairs.map(((_, measured)) => measured))
+  ratios = List.filled_by(pairs.size, at => measurements[at] / F64(pairs[at].0))
+  scaled_to_62_bits(ratios).map(ratio => ratio.to_int() else panic("62 bits fit in an Int"))
+}
+
+// Multiplies them all by a power of two, which keeps their digits, to put the largest just under
+// 2^62.
+fn scaled_to_62_bits(numbers: [F64]) -> List<F64> {
+  claim result.size == numbers.size
+
+  largest = numbers.max() else return []
+  (_, bits) = largest.frexp()
+  numbers.map(number => number.ldexp(62 - bits))
+}
+
+// The sums are exact, so equal numbers give just 0, and rounding doesn't push 100 over the limit.
+fn deviation_over_mean(numbers: [Int]) -> F64 {
+  count = numbers.size
+  sum = band.total(numbers)
+  scatter = band.sum_of_squares(numbers).mul_int(count).sub(sum.mul(sum))
+  squared = scatter.mul_int(count).divide_to_float(sum.mul(sum).mul_int(count - 1))
+  (squared else F64.infinity()).sqrt()
+}
