@@ -105,8 +105,15 @@ pub fn variance(band: Band, draws: Int, rate: Fraction, noise: Fraction) -> Frac
 
   claim result.ratio() == band_variance(band.sizes, draws, rate.ratio(), noise.ratio())
 
-  unheard = rate.bottom.mul_int(band.sizes.size).sub(rate.top.mul_int(draws))
-  spread(band, noise).times(Fraction(unheard, rate.top.mul_int(draws)))
+  answers = rate.top.mul_int(draws)
+  unheard = rate.bottom.mul_int(band.sizes.size).sub(answers)
+
+  // This gives the same fraction, and small plans spend much of their time here.
+  if noise.is_whole_zero() {
+    return Fraction(band.scatter.mul(unheard), answers.mul_int(max(band.sizes.size - 1, 1)))
+  }
+
+  spread(band, noise).times(Fraction(unheard, answers))
 }
 
 fn spread(band: Band, noise: Fraction) -> Fraction {

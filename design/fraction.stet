@@ -78,6 +78,13 @@ pub fn Fraction.times(self, other: Fraction) -> Fraction {
   Fraction(@top.mul(other.top), @bottom.mul(other.bottom))
 }
 
+// Says whether this is 0 / 1, which is how 0.0 is written.
+pub fn Fraction.is_whole_zero(self) -> Bool {
+  claim result == (@ratio() == Ratio { top: 0, bottom: 1 })
+
+  @top.is_zero() and @bottom.to_int() == 1
+}
+
 pub fn Fraction.is_at_most(self, other: Fraction) -> Bool {
   claim result == ratio_is_at_most(@ratio(), other.ratio())
 

@@ -71,7 +71,8 @@ pub fn explain(
     best_cv: precision.cv_of(variance, total),
     best_band_count: closest.size,
     sufficient_response_rate: sufficient_rate(sizes, total, goal, rules),
-    is_noise_too_high: not precision.meets(band.noise_floor(sizes, rate, noise), goal.cv, total),
+    is_noise_too_high: not noise.is_whole_zero()
+      and not precision.meets(band.noise_floor(sizes, rate, noise), goal.cv, total),
   }
 }
 

@@ -40,7 +40,7 @@ pub fn Design.new(bands: [Group], take draws: List<Int>, rules: Rules) -> Design
   claim identical(result.bands, bands) and result.draws == draws
 
   var sum = 0.0
-  for at, band in bands { sum += variance(band, draws[at], rules) }
+  for at, band in bands { sum += variance(summary(band, rules), draws[at], rules) }
   Design { bands, draws, variance: sum }
 }
 
@@ -49,7 +49,7 @@ pub fn Design.at_price(bands: [Group], price: F64, rules: Rules) -> Design {
 
   claim identical(result.bands, bands) and result.has_allowed_draws(rules)
 
-  Design(bands, bands.map(band => draws_at(price, band, rules)), rules)
+  Design(bands, bands.map(band => draws_at(price, summary(band, rules), rules)), rules)
 }
 
 // Returns the least variance that these bands allow. Each is taken whole, unless its units are
@@ -85,25 +85,33 @@ pub fn Design.is_better_than(self, other: Design) -> Bool {
   (@total_draws(), @variance) < (other.total_draws(), other.variance)
 }
 
+// All that a band's variance needs to know of its sizes and their noise. It's worked out once for
+// a band that's tried at many prices.
+pub data Summary { units: Int, spread: F64 } where units >= 1
+
+pub fn summary(band: Group, rules: Rules) -> Summary {
+  Summary { units: band.units, spread: band.noisy_spread(rules.noise) }
+}
+
 // This is band_variance in floats, arranged so that no two floats are subtracted.
-pub fn variance(band: Group, draws: Int, rules: Rules) -> F64 {
+pub fn variance(band: Summary, draws: Int, rules: Rules) -> F64 {
   require 1 <= draws <= band.units
 
   unheard = F64(band.units - draws) + F64(draws) * rules.nonresponse_rate
-  band.noisy_spread(rules.noise) * unheard / (F64(draws) * rules.response_rate)
+  band.spread * unheard / (F64(draws) * rules.response_rate)
 }
 
 // Returns the allowed number of draws for which draws + price * variance is least.
-pub fn draws_at(price: F64, band: Group, rules: Rules) -> Int {
+pub fn draws_at(price: F64, band: Summary, rules: Rules) -> Int {
   claim min(rules.min_draws, band.units) <= result <= band.units
 
   // One more draw than n removes worth / (n (n + 1)) of cost, and adds 1.
-  worth = price * band.noisy_spread(rules.noise) * F64(band.units) / rules.response_rate
+  worth = price * band.spread * F64(band.units) / rules.response_rate
   ((worth + 0.25).sqrt() - 0.5).ceil().to_int_clamped(rules.fewest_draws(band.units), band.units)
 }
 
 // Returns the variance that Design.at_price would have, without making the design.
-fn variance_at(price: F64, bands: [Group], rules: Rules) -> F64 {
+fn variance_at(price: F64, bands: [Summary], rules: Rules) -> F64 {
   var sum = 0.0
   for band in bands { sum += variance(band, draws_at(price, band, rules), rules) }
   sum
@@ -119,7 +127,8 @@ pub fn allocate(bands: [Group], limit: F64, rules: Rules) -> Design? {
   }
 
   if Design.fullest(bands, rules).variance > limit { return none }
-  price = least_float(0.0, F64.max_value(), price => variance_at(price, bands, rules) <= limit)
+  summaries = bands.map(band => summary(band, rules))
+  price = least_float(0.0, F64.max_value(), price => variance_at(price, summaries, rules) <= limit)
 
   // Several bands may gain a draw at that same price, and the limit may not need them all.
   enough = Design.at_price(bands, price, rules)

@@ -32,13 +32,15 @@ pub fn Group.join(self, above: Group) -> Group {
   }
 }
 
-// Returns N S², which is all that a band's variance needs to know of its sizes if there's no noise.
+// Returns N S², which is all that cuts can change in the variance of a census.
 pub fn Group.spread(self) -> F64 {
   if @units == 1 { 0.0 } else { @squares * F64(@units) / F64(@units - 1) }
 }
 
 // Returns N (S² + noise² M), where M is the mean of the squared sizes.
 pub fn Group.noisy_spread(self, noise: F64) -> F64 {
+  if noise == 0.0 { return @spread() }
+
   mean = F64(@lowest) + @mean_excess
   @spread() + noise * noise * (@squares + F64(@units) * mean * mean)
 }

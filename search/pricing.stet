@@ -5,7 +5,7 @@
 // price.
 
 import ../design/goal { Rules }
-import ./allocate { Design, draws_at, variance }
+import ./allocate { Design, draws_at, summary, variance }
 import ./frame { Frame, are_starts }
 
 // A balance takes a dozen steps or so. This only stops one that rounding keeps from settling.
@@ -55,8 +55,9 @@ fn band_costs(frame: Frame, from: Int, price: F64, rules: Rules) -> List<F64> {
     invariant band.units == frame.units_between(from, max(last, from + 1))
 
     if last > from { band = band.join(frame.at(last)) }
-    draws = draws_at(price, band, rules)
-    cost = F64(draws) + price * variance(band, draws, rules)
+    summed = summary(band, rules)
+    draws = draws_at(price, summed, rules)
+    cost = F64(draws) + price * variance(summed, draws, rules)
     costs.push(if band.units >= rules.min_units { cost } else { F64.infinity() })
   }
 
