@@ -44,10 +44,12 @@ test "a target that only the finest cuts can reach is still reached" {
 }
 
 test "zooming in does as well as weighing every cut at once" {
+  set_time_limit(120s)
   var rng = random.new(each(1..4))
   sizes = skewed_sizes(edit rng, 600, 1.0)
-  rules = Rules.of(sizes, Goal { cv: 0.0, response_rate: each(1.0, 0.95), max_bands: 4 })
-  limit = (0.006 * F64(sizes.sum())).powi(2)
+  (noise, cv) = each((0.0, 0.006), (0.3, 0.01))
+  rules = Rules.of(sizes, Goal { cv, response_rate: each(1.0, 0.95), max_bands: 4, noise })
+  limit = (cv * F64(sizes.sum())).powi(2)
   frame = Frame.of_sizes(sizes)
   var best = starting_census(frame, limit, rules)
   improve(edit best, frame, limit, rules)

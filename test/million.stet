@@ -22,6 +22,23 @@ fn main() {
   Console.print("{why}")
   _ = strata.plan(sizes, Goal { ..why.goal, response_rate: why.sufficient_response_rate })
   _ = refusal(sizes, Goal { ..why.goal, response_rate: why.sufficient_response_rate * 0.999999 })
+
+  with_noise(sizes, edit rng)
+}
+
+// Goes from a million past figures to a plan, and to a refusal.
+fn with_noise(sizes: [Int], edit rng: random.Rng) {
+  past = sizes.map(size => (size, F64(size) * (0.5 + rng.float())))
+  noise = strata.noise_of(past)
+  if not noise.is_near((1.0 / 12.0).sqrt(), 0.001) { panic("the noise came to {noise}") }
+
+  plan = strata.plan(sizes, Goal { cv: 0.01, response_rate: 0.9, noise })
+  if plan.total_draws() > 5_000 { panic("the noisy plan takes {plan.total_draws()} draws") }
+  if plan.cv_at_noise(noise) != plan.cv { panic("the plan has two CVs at its own noise") }
+
+  why = refusal(sizes, Goal { cv: 0.0001, response_rate: 0.9, noise })
+  Console.print("{why}")
+  _ = strata.plan(sizes, Goal { ..why.goal, response_rate: why.sufficient_response_rate })
 }
 
 fn refusal(sizes: [Int], goal: Goal) -> strata.Unreachable {

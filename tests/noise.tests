@@ -1,5 +1,6 @@
 // Plans for measurements that only roughly follow size.
 
+import random
 import strata { Goal, InvalidInput, Plan, Unreachable }
 import ./model
 
@@ -132,4 +133,32 @@ test "the same plan never gives a lower CV at a higher noise, even by one float"
   noise = min(model.varied_noise(seed), 99.0)
   noises = [0.0, 5e-324, 1e-200, 1e-8, noise.nextafter(0.0), noise, noise.nextafter(100.0), 100.0]
   expect noises.map(level => plan.cv_at_noise(level)).is_sorted()
+}
+
+fn firms() -> List<Int> { List.filled_by(5000, k => 1_000_000 / (k + 1)) }
+
+test "5,000 firms whose figures stray by 30% take few draws" {
+  goal = Goal { cv: 0.02, noise: 0.3 }
+  expect strata.plan(firms(), goal).total_draws() <= 150
+  expect strata.plan(firms(), Goal { ..goal, max_bands: 20 }).total_draws() <= 100
+}
+
+test "surveys with fresh noisy measurements are unbiased, and as precise as predicted" {
+  set_time_limit(120s)
+  sizes = firms()
+  (max_bands, noise) = each((6, 0.3), (20, 0.3), (20, 0.0))
+  plan = strata.plan(sizes, Goal { cv: 0.02, max_bands, noise })
+  var rng = random.new(-1), errors = List<F64>()
+  for seed in 0..2500 {
+    // An even spread has a standard deviation of its width over √12.
+    measured = sizes.map(size => F64(size) * (1.0 + 0.3 * (12.0).sqrt() * (rng.float() - 0.5)))
+    estimate = plan.draw(seed).picks.map(pick => pick.weight * measured[pick.unit]).sum()
+    errors.push((estimate - measured.sum()) / F64(sizes.sum()))
+  }
+
+  // Each tolerance is about four standard errors of the simulation.
+  predicted = plan.cv_at_noise(0.3)
+  expect (errors.sum() / 2500.0).abs() < 0.08 * predicted
+  cv = (errors.map(error => error * error).sum() / 2500.0).sqrt()
+  expect (cv / predicted - 1.0).abs() < 0.06
 }

@@ -135,7 +135,7 @@ test "two giants who each answer by chance are 28% less precise than predicted" 
 test "answers that vary by chance add no more to the CV than the README says" (seed: u32) {
   (response_rate, most) = each((0.99, 1.41), (0.9, 1.28), (0.8, 1.25), (0.5, 1.19), (0.2, 1.17))
   sizes = model.skewed_sizes(seed, 60, 1.5)
-  goal = Goal { ..model.varied_goal(seed, 0.05), response_rate }
+  goal = Goal { ..model.varied_goal(seed, 0.05), response_rate, noise: each(0.0, 0.3) }
   plan = strata.plan(sizes, goal) catch Unreachable(why) {
     strata.plan(sizes, Goal { ..goal, cv: why.best_cv })
   }
