@@ -8,6 +8,7 @@ must only panic explicitly
 import ./design/band
 import ./design/fraction { written }
 import ./design/goal { Rules, is_valid_input }
+import ./design/noise_lemmas
 import ./design/pilot
 import ./design/plan as planning
 import ./design/promises
@@ -80,6 +81,17 @@ pub proof fn advice_gives_a_plan(sizes: [Int], goal: Goal) {
     is_valid_input(sizes, advised)
       and if plan(sizes, advised) fails _ { advised.response_rate == 1.0 }
   }
+}
+
+// The same plan never gives a lower CV at a higher noise.
+pub proof fn more_noise_never_lowers_the_cv(same: Plan, lower: F64, higher: F64) {
+  require noise_lemmas.are_in_order(same, lower, higher)
+
+  claim if same.cv_at_noise(lower) returns low and same.cv_at_noise(higher) returns high {
+    if low.is_finite() and high.is_finite() { noise_lemmas.is_not_below(high, low) }
+  }
+
+  noise_lemmas.cv_rises(same, lower, higher)
 }
 
 // Returns the noise for a goal, from pairs of a size and what was measured in a pilot or a past
