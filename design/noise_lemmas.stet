@@ -63,6 +63,8 @@ proof fn stays_within(less: Ratio, more: Ratio, tight: F64, loose: F64, total: I
     prove ratio_product(b, scale)
       == square(ratio_product(written(loose), Ratio { top: total, bottom: 1 }))
     order_carries(less, more, ratio_product(a, scale))
+
+    // So `less` is within what the tight target allows, which is no more than the loose one does.
     order_carries(less, ratio_product(a, scale), ratio_product(b, scale))
   }
 }
@@ -106,7 +108,11 @@ proof fn spread_rises(sizes: [Int], lower: Ratio, higher: Ratio) {
 
   squares = Ratio { top: squares_of(sizes), bottom: 1 }
   from_sizes = Ratio { top: scatter_of(sizes), bottom: max(sizes.size - 1, 1) }
+
+  // The higher noise has the higher square.
   squares_keep_order(lower, higher)
+
+  // So its term is the higher, and the sizes' own term is the same for both.
   products_keep_order(square(lower), square(higher), squares)
   sums_keep_order(
     from_sizes,

@@ -15,6 +15,7 @@ fn refusal(sizes: [Int], goal: Goal) -> Unreachable? {
 fn expect_sound(plan: Plan, sizes: [Int], goal: Goal) {
   expect plan.bands.size <= goal.max_bands and plan.cv <= goal.cv
   expect plan.cv_at_noise(goal.noise) == plan.cv
+    and plan.cv <= plan.cv_at_noise(100.0) < F64.infinity()
   expect plan.bands.all(band => 1 <= band.draws <= band.units.size)
   for band in plan.bands {
     expect band.draws >= goal.min_draws or band.is_certain()
