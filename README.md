@@ -33,6 +33,35 @@ about 3016 hectares
 ```
 demo/main.stet is a longer example, with 5,000 firms.
 
+## When what you measure only roughly follows size
+That plan supposes that what you measure is exactly in proportion to size. If it isn't, give the goal a `noise`, which you can work out from a pilot or a past survey.
+
+```stet
+import survey/strata
+
+fn main() {
+  // Each pair is a firm's size and what it reported last year, in any unit.
+  past = [(120, 3.1), (45, 0.8), (900, 30.5), (300, 5.2), (2000, 61.0), (75, 2.6), (0, 0.0)]
+  noise = strata.noise_of(past)
+  Console.print("noise {noise.to_fixed(2)}")
+
+  sizes = List.filled_by(5000, k => 1_000_000 / (k + 1))
+  plan = strata.plan(sizes, strata.Goal { cv: 0.02, noise })
+  Console.print("{plan.total_draws()} draws give a CV of {plan.cv.to_fixed(3)}")
+
+  // A small pilot can be well out, so see what the plan would give if the noise were higher.
+  Console.print("or {plan.cv_at_noise(0.5).to_fixed(3)} at a noise of 0.5")
+}
+```
+```text
+noise 0.29
+146 draws give a CV of 0.020
+or 0.029 at a noise of 0.5
+```
+Each unit's measurement is supposed to be proportional to its size on average, and to stray from that independently, with a standard deviation of `noise` times that average. That has two limits:
+- A unit of size 0 is supposed to measure 0. If it may not, give it a size above 0.
+- The CV is an average over how the measurements may fall. For the ones that you really meet, the plan may be more precise or less.
+
 ## The goal
 | Field | Default | Meaning |
 |-|-|-|
@@ -41,27 +70,30 @@ demo/main.stet is a longer example, with 5,000 firms.
 | `max_bands` | 6 | The most bands, including those that are taken whole. It has to be from 1 to 128. |
 | `min_draws` | 2 | The fewest draws in a band that isn't taken whole. |
 | `silence_risk` | 0.01 | The greatest chance that a band may have of getting no answer. It sets the fewest units and draws in a band, which is 3 at 80% response and 7 at 50%. |
+| `noise` | 0.0 | How far a measurement strays from being proportional to size, where 0.3 is 30%. It has to be from 0 to 100. |
 
 ## What you get
 | Call | Result |
 |-|-|
-| `plan(sizes, goal)` | A Plan, with `bands`, the predicted `cv`, `total_draws()` and `saving`. It fails with `InvalidInput`, or with `Unreachable`, which has the `best_cv` that you could ask for and a `sufficient_response_rate`, the least at which the same call gives a plan. |
+| `plan(sizes, goal)` | A Plan, with `bands`, the predicted `cv`, `total_draws()` and `saving`. It fails with `InvalidInput`, or with `Unreachable`, which has the `best_cv` that you could ask for and a `sufficient_response_rate`, the least at which the same call gives a plan. Its `is_noise_too_high` says that noise alone puts the target out of reach at your response rate, so no bands could help. |
 | `plan.bands[i]` | A Band, with `units`, `sizes`, `draws`, `smallest()`, `largest()`, `weight()` and `is_certain()`. |
 | `plan.saving` | `simple_draws` is what a simple random sample would take, and `draws_saved` is the difference. Both are none if no simple sample can meet the target. `simple_cv` is a simple sample's CV with the plan's number of draws. |
+| `plan.cv_at_noise(noise)` | The CV that the plan's bands, draws and response rate would give at that noise. It's rounded up as `cv` is, and may exceed the target. It fails with `InvalidInput` unless the noise is from 0 to 100. |
 | `plan.draw(seed)` | A Sample, whose `picks` each have a `unit`, a `band` and a `weight`. Those weights suppose that everyone answers. |
 | `sample.reweight(answered)` | The picks that answered, weighted to stand for their bands. It fails with `InvalidResponse` if a unit wasn't drawn or a band has no answer. |
+| `noise_of(pairs)` | The noise in pairs of a size and a measurement. It's the standard deviation of measurement / size over its mean, leaving out pairs of size 0. It fails with the first `InvalidPilot` that applies: `bad_pair`, with the index of the first that has a negative size or a measurement that's negative or not finite, then `too_few_pairs` if fewer than two are left, `all_measurements_zero`, and `too_noisy` if it's over 100. |
 
 ## What the prediction means
-A band of N units, whose sizes have variance S², adds N² S² (1 / (n r) − 1 / N) to the total's variance, for n draws at response rate r. So it's the precision for the sizes that you supplied, if just the expected share of each band answers. What you measure will be less precise if it follows size loosely.
+A band of N units, whose sizes have variance S² and whose squared sizes have mean M, adds N² (S² + noise² M) (1 / (n r) − 1 / N) to the total's variance, for n draws at response rate r. S² is 0 for a lone unit, and the CV is relative to the total of the sizes. So it's the precision for the sizes and the noise that you supplied, if just the expected share of each band answers.
 
 The number of answers also varies by chance, and the prediction leaves that out. So with nonresponse, the real CV is usually above the target. It can exceed the prediction by up to 41% of itself at 99% response, 28% at 90%, 25% at 80%, 19% at 50% and 17% at 20%. The gap is widest when most of the error comes from a few giants that are taken whole, and a higher `min_draws` doesn't help there. To be safe, ask for a `cv` that's tighter by that factor, such as 0.02 / 1.28.
 
 A survey in which any band gets no answer has no estimate. `silence_risk` is for each band, so six bands may run nearly six times that risk.
 
-A million different sizes take about 0.2 s to plan with 6 bands, and 5 s with 128. A target that's nearly unreachable takes about 0.3 s and 8 MB more for each band that's allowed. A refusal takes about three times as long as that, to find its advice: 5 s with 6 bands, and two minutes and 1 GB with 128.
+A million different sizes take about 0.2 s to plan with 6 bands, and 5 s with 128. A target that's nearly unreachable takes about 0.3 s and 8 MB more for each band that's allowed. A refusal takes about three times as long as that, to find its advice: 5 s with 6 bands, and two minutes and 1 GB with 128. Noise makes little difference to these times.
 
 ## What's proved
-These are claims on `strata.plan`, `plan.draw` and `sample.reweight`, for every input.
+These are claims on `strata.plan`, `plan.cv_at_noise`, `plan.draw`, `sample.reweight` and `strata.noise_of`, for every input and at any noise.
 
 **A plan**
 - Every unit is in exactly one band, and each band's sizes are all below the next one's, so equal sizes share a band.
@@ -69,18 +101,24 @@ These are claims on `strata.plan`, `plan.draw` and `sample.reweight`, for every 
 - `plan.cv` is at most the target. It's the CV that the formula above gives, rounded up to a float.
 - If a simple random sample could meet the target, there's a plan, and it takes no more draws. So no target is refused at full response.
 - `simple_draws` is the fewest draws with which a simple sample meets the target, and is none just when there's no such number. `draws_saved` is that less the plan's draws. `simple_cv`, if it's finite, is rounded up from the same formula.
-- `plan` fails with `InvalidInput` just when a size is negative, no size is above 0, or a field of the goal is out of its range. That includes any `max_bands` over 128.
+- `plan` fails with `InvalidInput` just when a size is negative, no size is above 0, or a field of the goal is out of its range. That includes any `max_bands` over 128, and any `noise` that isn't from 0 to 100.
 - A refusal's `sufficient_response_rate` is valid input, and the same call at that rate gives a plan. That it's the least such rate is only tested.
+- A refusal's `is_noise_too_high` is true just when noise² (1 / r − 1) times the sum of the squared sizes is more than the target allows.
+
+**Noise**
+- `cv_at_noise` fails just when the noise isn't from 0 to 100. Its answer, if it's finite, is rounded up from the same formula, for the plan's own bands, draws and response rate. That it's always finite, and is the very same float as `plan.cv` at the goal's noise, is only tested.
+- Of two such answers from one plan, the one for the higher noise is never the lower.
+- A noise that `noise_of` returns is from 0 to 100, so it's valid input. It fails for a bad pair, too few pairs or all zeros just when that's the first to apply, and names the first bad pair. The noise's value is only tested, and so is whether it's over 100.
 
 **A sample**
 - It has exactly the draws that each band asks for, from that band's own units. No unit is in it twice, and every certain unit is in it.
 - A pick's weight is its band's units divided by that band's picks. So in each band the weights come to its units, but for a float's rounding.
 - `reweight` returns just the picks that answered, each once, weighted in that same way. It fails just when a unit wasn't drawn or a band has no answer, and it names such a unit or band.
 
-**Panics.** No index, sum or contract in the package's own code can fail, whatever the search's floats come to. That leaves two calls of `panic`, which are described below.
+**Panics.** No index, sum or contract in the package's own code can fail, whatever the search's floats come to. That leaves three calls of `panic`, which are described below.
 
 **Where the proofs stop**
-- They read `cv` and `response_rate` as the decimals that Stet's library says they print as. That 0.1 is then a tenth, and 1.0 is full response, is only tested.
+- They read `cv`, `response_rate` and `noise` as the decimals that Stet's library says they print as. That 0.1 is then a tenth, that 1.0 is full response, and that those decimals are in the same order as their floats, is only tested.
 - A simple sample has the same fewest draws as a band. Working out that number from `silence_risk` is only tested.
 - They don't cover time, memory or the stack, or show that a call ends.
 
@@ -89,13 +127,15 @@ A project that imports the package proves some of these claims again, the first 
 ## What's checked on every call
 - A plan meets its target. The search uses floats, and its answer is then checked in exact fractions. It's proved that no plan skips the check, and that the check is the formula above.
 - A response rate under 1 is only advised once it's been tried, in that same exact check, on the bands that a call at that rate would fall back on.
-- A number that's read as a decimal is finite, and a response rate's decimal is above 0. These are the two calls of `panic`. A goal that breaks either is refused before them.
+- A number that's read as a decimal is finite, and a response rate's decimal is above 0. These are two of the calls of `panic`. A goal or a noise that breaks either is refused before them.
+- The third is that a ratio which `noise_of` has scaled to 62 bits fits in an Int.
 
 ## What's only tested
 - A target is only called unreachable if no cuts that the goal allows can meet it, to within a float's rounding. That and `best_cv` are compared with a model that shares no code with the package, on up to 900 units, with sizes up to 2⁵⁸ and every field of the goal varied.
 - The advised response rate is the least, in that a millionth less is refused. It's compared with that same model.
-- A refusal's `best_cv` gives a plan, as do both numbers that its text prints. The text only suggests a higher `max_bands` if that's allowed.
+- A refusal's `best_cv` gives a plan, as do both numbers that its text prints. The text only suggests a higher `max_bands` if that's allowed, and noise alone doesn't put the target out of reach.
 - A plan keeps to `silence_risk`, but for an allowance for rounding of a billionth of a draw.
 - A plan has the fewest draws of any, on up to 16 units, where a plain model can try every plan. On large populations the search is bounded, so it may miss the very fewest. Two such plans, of 80 and 200 units, are held to the draws that they take now.
-- Every sample that a plan allows is equally likely, so the bands are drawn independently. Simulated surveys are unbiased, and at full response they're as precise as predicted. Answers that vary by chance add no more than the figures above.
+- Every sample that a plan allows is equally likely, so the bands are drawn independently. Simulated surveys are unbiased, and at full response they're as precise as predicted, with or without noise. Answers that vary by chance add no more than the figures above.
+- `noise_of` agrees with a plain calculation, whatever the measurements' unit.
 - The order of the picks, which `InvalidInput` is reported, and a Band's `smallest()`, `largest()` and `is_certain()`.
