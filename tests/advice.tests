@@ -9,16 +9,18 @@ fn refusal(sizes: [Int], goal: Goal) -> Unreachable? {
   none
 }
 
-// Returns a goal that asks too much of skewed sizes, at a response rate near this one.
-fn demanding_goal(seed: Int, rate: F64) -> Goal {
+// Returns a goal that asks too much of these skewed sizes, at a response rate near this one.
+fn demanding_goal(sizes: [Int], seed: Int, rate: F64) -> Goal {
   var rng = random.new(seed)
-  Goal {
+  goal = Goal {
     cv: 0.0001 + 0.003 * rng.float(),
     response_rate: rate + 0.05 * rng.float(),
     max_bands: rng.between(1, 5),
     min_draws: rng.between(1, 9),
     silence_risk: (0.1).pow(0.3 + 3.0 * rng.float()),
   }
+
+  Goal { ..goal, cv: min(goal.cv, 0.99 * model.best_cv(sizes, goal)) }
 }
 
 fn number_after(text: Str, words: Str) -> F64 {
@@ -28,7 +30,11 @@ fn number_after(text: Str, words: Str) -> F64 {
 
 test "a reader who types in either printed number gets a plan" (seed: u32) {
   sizes = model.skewed_sizes(seed, 30, 1.5)
-  goal = Goal { ..demanding_goal(seed, each(0.3, 0.8)), noise: each(0.0, model.varied_noise(seed)) }
+  goal = Goal {
+    ..demanding_goal(sizes, seed, each(0.3, 0.8)),
+    noise: each(0.0, model.varied_noise(seed)),
+  }
+
   why = refusal(sizes, goal) else panic("the target is out of reach")
 
   cv = number_after("{why}", "every unit gives ")
@@ -66,7 +72,15 @@ fn expect_model_advice(sizes: [Int], seed: Int, loose: Goal) {
 
 test "the advised response rate gives a plan, and a millionth less doesn't" (seed: u32) {
   sizes = model.skewed_sizes(seed, 30, 1.5)
-  _ = expect_least_advice(sizes, demanding_goal(seed, each(0.01, 0.3, 0.6, 0.9)))
+  _ = expect_least_advice(sizes, demanding_goal(sizes, seed, each(0.01, 0.3, 0.6, 0.9)))
+}
+
+test "the advice is the least where a lone giant brings a very tight target within reach" {
+  seed = 451895247
+  sizes = model.skewed_sizes(seed, 30, 1.5)
+  goal = demanding_goal(sizes, seed, 0.9)
+  expect refusal(sizes, Goal { ..goal, cv: 0.003 }) is none
+  _ = expect_least_advice(sizes, goal)
 }
 
 test "no bands could meet the target at a lower response rate than is advised" (seed: u32) {
@@ -226,7 +240,7 @@ test "more bands are still suggested where noise alone hits the target exactly" 
 
 test "noise is blamed just when a band for each unit wouldn't be enough" (seed: u32) {
   sizes = model.skewed_sizes(seed, 30, 1.5)
-  goal = Goal { ..demanding_goal(seed, 0.8), noise: each(0.0, 0.003, 0.01, 0.03) }
+  goal = Goal { ..demanding_goal(sizes, seed, 0.8), noise: each(0.0, 0.003, 0.01, 0.03) }
   why = refusal(sizes, goal) else panic("the target is out of reach")
   alone = sizes.map(size => model.variance([size], 1, goal.response_rate, goal.noise)).sum()
   expect why.is_noise_too_high == (alone.sqrt() / F64(sizes.sum()) > goal.cv)
