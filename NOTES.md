@@ -28,7 +28,7 @@ These hold at any noise.
 - A band has to be large enough that it will very likely get an answer, and "unreachable" counts only such bands. So a giant that might not answer can't have a band to itself, since nobody could stand in for it.
 - Sizes are whole numbers, so that the target can be checked exactly. Scaling them all, as from hectares to square metres, changes nothing else.
 - A size may be 0, but not negative. A list that's empty or all zeros is refused.
-- A `cv` of 0 is allowed, and asks for the exact total. With any noise, that takes a full response from every unit whose size is above 0.
+- A `cv` of 0 is allowed, and asks for the exact total. With a noise above 0, that takes a full response from every unit whose size is above 0.
 - A population that's too small for `silence_risk` becomes one band, which is taken whole.
 - Giants are only taken whole where that saves draws. A plan may have several such bands, or none, and a crowd of equal giants is sampled, unless its noise calls for them all.
 - The simple random sample that a plan is compared with has the same response rate, noise and fewest draws.
