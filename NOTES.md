@@ -1,10 +1,10 @@
 # Notes
 
 ## Open questions about the spec
-None.
+- Should the simple random sample that a plan is compared with keep to `max_weight` too? The ticket doesn't say. It does here, as it keeps to `min_draws`, since otherwise the limit would break rule 7. So `plan.saving` doesn't show what the limit costs.
 
 ## Rules that must always hold
-These hold at any noise.
+These hold at any noise and any `max_weight`.
 
 1. Each of my units is in exactly one band, and units of equal size are in the same one.
 2. No band is asked for more units than it holds, or for none.
@@ -18,11 +18,14 @@ These hold at any noise.
 10. The response rate that a refusal advises gives me a plan, and one that's lower by a millionth of itself doesn't.
 11. The same plan never gives a lower CV at a higher noise.
 12. A noise that's worked out for me is never rejected as invalid input.
+13. No band of my plan has a weight above my `max_weight`.
 
 ## Other rules
 - The precision target is the coefficient of variation (CV) of the estimated total, which is its standard error divided by the total of the sizes.
 - A noise counts as the decimal that it prints as, however small, and a plan that hits the target exactly meets it.
-- A goal's noise is checked after all the other input.
+- A goal's noise and then its `max_weight` are checked after all the other input.
+- `max_weight` limits a band's units over its draws, whatever the response rate, and in a band of zeros too. The weights that `reweight` gives may be higher, since they have to keep rule 6.
+- A `max_weight` never puts a target out of reach, and doesn't change a refusal's advice or text.
 - The target supposes that just the expected share of each band answers, from a random part of its sample, and that those are weighted up to stand for the whole band. The same rate applies to units that are included for certain. It doesn't cover chance in how many answer.
 - "Unreachable" means within the goal's `max_bands`.
 - A band has to be large enough that it will very likely get an answer, and "unreachable" counts only such bands. So a giant that might not answer can't have a band to itself, since nobody could stand in for it.
@@ -30,8 +33,8 @@ These hold at any noise.
 - A size may be 0, but not negative. A list that's empty or all zeros is refused.
 - A `cv` of 0 is allowed, and asks for the exact total. With a noise above 0, that takes a full response from every unit whose size is above 0.
 - A population that's too small for `silence_risk` becomes one band, which is taken whole.
-- Giants are only taken whole where that saves draws. A plan may have several such bands, or none, and a crowd of equal giants is sampled, unless its noise calls for them all.
-- The simple random sample that a plan is compared with has the same response rate, noise and fewest draws.
+- Giants are only taken whole where that saves draws. A plan may have several such bands, or none, and a crowd of equal giants is sampled, unless its noise or `max_weight` calls for them all.
+- The simple random sample that a plan is compared with has the same response rate, noise, fewest draws and `max_weight`.
 - A refusal's text suggests a higher `max_bands` just when the closest plan uses them all, they're under 128, and noise alone doesn't exceed what the target allows.
 - A refusal's text only names the noise if it's above 0.
 - A refusal's text rounds its advice up, to four digits, so that typing in either number gives a plan.
