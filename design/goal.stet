@@ -24,6 +24,8 @@ pub data Goal {
   // How far what's measured strays from being proportional to size: its standard deviation, as a
   // share of what's expected for that unit. It can be from 0 to 100, and 0.3 is 30%.
   noise: F64 = 0.0,
+  // The most units that one pick may stand for, if every pick answers. The default is no limit.
+  max_weight: Int = Int.max_value(),
 }
 
 pub type InvalidInput =
@@ -36,6 +38,7 @@ pub type InvalidInput =
   | min_draws
   | silence_risk
   | noise
+  | max_weight
 
 pub InvalidInput is Shown {
   fn text(self) -> Text {
@@ -49,6 +52,7 @@ pub InvalidInput is Shown {
       :min_draws => "min_draws has to be at least 1"
       :silence_risk => "silence_risk has to be above 0 and below 1"
       :noise => "noise has to be from 0 to {noise_limit}"
+      :max_weight => "max_weight has to be at least 1"
     }
   }
 }
@@ -64,6 +68,7 @@ pub spec fn is_valid_goal(goal: Goal) -> Bool {
     and goal.min_draws >= 1
     and 0.0 < goal.silence_risk < 1.0
     and is_valid_noise(goal.noise)
+    and goal.max_weight >= 1
 }
 
 pub spec fn is_valid_noise(noise: F64) -> Bool { 0.0 <= noise <= 100.0 }
@@ -86,7 +91,8 @@ pub data Rules {
   min_units: Int,
   // The fewest draws in a band, unless it holds fewer units than this.
   min_draws: Int,
-} where max_bands >= 1 and 1 <= min_units <= min_draws
+  max_weight: Int,
+} where max_bands >= 1 and 1 <= min_units <= min_draws and max_weight >= 1
 
 pub fn Rules.of(sizes: [Int], goal: Goal) -> Rules fails InvalidInput {
   claim succeeds == is_valid_input(sizes, goal)
@@ -101,6 +107,7 @@ pub fn Rules.of(sizes: [Int], goal: Goal) -> Rules fails InvalidInput {
   if goal.min_draws < 1 { fail :min_draws }
   if not (0.0 < goal.silence_risk < 1.0) { fail :silence_risk }
   check_noise(goal.noise)
+  if goal.max_weight < 1 { fail :max_weight }
   Rules(sizes.size, goal)
 }
 
@@ -116,6 +123,7 @@ pub fn Rules.new(population: Int, goal: Goal) -> Rules {
     max_bands: goal.max_bands,
     min_units,
     min_draws: max(goal.min_draws, min_units),
+    max_weight: goal.max_weight,
   }
 }
 
@@ -127,4 +135,10 @@ pub fn draws_to_hear_back(goal: Goal, most: Int) -> Int {
   (goal.silence_risk.ln() / (-goal.response_rate).log1p() - 1e-9).ceil().to_int_clamped(1, most)
 }
 
-pub fn Rules.fewest_draws(self, units: Int) -> Int { min(@min_draws, units) }
+// Returns the fewest draws that a band of this many units may have.
+pub fn Rules.fewest_draws(self, units: Int) -> Int {
+  fewest = min(@min_draws, units)
+
+  // The search spends its time here, and without a limit it needn't divide.
+  if units <= @max_weight { fewest } else { max(fewest, units.ceil_div(@max_weight)) }
+}

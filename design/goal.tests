@@ -25,6 +25,7 @@ test "the defaults are those that the README gives" {
     min_draws: 2,
     silence_risk: 0.01,
     noise: 0.0,
+    max_weight: Int.max_value(),
   }
 }
 
@@ -39,6 +40,12 @@ test "a band gets two draws, or enough to hear back, or all that it holds" {
   expect Rules.of(sizes, Goal { cv: 0.1 }).fewest_draws(1) == 1
   expect Rules.of(sizes, Goal { cv: 0.1, response_rate: 0.5 }).fewest_draws(50) == 7
   expect Rules.of(sizes, Goal { cv: 0.1, response_rate: 0.5, min_draws: 9 }).fewest_draws(50) == 9
+}
+
+test "a band also gets enough draws that none stands for more than max_weight" {
+  rules = Rules.of([1], Goal { cv: 0.1, min_draws: 3, max_weight: 20 })
+  expect [1, 20, 21, 60, 61, 100, 101].map(units => rules.fewest_draws(units))
+    == [1, 3, 3, 3, 4, 5, 6]
 }
 
 test "sizes without a total are refused" {

@@ -101,6 +101,7 @@ fn least_variances(sizes: [Int], min_units: Int, goal: Goal) -> List<F64> {
     if sizes.get(end) == sizes[end - 1] { continue }
     rest = least_variances(sizes[end..], min_units, Goal { ..goal, max_bands: goal.max_bands - 1 })
     for draws in min(max(min_units, goal.min_draws), end)..=end {
+      if F64(end) / F64(draws) > F64(goal.max_weight) { continue }
       first = variance(sizes[..end], draws, goal.response_rate, goal.noise)
       for more, others in rest {
         least[draws + more] = min(least[draws + more], first + others)

@@ -19,6 +19,7 @@ fn expect_sound(plan: Plan, sizes: [Int], goal: Goal) {
   expect plan.bands.all(band => 1 <= band.draws <= band.units.size)
   for band in plan.bands {
     expect band.draws >= goal.min_draws or band.is_certain()
+    expect band.weight() <= F64(goal.max_weight)
 
     // Only a whole population can be too small to make an answer likely enough.
     silence = (F64(band.draws) * (-goal.response_rate).log1p()).exp()
@@ -86,6 +87,20 @@ test "the draws are still the fewest at any noise" (seed: u32, tight: u8) {
   noise = model.varied_noise(seed)
   expect_fewest_draws(sizes, Goal { ..varied, noise })
   expect_fewest_draws(sizes, Goal { ..varied, response_rate: 1.0, noise })
+}
+
+test "the draws are still the fewest at any max_weight" (seed: u32, tight: u8, weight: u8) {
+  sizes = each(model.skewed_sizes(seed, 1 + seed % 15, 1.2), model.few_sizes(seed, 16))
+  goal = Goal {
+    ..model.varied_goal(seed, 0.50001 / F64(1 + tight % 40)),
+    noise: each(0.0, model.varied_noise(seed)),
+    max_weight: 1 + weight % 6,
+  }
+
+  expect_fewest_draws(sizes, goal)
+
+  // Here nothing but the limit and the target calls for a second draw in a band.
+  expect_fewest_draws(sizes, Goal { ..goal, response_rate: 1.0, min_draws: 1 })
 }
 
 test "a target is refused just when it's out of reach, whatever the rest of the goal" (seed: u32) {
@@ -216,6 +231,7 @@ test "extreme sizes and goals get a sound plan or advice that works" {
     max_bands: each(1, 3, 128),
     min_draws: each(1, 2, top),
     noise: each(0.0, 5e-324, 1e-9, 100.0),
+    max_weight: each(2, top),
   }
 
   why = refusal(sizes, goal)

@@ -12,7 +12,10 @@ fn expect_true_saving(sizes: [Int], goal: Goal) {
     model.variance(sizes, draws, goal.response_rate, goal.noise).sqrt() / F64(sizes.sum())
   })
 
-  simple = cvs[2..].find_where(cv => cv <= goal.cv).map(extra => 2 + extra)
+  var fewest = 2
+  while 60.0 / F64(fewest) > F64(goal.max_weight) { fewest += 1 }
+
+  simple = cvs[fewest..].find_where(cv => cv <= goal.cv).map(extra => fewest + extra)
   expect plan.saving.simple_draws == simple
   expect plan.saving.draws_saved == simple.map(draws => draws - plan.total_draws())
   expect (plan.saving.simple_cv - cvs[plan.total_draws()]).abs() <= 1e-12
@@ -26,6 +29,11 @@ test "the saving is measured against the smallest simple sample that would do" (
 test "the simple sample has the same noise as the plan" (seed: u32) {
   noise = model.varied_noise(seed)
   goal = Goal { cv: each(0.08, 0.2, 0.7), response_rate: each(1.0, 0.9), noise }
+  expect_true_saving(model.skewed_sizes(seed, 60, 1.0), goal)
+}
+
+test "the simple sample has the same max_weight as the plan" (seed: u32) {
+  goal = Goal { cv: each(0.08, 0.7), response_rate: each(1.0, 0.9), max_weight: 1 + seed % 31 }
   expect_true_saving(model.skewed_sizes(seed, 60, 1.0), goal)
 }
 
