@@ -1,6 +1,7 @@
 // Searches for the design with the fewest draws whose variance is within a limit.
 
 import ../design/goal { Rules }
+import ../design/precision { least_int }
 import ./allocate { Design, allocate }
 import ./census
 import ./frame { Frame, are_starts }
@@ -42,9 +43,17 @@ pub fn fewest_draws(frame: Frame, start: Design, limit: F64, rules: Rules) -> De
     decreases 16 * frame.size - zoom
 
     improve(edit best, grid_around(best, frame, zoom), limit, rules)
-    if zoom >= frame.size { return best }
+    if zoom >= frame.size { break }
     zoom *= 4
   }
+
+  // A band that's a few units over a multiple of max_weight wastes a draw, and zooming seldom lines
+  // up several cuts at once.
+  if best.bands.any(band => band.units > rules.max_weight) {
+    improve(edit best, grid_of_multiples(best, frame, rules.max_weight), limit, rules)
+  }
+
+  best
 }
 
 // Returns a grid with a design's own cuts and some on either side of each. Their spacing is the
@@ -66,6 +75,36 @@ pub fn grid_around(design: Design, frame: Frame, zoom: Int) -> Frame {
 
       start = edges[at] + step * width.ceil_div(zoom)
       if 0 < start < frame.size { starts.push(start) }
+    }
+  }
+
+  starts.sort()
+  starts.dedup()
+  frame.regrouped(starts)
+}
+
+// Returns a grid with a design's own cuts, and those near each that have a multiple of max_weight
+// units below them. Where equal sizes rule such a cut out, it takes the last one before that.
+fn grid_of_multiples(design: Design, frame: Frame, max_weight: Int) -> Frame {
+  proved require max_weight >= 1
+
+  claim result.sizes == frame.sizes
+
+  reach = max(grid_size / (2 * design.bands.size), 4)
+  var starts: List<Int> = [0]
+  for band in design.bands {
+    invariant starts.has(0) and every start in starts { 0 <= start < frame.size }
+
+    own = frame.position_of(band.lowest)
+    if not (0 < own < frame.size) { continue }
+    starts.push(own)
+    multiple = frame.span(0, own).units / max_weight
+    for step in -reach..reach + 1 {
+      invariant starts.has(0) and every start in starts { 0 <= start < frame.size }
+
+      starts.push(least_int(0, frame.size - 1, last => {
+        frame.span(0, last + 1).units.ceil_div(max_weight) > multiple + step
+      }))
     }
   }
 

@@ -66,6 +66,14 @@ test "5,000 firms take few draws under a limit" {
   expect plan.draw(1).picks.all(pick => pick.weight <= F64(max_weight))
 }
 
+test "no draw is wasted where each band can hold a multiple of the limit" {
+  // There are too many sizes for the search to weigh every cut.
+  sizes = List.filled_by(20_000, unit => unit + 1)
+  max_weight = each(400, 800)
+  plan = strata.plan(sizes, Goal { cv: 0.02, max_bands: each(6, 20), max_weight })
+  expect plan.total_draws() == 20_000 / max_weight
+}
+
 test "those who answer still stand for their whole band, even if that's over the limit" {
   sample = strata.plan(List.filled(100, 10), Goal { cv: 0.05, max_weight: 20 }).draw(1)
   answered = sample.picks[1..].map(pick => pick.unit)
