@@ -32,7 +32,8 @@ pub fn plan(sizes: [Int], goal: Goal) -> Plan fails InvalidInput | Unreachable {
   // Every unit is in exactly one band, and equal sizes share a band.
   claim if succeeds { promises.divides(result.bands, sizes) }
 
-  // No band is asked for more units than it holds, and the plan keeps to max_bands and min_draws.
+  // No band is asked for more units than it holds, and the plan keeps to max_bands, min_draws and
+  // max_weight.
   claim if succeeds { promises.keeps_to_limits(result.bands, goal) }
 
   // The plan meets the target, and its `cv` is the tightest one that it meets.
@@ -43,10 +44,11 @@ pub fn plan(sizes: [Int], goal: Goal) -> Plan fails InvalidInput | Unreachable {
     promises.reports_its_saving(result, sizes, goal, Rules.of(sizes, goal))
   }
 
-  // If a simple random sample would do, there's a plan, and it takes no more draws than that.
+  // If a simple random sample under the same rules would do, there's a plan, and it takes no more
+  // draws than that.
   claim if Rules.of(sizes, goal) returns rules {
-    every draws in min(rules.min_draws, sizes.size)..=sizes.size {
-      if saving.simple_meets(sizes, draws, goal) {
+    every draws in 1..=sizes.size {
+      if rules.allows(draws, sizes.size) and saving.simple_meets(sizes, draws, goal) {
         succeeds and result.bands.sum(band => band.draws) <= draws
       }
     }

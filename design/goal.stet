@@ -97,6 +97,7 @@ pub data Rules {
 pub fn Rules.of(sizes: [Int], goal: Goal) -> Rules fails InvalidInput {
   claim succeeds == is_valid_input(sizes, goal)
   claim if succeeds { result.min_draws == max(goal.min_draws, result.min_units) }
+  claim if succeeds { result.max_weight == goal.max_weight }
 
   if sizes.is_empty() { fail :no_units }
   if sizes.find_where(size => size < 0) is some(unit) { fail :negative_size(unit) }
@@ -135,8 +136,18 @@ pub fn draws_to_hear_back(goal: Goal, most: Int) -> Int {
   (goal.silence_risk.ln() / (-goal.response_rate).log1p() - 1e-9).ceil().to_int_clamped(1, most)
 }
 
+// Says that a band of this many units may have this many draws.
+pub spec fn Rules.allows(self, draws: Int, units: Int) -> Bool {
+  min(@min_draws, units) <= draws <= units and units <= draws * @max_weight
+}
+
 // Returns the fewest draws that a band of this many units may have.
 pub fn Rules.fewest_draws(self, units: Int) -> Int {
+  proved require units >= 1
+
+  claim 1 <= result <= units
+  claim every draws: Int { @allows(draws, units) == (result <= draws <= units) }
+
   fewest = min(@min_draws, units)
 
   // The search spends its time here, and without a limit it needn't divide.

@@ -100,8 +100,8 @@ pub fn make(sizes: [Int], goal: Goal) -> Plan fails InvalidInput | Unreachable {
 
   claim (fails InvalidInput) == not is_valid_input(sizes, goal)
   claim if Rules.of(sizes, goal) returns rules {
-    every draws in min(rules.min_draws, sizes.size)..=sizes.size {
-      if simple_meets(sizes, draws, goal) {
+    every draws in 1..=sizes.size {
+      if rules.allows(draws, sizes.size) and simple_meets(sizes, draws, goal) {
         succeeds and result.bands.sum(band => band.draws) <= draws
       }
     }
@@ -149,6 +149,7 @@ pub fn make(sizes: [Int], goal: Goal) -> Plan fails InvalidInput | Unreachable {
 fn search_for_bands(sizes: [Int], total: Integer, goal: Goal, rules: Rules) -> List<Band> {
   proved require is_valid_input(sizes, goal) and rules.min_units <= sizes.size
   proved require rules.max_bands == goal.max_bands and rules.min_draws >= goal.min_draws
+  proved require rules.max_weight == goal.max_weight
   proved require identical(total, band.total(sizes))
   proved require if Rules(sizes.size, goal) returns usual { identical(rules, usual) }
 

@@ -29,10 +29,11 @@ pub spec fn simple_meets(sizes: [Int], draws: Int, goal: Goal) -> Bool {
 // Says that a simple sample of an allowed size meets the target just if it has `least` draws or
 // more.
 pub spec fn is_least_simple(least: Int?, sizes: [Int], goal: Goal, rules: Rules) -> Bool {
-  fewest = min(rules.min_draws, sizes.size)
-  (if least is some(n) { fewest <= n <= sizes.size } else { true })
-    and every draws in fewest..=sizes.size {
-      simple_meets(sizes, draws, goal) == (least is some(n) and draws >= n)
+  (if least is some(n) { rules.allows(n, sizes.size) } else { true })
+    and every draws in 1..=sizes.size {
+      if rules.allows(draws, sizes.size) {
+        simple_meets(sizes, draws, goal) == (least is some(n) and draws >= n)
+      }
     }
 }
 

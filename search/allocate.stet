@@ -26,7 +26,7 @@ spec fn can_be_drawn(bands: [Group], draws: [Int]) -> Bool {
 
 // Says that each band has at least the fewest draws that it may, and no more than it has units.
 pub spec fn Design.has_allowed_draws(self, rules: Rules) -> Bool {
-  every at, band in @bands { min(rules.min_draws, band.units) <= @draws[at] <= band.units }
+  every at, band in @bands { rules.allows(@draws[at], band.units) }
 }
 
 // Says that a plan can be made from this design, though it may not meet the target.
@@ -103,7 +103,7 @@ pub fn variance(band: Summary, draws: Int, rules: Rules) -> F64 {
 
 // Returns the allowed number of draws for which draws + price * variance is least.
 pub fn draws_at(price: F64, band: Summary, rules: Rules) -> Int {
-  claim min(rules.min_draws, band.units) <= result <= band.units
+  claim rules.allows(result, band.units)
 
   // One more draw than n removes worth / (n (n + 1)) of cost, and adds 1.
   worth = price * band.spread * F64(band.units) / rules.response_rate

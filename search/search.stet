@@ -50,7 +50,7 @@ pub fn fewest_draws(frame: Frame, start: Design, limit: F64, rules: Rules) -> De
   // A band that's a few units over a multiple of max_weight wastes a draw, and zooming seldom lines
   // up several cuts at once.
   if best.bands.any(band => band.units > rules.max_weight) {
-    improve(edit best, grid_of_multiples(best, frame, rules.max_weight), limit, rules)
+    improve(edit best, grid_of_multiples(best, frame, rules), limit, rules)
   }
 
   best
@@ -85,9 +85,7 @@ pub fn grid_around(design: Design, frame: Frame, zoom: Int) -> Frame {
 
 // Returns a grid with a design's own cuts, and those near each that have a multiple of max_weight
 // units below them. Where equal sizes rule such a cut out, it takes the last one before that.
-fn grid_of_multiples(design: Design, frame: Frame, max_weight: Int) -> Frame {
-  proved require max_weight >= 1
-
+fn grid_of_multiples(design: Design, frame: Frame, rules: Rules) -> Frame {
   claim result.sizes == frame.sizes
 
   reach = max(grid_size / (2 * design.bands.size), 4)
@@ -98,12 +96,12 @@ fn grid_of_multiples(design: Design, frame: Frame, max_weight: Int) -> Frame {
     own = frame.position_of(band.lowest)
     if not (0 < own < frame.size) { continue }
     starts.push(own)
-    multiple = frame.span(0, own).units / max_weight
-    for step in -reach..reach + 1 {
+    nearest = frame.span(0, own).units / rules.max_weight
+    for multiple in nearest - reach..nearest + reach + 1 {
       invariant starts.has(0) and every start in starts { 0 <= start < frame.size }
 
       starts.push(least_int(0, frame.size - 1, last => {
-        frame.span(0, last + 1).units.ceil_div(max_weight) > multiple + step
+        frame.span(0, last + 1).units.ceil_div(rules.max_weight) > multiple
       }))
     }
   }
