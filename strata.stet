@@ -85,6 +85,17 @@ pub proof fn advice_gives_a_plan(sizes: [Int], goal: Goal) {
   }
 }
 
+// Whatever the seed, each pick's weight is a quotient that's at most max_weight.
+pub proof fn no_pick_stands_for_too_many(sizes: [Int], goal: Goal, seed: Int) {
+  claim if plan(sizes, goal) returns made and made.draw(seed) returns drawn {
+    every pick in drawn.picks {
+      units = made.bands[pick.band].units.size
+      picks = sample.picks_in(pick.band, drawn.picks)
+      identical(pick.weight, F64(units) / F64(picks)) and units <= picks * goal.max_weight
+    }
+  }
+}
+
 // The same plan never gives a lower CV at a higher noise.
 pub proof fn more_noise_never_lowers_the_cv(same: Plan, lower: F64, higher: F64) {
   require noise_lemmas.are_in_order(same, lower, higher)
