@@ -62,6 +62,31 @@ Each unit's measurement is supposed to be proportional to its size on average, a
 - A unit of size 0 is supposed to measure 0. If it may not, give it a size above 0.
 - The CV is an average over how the measurements may fall. For the ones that you really meet, the plan may be more precise or less.
 
+## When one answer could swamp your total
+A plan draws few of the smallest units, so each of those picks may stand for hundreds. If one has grown since its size was recorded, its answer is multiplied by all of that weight. A `max_weight` limits how many units one pick may stand for.
+
+```stet
+import survey/strata
+
+fn main() {
+  sizes = List.filled_by(5000, k => 1_000_000 / (k + 1))
+  for max_weight in [1000, 100, 50, 25] {
+    plan = strata.plan(sizes, strata.Goal { cv: 0.02, noise: 0.3, max_weight })
+    heaviest = plan.bands.map(band => band.weight()).max() else never
+    Console.print("{plan.total_draws()} draws, with weights up to {heaviest.to_fixed(0)}")
+  }
+}
+```
+```text
+149 draws, with weights up to 156
+153 draws, with weights up to 100
+178 draws, with weights up to 50
+254 draws, with weights up to 25
+```
+It costs draws. A band gets at least its units / `max_weight`, rounded up, even if its sizes are all 0. So a limit of 25 takes at least one unit in 25, and a limit of 1 asks everyone. The cuts move to keep that cost down, and `plan.cv` may end up well under your target. A limit never puts a target out of reach.
+- The limit is on the weights that suppose that everyone answers. Those from `reweight` may be higher: if 4 of a band's 5 picks answer, a weight of 20 becomes 25. To leave room for that, lower the limit.
+- The simple sample in `plan.saving` keeps to the limit too. So to see what a limit costs, plan with it and without.
+
 ## The goal
 | Field | Default | Meaning |
 |-|-|-|
@@ -71,6 +96,7 @@ Each unit's measurement is supposed to be proportional to its size on average, a
 | `min_draws` | 2 | The fewest draws in a band that isn't taken whole. |
 | `silence_risk` | 0.01 | The greatest chance that a band may have of getting no answer. It sets the fewest units and draws in a band, which is 3 at 80% response and 7 at 50%. |
 | `noise` | 0.0 | How far a measurement strays from being proportional to size, where 0.3 is 30%. It has to be from 0 to 100. |
+| `max_weight` | no limit | The most units that one pick may stand for. It's a whole number, and has to be at least 1. The default is `Int.max_value()`. |
 
 ## What you get
 | Call | Result |
@@ -90,18 +116,19 @@ The number of answers also varies by chance, and the prediction leaves that out.
 
 A survey in which any band gets no answer has no estimate. `silence_risk` is for each band, so six bands may run nearly six times that risk.
 
-A million different sizes take about 0.2 s to plan with 6 bands, and 5 s with 128. A target that's nearly unreachable takes about 0.3 s and 8 MB more for each band that's allowed. A refusal takes about three times as long as that, to find its advice: 5 s with 6 bands, and two minutes and 1 GB with 128. Noise makes little difference to these times.
+A million different sizes take about 0.2 s to plan with 6 bands, and 5 s with 128. A target that's nearly unreachable takes about 0.3 s and 8 MB more for each band that's allowed. A refusal takes about three times as long as that, to find its advice: 5 s with 6 bands, and two minutes and 1 GB with 128. Noise and `max_weight` make little difference to these times.
 
 ## What's proved
-These are claims on `strata.plan`, `plan.cv_at_noise`, `plan.draw`, `sample.reweight` and `strata.noise_of`, for every input and at any noise.
+These are claims on `strata.plan`, `plan.cv_at_noise`, `plan.draw`, `sample.reweight` and `strata.noise_of`, for every input, at any noise and with any `max_weight`.
 
 **A plan**
 - Every unit is in exactly one band, and each band's sizes are all below the next one's, so equal sizes share a band.
 - No band is asked for more units than it holds, or for none. A plan keeps to `max_bands` and `min_draws`.
+- No band holds more than `max_weight` units for each of its draws.
 - `plan.cv` is at most the target. It's the CV that the formula above gives, rounded up to a float.
 - If a simple random sample could meet the target, there's a plan, and it takes no more draws. So no target is refused at full response.
 - `simple_draws` is the fewest draws with which a simple sample meets the target, and is none just when there's no such number. `draws_saved` is that less the plan's draws. `simple_cv`, if it's finite, is rounded up from the same formula.
-- `plan` fails with `InvalidInput` just when a size is negative, no size is above 0, or a field of the goal is out of its range. That includes any `max_bands` over 128, and any `noise` that isn't from 0 to 100.
+- `plan` fails with `InvalidInput` just when a size is negative, no size is above 0, or a field of the goal is out of its range. That includes any `max_bands` over 128, any `noise` that isn't from 0 to 100, and any `max_weight` under 1.
 - A refusal's `sufficient_response_rate` is valid input, and the same call at that rate gives a plan. That it's the least such rate is only tested.
 - A refusal's `is_noise_too_high` is true just when noise² (1 / r − 1) times the sum of the squared sizes is more than the target allows.
 
@@ -113,13 +140,14 @@ These are claims on `strata.plan`, `plan.cv_at_noise`, `plan.draw`, `sample.rewe
 **A sample**
 - It has exactly the draws that each band asks for, from that band's own units. No unit is in it twice, and every certain unit is in it.
 - A pick's weight is its band's units divided by that band's picks. So in each band the weights come to its units, but for a float's rounding.
+- That quotient is at most `max_weight`. That it still is as a float, in a pick or from `band.weight()`, is only tested.
 - `reweight` returns just the picks that answered, each once, weighted in that same way. It fails just when a unit wasn't drawn or a band has no answer, and it names such a unit or band.
 
 **Panics.** No index, sum or contract in the package's own code can fail, whatever the search's floats come to. That leaves three calls of `panic`, which are described below.
 
 **Where the proofs stop**
 - They read `cv`, `response_rate` and `noise` as the decimals that Stet's library says they print as. That 0.1 is then a tenth, that 1.0 is full response, and that those decimals are in the same order as their floats, is only tested.
-- A simple sample has the same fewest draws as a band. Working out that number from `silence_risk` is only tested.
+- A simple sample has the same fewest draws and `max_weight` as a band. Working out the fewest draws from `silence_risk` is only tested.
 - They don't cover time, memory or the stack, or show that a call ends.
 
 A project that imports the package proves some of these claims again, the first time that it runs `stet prove`. slow/importer.sh tries that, so run it after you change a proof.
@@ -131,11 +159,12 @@ A project that imports the package proves some of these claims again, the first 
 - The third is that a ratio which `noise_of` has scaled to 62 bits fits in an Int.
 
 ## What's only tested
-- A target is only called unreachable if no cuts that the goal allows can meet it, to within a float's rounding. That and `best_cv` are compared with a model that shares no code with the package, on up to 900 units, with sizes up to 2⁵⁸ and every field of the goal varied.
+- A target is only called unreachable if no cuts that the goal allows can meet it, to within a float's rounding. That and `best_cv` are compared with a model that shares no code with the package, on up to 900 units, with sizes up to 2⁵⁸ and every field of the goal but `max_weight` varied.
 - The advised response rate is the least, in that a millionth less is refused. It's compared with that same model.
 - A refusal's `best_cv` gives a plan, as do both numbers that its text prints. The text only suggests a higher `max_bands` if that's allowed, and noise alone doesn't put the target out of reach.
+- A `max_weight` doesn't change whether a target is refused, or the advice.
 - A plan keeps to `silence_risk`, but for an allowance for rounding of a billionth of a draw.
-- A plan has the fewest draws of any, on up to 16 units, where a plain model can try every plan. On large populations the search is bounded, so it may miss the very fewest. Two such plans, of 80 and 200 units, are held to the draws that they take now.
+- A plan has the fewest draws of any, on up to 16 units, where a plain model can try every plan. On large populations the search is bounded, so it may miss the very fewest. Two such plans, of 80 and 200 units, are held to the draws that they take now. With a `max_weight`, plans of 5,000 and 20,000 units are held to set numbers of draws too.
 - Every sample that a plan allows is equally likely, so the bands are drawn independently. Simulated surveys are unbiased, and at full response they're as precise as predicted, with or without noise. Answers that vary by chance add no more than the figures above.
 - `noise_of` agrees with a plain calculation, whatever the measurements' unit.
 - The order of the picks, which `InvalidInput` is reported, and a Band's `smallest()`, `largest()` and `is_certain()`.

@@ -20,7 +20,7 @@ stet new "$project/survey" tool empty
 cd "$project/survey"
 stet add "$package" survey/strata
 rm -f src/main.tests
-for example in 1 2; do
+for example in 1 2 3; do
   block stet $example > src/main.stet
   stet run src/main.stet > "$project/printed"
   block text $example | diff - "$project/printed"
