@@ -119,35 +119,39 @@ A survey in which any band gets no answer has no estimate. `silence_risk` is for
 A million different sizes take about 0.2 s to plan with 6 bands, and 5 s with 128. A target that's nearly unreachable takes about 0.3 s and 8 MB more for each band that's allowed. A refusal takes about three times as long as that, to find its advice: 5 s with 6 bands, and two minutes and 1 GB with 128. Noise and `max_weight` make little difference to these times.
 
 ## What's proved
-These are claims on `strata.plan`, `plan.cv_at_noise`, `plan.draw`, `sample.reweight` and `strata.noise_of`, for every input, at any noise and with any `max_weight`.
+These are claims on `strata.plan`, `plan.cv_at_noise`, `plan.draw`, `sample.reweight` and `strata.noise_of`, for every input, at any noise and with any `max_weight`. "The formula" is the one under "What the prediction means", so it leaves out chance in how many answer.
 
 **A plan**
 - Every unit is in exactly one band, and each band's sizes are all below the next one's, so equal sizes share a band.
-- No band is asked for more units than it holds, or for none. A plan keeps to `max_bands` and `min_draws`.
+- No band is asked for more units than it holds, or for none. A plan keeps to `max_bands`, and each band gets at least `min_draws` or is taken whole.
 - No band holds more than `max_weight` units for each of its draws.
-- `plan.cv` is at most the target. It's the CV that the formula above gives, rounded up to a float.
+- `plan.cv` is at most the target. It's the CV that the formula gives, rounded up to a float.
 - If a simple random sample could meet the target, there's a plan, and it takes no more draws. So no target is refused at full response.
-- `simple_draws` is the fewest draws with which a simple sample meets the target, and is none just when there's no such number. `draws_saved` is that less the plan's draws. `simple_cv`, if it's finite, is rounded up from the same formula.
+- `simple_draws` is the fewest draws with which a simple sample meets the target, and is none just when there's no such number. `draws_saved` is that less the plan's draws. `simple_cv`, if it's finite, is rounded up from the formula.
+
+**When there's no plan**
 - `plan` fails with `InvalidInput` just when a size is negative, no size is above 0, or a field of the goal is out of its range. That includes any `max_bands` over 128, any `noise` that isn't from 0 to 100, and any `max_weight` under 1.
 - A refusal's `sufficient_response_rate` is valid input, and the same call at that rate gives a plan. That it's the least such rate is only tested.
-- A refusal's `is_noise_too_high` is true just when noise² (1 / r − 1) times the sum of the squared sizes is more than the target allows.
+- A refusal's `is_noise_too_high` is true just when noise alone would miss the target, even if every unit were asked. The variance that it leaves is noise² (1 / r − 1) times the sum of the squared sizes.
 
 **Noise**
-- `cv_at_noise` fails just when the noise isn't from 0 to 100. Its answer, if it's finite, is rounded up from the same formula, for the plan's own bands, draws and response rate. That it's always finite, and is the very same float as `plan.cv` at the goal's noise, is only tested.
+- `cv_at_noise` fails just when the noise isn't from 0 to 100. Its answer, if it's finite, is rounded up from the formula, for the plan's own bands, draws and response rate. That it's always finite, and is the very same float as `plan.cv` at the goal's noise, is only tested.
 - Of two such answers from one plan, the one for the higher noise is never the lower.
 - A noise that `noise_of` returns is from 0 to 100, so it's valid input. It fails for a bad pair, too few pairs or all zeros just when that's the first to apply, and names the first bad pair. The noise's value is only tested, and so is whether it's over 100.
 
 **A sample**
 - It has exactly the draws that each band asks for, from that band's own units. No unit is in it twice, and every certain unit is in it.
 - A pick's weight is its band's units divided by that band's picks. So in each band the weights come to its units, but for a float's rounding.
-- That quotient is at most `max_weight`. That it still is as a float, in a pick or from `band.weight()`, is only tested.
-- `reweight` returns just the picks that answered, each once, weighted in that same way. It fails just when a unit wasn't drawn or a band has no answer, and it names such a unit or band.
+- No pick from `plan.draw` stands for more than `max_weight` units. That rounding to a float doesn't then lift its `weight`, or `band.weight()`, over the limit is only tested.
+- `reweight` returns just the picks that answered, each once. Each one's weight is its band's units divided by that band's answers, so it may be above `max_weight`.
+- `reweight` fails just when a unit wasn't drawn or a band has no answer, and it names such a unit or band.
 
 **Panics.** No index, sum or contract in the package's own code can fail, whatever the search's floats come to. That leaves three calls of `panic`, which are described below.
 
 **Where the proofs stop**
+- They don't show that a plan saves any draws over a simple sample, that a refused target is really out of reach, or that the picks are random. Those are only tested.
 - They read `cv`, `response_rate` and `noise` as the decimals that Stet's library says they print as. That 0.1 is then a tenth, that 1.0 is full response, and that those decimals are in the same order as their floats, is only tested.
-- A simple sample has the same fewest draws and `max_weight` as a band. Working out the fewest draws from `silence_risk` is only tested.
+- A simple sample has the same fewest draws and `max_weight` as a band. That a plan or a simple sample keeps to `silence_risk` is only tested.
 - They don't cover time, memory or the stack, or show that a call ends.
 
 A project that imports the package proves some of these claims again, the first time that it runs `stet prove`. slow/importer.sh tries that, so run it after you change a proof.
@@ -163,8 +167,8 @@ A project that imports the package proves some of these claims again, the first 
 - The advised response rate is the least, in that a millionth less is refused. It's compared with that same model.
 - A refusal's `best_cv` gives a plan, as do both numbers that its text prints. The text only suggests a higher `max_bands` if that's allowed, and noise alone doesn't put the target out of reach.
 - A `max_weight` doesn't change whether a target is refused, or the advice.
-- A plan keeps to `silence_risk`, but for an allowance for rounding of a billionth of a draw.
-- A plan has the fewest draws of any, on up to 16 units, where a plain model can try every plan. On large populations the search is bounded, so it may miss the very fewest. Two such plans, of 80 and 200 units, are held to the draws that they take now. With a `max_weight`, plans of 5,000 and 20,000 units are held to set numbers of draws too.
+- A plan keeps to `silence_risk`, but for an allowance for rounding of a billionth of a draw. If the whole population is too small for that, it's taken whole, with no warning that the risk is higher.
+- A plan has the fewest draws of any, on up to 16 units, where a plain model can try every plan. On larger populations the search is bounded, so it may take a few percent more. With over 256 different sizes and a `cv` of about 1e-8 or less, including 0, it may take many times more (see REVIEWS.md). Two plans, of 80 and 200 units, are held to the draws that they take now. With a `max_weight`, plans of 5,000 and 20,000 units are held to set numbers of draws too.
 - Every sample that a plan allows is equally likely, so the bands are drawn independently. Simulated surveys are unbiased, and at full response they're as precise as predicted, with or without noise. Answers that vary by chance add no more than the figures above.
 - `noise_of` agrees with a plain calculation, whatever the measurements' unit.
 - The order of the picks, which `InvalidInput` is reported, and a Band's `smallest()`, `largest()` and `is_certain()`.
