@@ -35,3 +35,29 @@ All of it went through a project that imports the package. None of it found a pa
 - 6,804 plans of up to 1,000 units, at CVs from 0.001 to 0.2, against an exact search for the fewest draws. 68 took more, by 7% at worst, mostly with a high `min_draws`.
 - 3,750 goals on a million sizes with a `max_weight`, and 3,855 on up to 20,000 sizes with 40 to 128 bands. The slowest took 9 s.
 - The largest sizes and limits, the smallest rates and noises, -0.0, and repeated, missing and unknown answers. Over 300,000 seeds, including negative and huge ones, a plan's units were each picked as often as their weights imply.
+
+## 2027-01-09, at 8d5df6a
+This looks where the review above didn't: at whole surveys that follow README.md's advice, at larger populations, and at other builds. The code hasn't changed, so those three bugs are still open. "The firms" are the 5,000 sizes 1,000,000 / k. In a simulated survey, each pick from `plan.draw` answers by chance, and the total comes from `reweight`.
+
+### Bugs, worst first
+**4. README.md's recipe for 95% confidence can give 82%.**
+- Input: 100 units of size 1, one of 950 and one of 1050, which measure just their sizes, at `Goal { cv: 0.04 / 1.96 / 1.28, response_rate: 0.9 }`.
+- Right answer: a total within 4% in 95% of surveys, or a warning that it won't be. README.md says "For ±4% at 95% confidence, ask for 0.04 / 1.96", and that dividing by 1.28 is safe at 90% response.
+- It returned a plan of 4 draws. Of 100,000 surveys, 18% of those with a total were out by over 4%. Whenever just one giant answers, the total is 4.8% out.
+- This isn't gap 4 above. The real CV was 0.0203, which is within 0.04 / 1.96, so the plan keeps to its CV, and it's the promise of 95% that fails.
+
+### Gaps for the owner to decide
+6. **Should a plan limit, or report, the chance of getting no total at all?** The firms, at a `cv` of 0.019 and 90% response, are refused with "A higher max_bands may help too". With 40 bands they get 88 draws, and `reweight` then failed for a silent band in 31% of surveys. With 20 bands it was 270 draws and 3%. The sizes 1 to 5,000, at a `cv` of 0.0004, 90% response and 128 bands, lost 65%. README.md says that `silence_risk` is for each band, but neither the plan nor the hint shows this cost.
+7. **Should a giant that's alone in its band count as a source of error?** 100 units of size 10 and one of 100,000, at a `cv` of 0.01, 99% response and a noise of 0.3, are told that "even asking every unit gives 0.02986". But that giant either answers, with no error, or leaves no total. The 3 draws that are planned for full response gave a CV under 0.002 at 99% response, and no total in 1% of surveys. The refusal follows README.md's formula and has a test, but sits badly with rule 4 in NOTES.md.
+8. **What size should a unit get if it's on record as 0, but may measure more?** README.md only says "a size above 0". Take the firms and 1,000 such units, of which every tenth now measures 5,000, and plan for a `cv` of 0.02 with the `noise_of` all their figures. With a size of 1, the plan takes 2,905 draws, just 2 of them from those units, and the real CV was 0.11. That's no better than the 122 draws that a size of 0 gets, where `noise_of` leaves them out with no warning and returns 0. With a size of 500, their mean, 689 draws gave 0.019.
+9. **Should a plan use its bands where they cost no draws?** The firms, at a `cv` of 0.05, 90% response and a `max_weight` of 1, get one band and a CV of 0.047. Asked for 0.0194, the package meets that with the same 5,000 draws, in six bands.
+10. **Is a low response rate, or a small population, allowed to take seconds?** Gap 5 above doesn't need a high `min_draws`. The sizes 10¹² / (k + 10,000), for k up to a million, take 3.1 s at `cv: 0.1, response_rate: 0.3, max_weight: 50_000`, and 1.5 s without the limit, where README.md gives 0.2 s. The largest 1,000 of the firms, at `cv: 0.005, min_draws: 20`, take 0.03 s with 6 bands and 5.3 s with 20.
+
+### What else I tried
+All of it went through projects that import the package, and none of it found a bug.
+- 4,292 goals on up to 100,000 units, against the package at 657bf97, before `max_weight`. Plans, picks and refusals' texts were the same, and the total time was within 2%. A limit that a plan already kept to never added a draw.
+- The 2,377 refusals among those. Both pieces of advice gave plans, as numbers and as printed, and a slightly lower rate or `cv` didn't. Five more bands never helped where the text didn't suggest them, unless it blamed noise.
+- 1,078 plans of up to 100,000 units and 2,500 different sizes, against my own search that weighs every cut. The shapes included rounded, capped, clustered and mostly zero sizes. 928 were at a lower bound for the draws, and my search beat only 3, by 0.3% or less.
+- 1,200 populations, each with a goal and about a dozen stricter ones. A stricter goal took fewer draws in 3, by 2 at most.
+- Some 10,000 goals with 10 to 128 bands, and some 2,200 on a million sizes, with response rates down to 0.00001. The slowest took 16 s, on a busy machine.
+- 200 goals through JavaScript and WebAssembly builds, which gave the same draws, CVs, picks and texts as the native one. slow/importer.sh passes too.
