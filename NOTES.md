@@ -1,7 +1,7 @@
 # Notes
 
 ## Open questions about the spec
-- Should the simple random sample that a plan is compared with keep to `max_weight` too? The ticket doesn't say. It does here, as it keeps to `min_draws`, since otherwise the limit would break rule 7. So `plan.saving` doesn't show what the limit costs.
+None.
 
 ## Rules that must always hold
 These hold at any noise and any `max_weight`.
