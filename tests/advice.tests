@@ -176,6 +176,15 @@ test "more bands are only suggested if the closest census used all that it could
   expect "{why}".contains("max_bands") == (max_bands <= 3)
 }
 
+test "a refusal that suggests more bands says what they may cost" {
+  firms = List.filled_by(5000, k => 1_000_000 / (k + 1))
+  why = refusal(firms, Goal { cv: 0.019, response_rate: 0.9 }) else panic("it's out of reach")
+  expect "{why}"
+    == "nonresponse makes a CV of 0.019 unreachable: at a response rate of 0.9, even asking every "
+      + "unit gives 0.01938. Accept that CV, or raise the response rate to 0.9035. A higher "
+      + "max_bands may help too, but may raise the chance of getting no total"
+}
+
 test "more bands aren't suggested once there are 128" {
   sizes = List.filled_by(300, unit => unit + 1)
   goal = Goal { cv: 0.0, response_rate: 0.9, max_bands: 127 }
