@@ -19,6 +19,7 @@ These hold at any noise and any `max_weight`.
 11. The same plan never gives a lower CV at a higher noise.
 12. A noise that's worked out for me is never rejected as invalid input.
 13. No band of my plan has a weight above my `max_weight`.
+14. The chance of no total that my plan reports is the chance that my survey ends with a silent band, if each pick answers independently at my response rate.
 
 ## Other rules
 - The precision target is the coefficient of variation (CV) of the estimated total, which is its standard error divided by the total of the sizes.
@@ -35,7 +36,7 @@ These hold at any noise and any `max_weight`.
 - A population that's too small for `silence_risk` becomes one band, which is taken whole.
 - Giants are only taken whole where that saves draws. A plan may have several such bands, or none, and a crowd of equal giants is sampled, unless its noise or `max_weight` calls for them all.
 - The simple random sample that a plan is compared with has the same response rate, noise, fewest draws and `max_weight`.
-- A refusal's text suggests a higher `max_bands` just when the closest plan uses them all, they're under 128, and noise alone doesn't exceed what the target allows.
+- A refusal's text suggests a higher `max_bands` just when the closest plan uses them all, they're under 128, and noise alone doesn't exceed what the target allows. It adds that this may raise the chance of getting no total.
 - A refusal's text only names the noise if it's above 0.
 - A refusal's text rounds its advice up, to four digits, so that typing in either number gives a plan.
 - The advised rate uses the allowance for rounding in `silence_risk`, so a least rate of 0.9 may be 0.8999999999 in `sufficient_response_rate`. It prints as 0.9.

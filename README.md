@@ -15,6 +15,7 @@ fn main() {
   }
 
   Console.print("CV {plan.cv.to_fixed(3)}, or {plan.saving.simple_cv.to_fixed(3)} without bands")
+  Console.print("chance of no total {plan.chance_of_no_total.to_fixed(4)}")
 
   // Use a fresh seed for a real survey, and keep it, so that the draw can be repeated.
   sample = plan.draw(2027)
@@ -29,6 +30,7 @@ fn main() {
 1 to 15: draw 2 of 17
 900 to 1020: draw 3 of 3
 CV 0.017, or 0.940 without bands
+chance of no total 0.0026
 about 3016 hectares
 ```
 demo/main.stet is a longer example, with 5,000 firms.
@@ -87,6 +89,14 @@ It costs draws. A band gets at least its units / `max_weight`, rounded up, even 
 - The limit is on the weights that suppose that everyone answers. Those from `reweight` may be higher: if 4 of a band's 5 picks answer, a weight of 20 becomes 25. To leave room for that, lower the limit.
 - The simple sample in `plan.saving` keeps to the limit too. So to see what a limit costs, plan with it and without.
 
+## When a survey may end with no total
+If any band gets no answer, nobody can stand in for it, and the survey has no total. So look at `plan.chance_of_no_total` before you draw. It supposes that each pick answers independently at your response rate, and it's 0 at full response. It's only reported, and the search doesn't try to keep it down.
+
+`silence_risk` limits each band's own chance, so many bands can add up to far more. The 5,000 sizes above, at a `cv` of 0.019, 90% response and a `max_bands` of 40, take just 88 draws, but 31% of those surveys have no total. To lower the chance:
+- Allow fewer bands. With 20 it's 3%, for 270 draws.
+- Raise `min_draws`. With 3 it's 10%, for 106 draws. That can't help a band that's already taken whole.
+- Lower `silence_risk`. The chance is at most `max_bands` times that, unless the whole population is too small for it. But bands then have to be larger, which may put your target out of reach.
+
 ## The goal
 | Field | Default | Meaning |
 |-|-|-|
@@ -101,7 +111,7 @@ It costs draws. A band gets at least its units / `max_weight`, rounded up, even 
 ## What you get
 | Call | Result |
 |-|-|
-| `plan(sizes, goal)` | A Plan, with `bands`, the predicted `cv`, `total_draws()` and `saving`. It fails with `InvalidInput`, or with `Unreachable`, which has the `best_cv` that you could ask for and a `sufficient_response_rate`, the least at which the same call gives a plan. Its `is_noise_too_high` says that noise alone puts the target out of reach at your response rate, so no bands could help. |
+| `plan(sizes, goal)` | A Plan, with `bands`, the predicted `cv`, `chance_of_no_total`, `total_draws()` and `saving`. It fails with `InvalidInput`, or with `Unreachable`, which has the `best_cv` that you could ask for and a `sufficient_response_rate`, the least at which the same call gives a plan. Its `is_noise_too_high` says that noise alone puts the target out of reach at your response rate, so no bands could help. |
 | `plan.bands[i]` | A Band, with `units`, `sizes`, `draws`, `smallest()`, `largest()`, `weight()` and `is_certain()`. |
 | `plan.saving` | `simple_draws` is what a simple random sample would take, and `draws_saved` is the difference. Both are none if no simple sample can meet the target. `simple_cv` is a simple sample's CV with the plan's number of draws. |
 | `plan.cv_at_noise(noise)` | The CV that the plan's bands, draws and response rate would give at that noise. It's rounded up as `cv` is, and may exceed the target. It fails with `InvalidInput` unless the noise is from 0 to 100. |
@@ -113,8 +123,6 @@ It costs draws. A band gets at least its units / `max_weight`, rounded up, even 
 A band of N units, whose sizes have variance S² and whose squared sizes have mean M, adds N² (S² + noise² M) (1 / (n r) − 1 / N) to the total's variance, for n draws at response rate r. S² is 0 for a lone unit, and the CV is relative to the total of the sizes. So it's the precision for the sizes and the noise that you supplied, if just the expected share of each band answers.
 
 The number of answers also varies by chance, and the prediction leaves that out. So with nonresponse, the real CV is usually above the target. It can exceed the prediction by up to 41% of itself at 99% response, 28% at 90%, 25% at 80%, 19% at 50% and 17% at 20%. The gap is widest when most of the error comes from a few giants that are taken whole, and a higher `min_draws` doesn't help there. To be safe, ask for a `cv` that's tighter by that factor, such as 0.02 / 1.28.
-
-A survey in which any band gets no answer has no estimate. `silence_risk` is for each band, so six bands may run nearly six times that risk.
 
 A million different sizes take about 0.2 s to plan with 6 bands, and 5 s with 128. A target that's nearly unreachable takes about 0.3 s and 8 MB more for each band that's allowed. A refusal takes about three times as long as that, to find its advice: 5 s with 6 bands, and two minutes and 1 GB with 128. Noise and `max_weight` make little difference to these times.
 
@@ -167,7 +175,8 @@ A project that imports the package proves some of these claims again, the first 
 - The advised response rate is the least, in that a millionth less is refused. It's compared with that same model.
 - A refusal's `best_cv` gives a plan, as do both numbers that its text prints. The text only suggests a higher `max_bands` if that's allowed, and noise alone doesn't put the target out of reach.
 - A `max_weight` doesn't change whether a target is refused, or the advice.
-- A plan keeps to `silence_risk`, but for an allowance for rounding of a billionth of a draw. If the whole population is too small for that, it's taken whole, with no warning that the risk is higher.
+- A plan keeps to `silence_risk`, but for an allowance for rounding of a billionth of a draw. If the whole population is too small for that, it's taken whole, and `chance_of_no_total` shows the higher risk.
+- `chance_of_no_total` is the chance that `reweight` finds a silent band, but for a float's rounding. It's compared with every way that a sample of up to 10 picks can answer, with exact fractions, and with simulated surveys.
 - A plan has the fewest draws of any, on up to 16 units, where a plain model can try every plan. On larger populations the search is bounded, so it may take a few percent more. With over 256 different sizes and a `cv` of about 1e-8 or less, including 0, it may take many times more (see REVIEWS.md). Two plans, of 80 and 200 units, are held to the draws that they take now. With a `max_weight`, plans of 5,000 and 20,000 units are held to set numbers of draws too.
 - Every sample that a plan allows is equally likely, so the bands are drawn independently. Simulated surveys are unbiased, and at full response they're as precise as predicted, with or without noise. Answers that vary by chance add no more than the figures above.
 - `noise_of` agrees with a plain calculation, whatever the measurements' unit.

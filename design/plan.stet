@@ -23,6 +23,9 @@ pub type Plan {
   pub readonly bands: List<Band>,
   // The predicted CV of the estimated total, which is at most the target.
   pub readonly cv: F64,
+  // The chance that some band gets no answer, if each pick answers independently at the goal's
+  // response rate. Such a survey has no total.
+  pub readonly chance_of_no_total: F64,
   pub readonly saving: Saving,
   rate: Rate,
   total: Integer,
@@ -135,6 +138,7 @@ pub fn make(sizes: [Int], goal: Goal) -> Plan fails InvalidInput | Unreachable {
   Plan {
     bands,
     cv: precision.cv_of(variance, total, known: goal.cv),
+    chance_of_no_total: chance_of_silence(bands, rules),
     saving: Saving {
       simple_draws,
       draws_saved: simple_draws.map(simple => simple - draws),
@@ -143,6 +147,17 @@ pub fn make(sizes: [Int], goal: Goal) -> Plan fails InvalidInput | Unreachable {
     rate,
     total,
   }
+}
+
+// Returns the chance that at least one band gets no answer. It adds up each band's chance of being
+// the first, since 1 less the chance that they all answer would round a small risk away.
+fn chance_of_silence(bands: [Band], rules: Rules) -> F64 {
+  var chance = 0.0
+  for band in bands {
+    chance += (1.0 - chance) * rules.nonresponse_rate.pow(F64(band.draws))
+  }
+
+  chance
 }
 
 // Returns bands that meet the target, or else those of the census that comes closest.

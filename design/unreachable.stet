@@ -26,7 +26,12 @@ pub data Unreachable {
 pub Unreachable is Shown {
   fn text(self) -> Text {
     noise = if @goal.noise > 0.0 { " and a noise of {@goal.noise}" } else { "" }
-    hint = if @may_need_more_bands() { ". A higher max_bands may help too" } else { "" }
+    hint = if @may_need_more_bands() {
+      ". A higher max_bands may help too, but may raise the chance of getting no total"
+    } else {
+      ""
+    }
+
     "nonresponse makes a CV of {@goal.cv} unreachable: at a response rate of {@goal.response_rate}"
       + "{noise}, even asking every unit gives {rounded_up(@best_cv)}. Accept that CV, or raise "
       + "the response rate to {rounded_up(@sufficient_response_rate)}{hint}"

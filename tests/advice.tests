@@ -190,7 +190,9 @@ test "more bands aren't suggested once there are 128" {
   goal = Goal { cv: 0.0, response_rate: 0.9, max_bands: 127 }
   below = refusal(sizes, goal) else panic("the target is out of reach")
   expect below.sufficient_response_rate == 1.0
-  expect "{below}".ends_with("A higher max_bands may help too")
+  expect "{below}".ends_with(
+    "A higher max_bands may help too, but may raise the chance of getting no total"
+  )
 
   most = refusal(sizes, Goal { ..goal, max_bands: 128 }) else panic("the target is out of reach")
   expect most.sufficient_response_rate == 1.0 and most.best_band_count == 128
@@ -233,7 +235,10 @@ test "a refusal names its noise, and only suggests more bands if noise leaves th
   expect why.sufficient_response_rate.to_fixed(6) == "0.956612"
 
   looser = refusal(sizes, Goal { ..goal, cv: 0.075 }) else panic("the target is out of reach")
-  expect "{looser}".ends_with("raise the response rate to 0.9074. A higher max_bands may help too")
+  expect "{looser}".ends_with(
+    "raise the response rate to 0.9074. "
+      + "A higher max_bands may help too, but may raise the chance of getting no total"
+  )
 }
 
 test "more bands are still suggested where noise alone hits the target exactly" {

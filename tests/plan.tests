@@ -155,7 +155,9 @@ test "a refusal says what's wrong and what to do" {
       + "asking every unit gives 0.3131. Accept that CV, or raise the response rate to 0.9883"
 
   narrow = refusal(farms, Goal { ..why.goal, max_bands: 1 }) else panic("it's out of reach")
-  expect "{narrow}".ends_with(". A higher max_bands may help too")
+  expect "{narrow}".ends_with(
+    ". A higher max_bands may help too, but may raise the chance of getting no total"
+  )
 }
 
 test "a target that's hit exactly takes no extra draw, and one just below it does" {

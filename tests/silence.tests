@@ -102,3 +102,14 @@ test "the chance keeps its digits however near it is to 0 or 1" (seed: u32) {
   expect (plan.chance_of_no_total - chance).abs() <= 1e-13 * chance
   expect plan.chance_of_no_total <= 1.0
 }
+
+test "a higher min_draws lowers the chance, as README.md says" {
+  plan = strata.plan(firms(), Goal { cv: 0.019, response_rate: 0.9, max_bands: 40, min_draws: 3 })
+  expect plan.total_draws() == 106 and plan.chance_of_no_total.to_fixed(2) == "0.10"
+}
+
+test "the chance is at most max_bands times silence_risk, given enough units" (seed: u32) {
+  goal = model.varied_goal(seed, 0.05)
+  plan = closest_plan(model.skewed_sizes(seed, 60, 1.5), goal)
+  expect plan.chance_of_no_total <= F64(goal.max_bands) * goal.silence_risk * 1.000001
+}
