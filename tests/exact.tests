@@ -1,6 +1,8 @@
 // Plans for an exact total, and for targets that are nearly as tight.
 
-import strata { Goal, Plan }
+import random
+import strata { Goal, Plan, Unreachable }
+import ./model
 
 fn zeros_and_squares() -> List<Int> {
   List.filled(6000, 0) + List.filled_by(300, k => (k + 1) * (k + 1))
@@ -29,4 +31,57 @@ test "an exact total samples as many crowds as it has bands for" {
   expect outline(plan) == [(2, 3000), (2, 3000), (1200, 1200)]
   expect strata.plan(sizes, Goal { cv: 0.0, max_bands: 2 }).total_draws() == 4202
   expect strata.plan(sizes, Goal { cv: 0.0, max_bands: 1 }).total_draws() == 7200
+}
+
+// Returns a goal for an exact total at full response, with its other fields varied.
+fn exact_goal(seed: Int) -> Goal {
+  var rng = random.stream(seed, 4)
+  Goal {
+    cv: 0.0,
+    max_bands: rng.between(1, 12),
+    min_draws: [1, 2, 2, 5][rng.below(4)],
+    noise: [0.0, 0.0, 0.0, 0.0, 5e-324, 0.2][rng.below(6)],
+    max_weight: [2, 7, Int.max_value()][rng.below(3)],
+  }
+}
+
+fn expect_fewest_and_a_ceiling(sizes: [Int], goal: Goal) {
+  fewest = model.exact_draws(sizes, goal) else {
+    expect strata.plan(sizes, goal) fails Unreachable(_)
+    return
+  }
+
+  exact = strata.plan(sizes, goal)
+  expect exact.total_draws() == fewest and exact.cv == 0.0
+  for cv in [5e-324, 1e-12, 1e-8, 1e-7] {
+    expect strata.plan(sizes, Goal { ..goal, cv }).total_draws() <= fewest
+  }
+}
+
+test "the model of an exact total agrees with the one that tries every plan" (seed: u32) {
+  sizes = model.few_sizes(seed, 1 + seed % 14)
+  goal = Goal { ..exact_goal(seed), response_rate: each(1.0, 0.9), noise: each(0.0, 0.2) }
+  expect model.exact_draws(sizes, goal) == model.least_cvs(sizes, goal).find(0.0)
+}
+
+test "an exact total takes the fewest draws of any cuts, and no looser target takes more" (
+  seed: u32,
+) {
+  // The larger count is more sizes than the search's grid holds.
+  sizes = model.crowded_sizes(seed, each(2 + seed % 30, 330))
+  expect_fewest_and_a_ceiling(sizes, exact_goal(seed))
+}
+
+test "that holds with 128 bands, and more crowds than that" {
+  set_time_limit(120s)
+  var rng = random.new(each(0..3))
+  sizes = List.filled_by(1200, _ => rng.below(330).pow(3))
+  expect_fewest_and_a_ceiling(sizes, Goal { cv: 0.0, max_bands: 128 })
+}
+
+test "that holds with nonresponse, where each size needs a band of its own" (seed: u32) {
+  var rng = random.new(seed)
+  sizes = List.filled_by(1 + seed % 80, _ => 1 + rng.below(1 + seed % 9).pow(9))
+  response_rate = each(0.6, 0.9, 0.9999999999999999)
+  expect_fewest_and_a_ceiling(sizes, Goal { ..exact_goal(seed), response_rate })
 }

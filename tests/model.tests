@@ -35,6 +35,21 @@ pub fn far_apart_sizes(seed: Int, bits: Int) -> List<Int> {
     + List.filled_by(count + rng.between(-2, 2), unit => giant + unit)
 }
 
+// Returns `count` different sizes, with crowds of equal sizes at some of them. Crowds are often
+// next to each other or at either end, and the gaps between sizes may be small or wide.
+pub fn crowded_sizes(seed: Int, count: Size) -> List<Int> {
+  var rng = random.new(seed), sizes = List<Int>(), is_crowd = false
+  var size = rng.below(2)
+  most = [3, 8, 60][rng.below(3)]
+  for at in 0..count {
+    is_crowd = rng.chance(if is_crowd or at == 0 or at == count - 1 { 0.6 } else { 0.03 })
+    sizes.grow_by(if is_crowd { rng.between(2, most) } else { 1 }, size)
+    size += if is_crowd and rng.chance(0.7) { 1 } else { 1 + rng.below(1000) }
+  }
+
+  sizes
+}
+
 // Returns a goal with this target, some nonresponse, and none of the defaults taken for granted.
 pub fn varied_goal(seed: Int, cv: F64) -> Goal {
   var rng = random.stream(seed, 1)
@@ -139,6 +154,42 @@ pub fn best_cv(sizes: [Int], goal: Goal) -> F64 {
   }
 
   least[sizes.size][goal.max_bands].sqrt() / F64(sizes.sum())
+}
+
+// Returns the fewest draws that give an exact total, or none if no cuts can. It tries every start
+// for every end.
+pub fn exact_draws(sizes: [Int], goal: Goal) -> Int? {
+  ordered = sizes.sorted()
+  min_units = draws_to_hear_back(sizes.size, goal)
+  edges = List.filled_by(sizes.size + 1, at => at).filter(at => ordered.get(at - 1) != ordered.get(at))
+
+  // least[end][k] is the fewest draws for the units before edges[end], in at most k bands.
+  var least = List.filled(edges.size, List.filled(goal.max_bands + 1, sizes.size + 1))
+  least[0].fill(0)
+  for end in 1..edges.size {
+    for start in 0..end {
+      last = exact_band_draws(ordered[edges[start]..edges[end]], min_units, goal) else continue
+      for k in 1..=goal.max_bands {
+        least[end][k] = min(least[end][k], least[start][k - 1] + last)
+      }
+    }
+  }
+
+  fewest = least[edges.size - 1][goal.max_bands]
+  if fewest <= sizes.size { fewest } else { none }
+}
+
+// A band's variance is 0 if S² + noise² M is, or if all of its units are asked and answer.
+fn exact_band_draws(ordered: [Int], min_units: Int, goal: Goal) -> Int? {
+  units = ordered.size
+  if units < min_units { return none }
+  if ordered.first() == ordered.last() and (goal.noise == 0.0 or ordered[0] == 0) {
+    var draws = min(max(min_units, goal.min_draws), units)
+    while F64(units) / F64(draws) > F64(goal.max_weight) { draws += 1 }
+    return draws
+  }
+
+  if goal.response_rate == 1.0 { units } else { none }
 }
 
 // Returns the standard deviation of measurement / size over its mean, leaving out sizes of 0.
