@@ -20,6 +20,7 @@ These hold at any noise and any `max_weight`.
 12. A noise that's worked out for me is never rejected as invalid input.
 13. No band of my plan has a weight above my `max_weight`.
 14. The chance of no total that my plan reports is the chance that my survey ends with a silent band, if each pick answers independently at my response rate.
+15. An exact total takes the fewest draws that any allowed cuts could, and no looser target takes more.
 
 ## Other rules
 - The precision target is the coefficient of variation (CV) of the estimated total, which is its standard error divided by the total of the sizes.

@@ -70,7 +70,7 @@ pub fn Design.total_draws(self) -> Int {
   @draws.sum()
 }
 
-proof fn draws_are_at_most_units(bands: [Group], draws: [Int]) {
+pub proof fn draws_are_at_most_units(bands: [Group], draws: [Int]) {
   require draws.size == bands.size, every at, band in bands { draws[at] <= band.units }
   decreases bands.size
 

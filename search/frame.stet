@@ -156,6 +156,13 @@ pub fn Frame.at(self, position: Int) -> Group {
   @tree[@size + position]
 }
 
+pub fn Frame.groups(self) -> [Group] {
+  claim result.size == @size and covers(result, @sizes) and units_in(result) <= max_units
+
+  proof units_add_up(@tree[@size..], @sizes, 0, @size)
+  @tree[@size..]
+}
+
 // Returns the position of the first group that starts at or above this size.
 pub fn Frame.position_of(self, size: Int) -> Int {
   @tree[@size..].partition_point(group => group.lowest < size)

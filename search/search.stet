@@ -4,6 +4,7 @@ import ../design/goal { Rules }
 import ../design/precision { least_int }
 import ./allocate { Design, allocate }
 import ./census
+import ./exact
 import ./frame { Frame, are_starts }
 import ./pricing { Costs }
 
@@ -35,9 +36,23 @@ pub fn fewest_draws(frame: Frame, start: Design, limit: F64, rules: Rules) -> De
 
   var best = try allocate(start.bands, limit, rules)
   improve(edit best, frame.coarsened(grid_size), limit, rules)
-  if frame.size <= grid_size { return best }
+  if frame.size > grid_size { zoom_in(edit best, frame, limit, rules) }
 
-  // The grid left out some places to cut, so look ever more closely around the cuts that won.
+  // A design with no variance meets any limit, and the grids may have hidden its cuts. It has to
+  // ask a unit of each size, so it's seldom worth looking for.
+  if best.total_draws() > frame.size and exact.find(frame, rules) is some(design) {
+    if design.total_draws() < best.total_draws() { best = design }
+  }
+
+  best
+}
+
+// The grid left out some places to cut, so this looks ever more closely around the cuts that won.
+fn zoom_in(edit best: Design, frame: Frame, limit: F64, rules: Rules) {
+  proved require best.fits(frame.sizes, rules)
+
+  claim best.fits(frame.sizes, rules)
+
   var zoom = 16
   loop {
     decreases 16 * frame.size - zoom
@@ -52,8 +67,6 @@ pub fn fewest_draws(frame: Frame, start: Design, limit: F64, rules: Rules) -> De
   if best.bands.any(band => band.units > rules.max_weight) {
     improve(edit best, grid_of_multiples(best, frame, rules), limit, rules)
   }
-
-  best
 }
 
 // Returns a grid with a design's own cuts and some on either side of each. Their spacing is the

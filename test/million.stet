@@ -25,6 +25,7 @@ fn main() {
 
   with_noise(sizes, edit rng)
   with_max_weight(sizes)
+  exact_totals()
 }
 
 // Goes from a million past figures to a plan, and to a refusal.
@@ -50,6 +51,16 @@ fn with_max_weight(sizes: [Int]) {
     if plan.draw(1).picks.any(pick => pick.weight > F64(max_weight)) {
       panic("a pick stands for more than {max_weight} units")
     }
+  }
+}
+
+// Plans an exact total among 250,000 crowds of three, with a lone size after each. A crowd saves
+// one draw and takes two bands.
+fn exact_totals() {
+  sizes = List.filled_by(1_000_000, unit => unit / 4 * 2 + Int(unit % 4 == 3))
+  for max_bands in [6, 128] {
+    draws = strata.plan(sizes, Goal { cv: 0.0, max_bands }).total_draws()
+    if draws != 1_000_000 - max_bands / 2 { panic("an exact total takes {draws} draws") }
   }
 }
 

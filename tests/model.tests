@@ -161,7 +161,8 @@ pub fn best_cv(sizes: [Int], goal: Goal) -> F64 {
 pub fn exact_draws(sizes: [Int], goal: Goal) -> Int? {
   ordered = sizes.sorted()
   min_units = draws_to_hear_back(sizes.size, goal)
-  edges = List.filled_by(sizes.size + 1, at => at).filter(at => ordered.get(at - 1) != ordered.get(at))
+  edges =
+    List.filled_by(sizes.size + 1, at => at).filter(at => ordered.get(at - 1) != ordered.get(at))
 
   // least[end][k] is the fewest draws for the units before edges[end], in at most k bands.
   var least = List.filled(edges.size, List.filled(goal.max_bands + 1, sizes.size + 1))
