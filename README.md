@@ -127,7 +127,7 @@ The number of answers also varies by chance, and the prediction leaves that out.
 A million different sizes take about 0.2 s to plan with 6 bands, and 5 s with 128. A target that's nearly unreachable takes about 0.3 s and 8 MB more for each band that's allowed. A refusal takes about three times as long as that, to find its advice: 5 s with 6 bands, and two minutes and 1 GB with 128. Noise and `max_weight` make little difference to these times.
 
 ## What's proved
-These are claims on `strata.plan`, `plan.cv_at_noise`, `plan.draw`, `sample.reweight` and `strata.noise_of`, for every input, at any noise and with any `max_weight`. "The formula" is the one under "What the prediction means", so it leaves out chance in how many answer.
+These are claims on `strata.plan`, `plan.cv_at_noise`, `plan.draw`, `sample.reweight` and `strata.noise_of`, and on one step of the search. They're for every input, at any noise and with any `max_weight`. "The formula" is the one under "What the prediction means", so it leaves out chance in how many answer.
 
 **A plan**
 - Every unit is in exactly one band, and each band's sizes are all below the next one's, so equal sizes share a band.
@@ -153,6 +153,8 @@ These are claims on `strata.plan`, `plan.cv_at_noise`, `plan.draw`, `sample.rewe
 - No pick from `plan.draw` stands for more than `max_weight` units. That rounding to a float doesn't then lift its `weight`, or `band.weight()`, over the limit is only tested.
 - `reweight` returns just the picks that answered, each once. Each one's weight is its band's units divided by that band's answers, so it may be above `max_weight`.
 - `reweight` fails just when a unit wasn't drawn or a band has no answer, and it names such a unit or band.
+
+**An exact total.** At full response, it only saves draws where a crowd of equal sizes has a band of its own. Given what each crowd would save, no cuts beside the crowds that keep to `max_bands` save more than those that the search finds for it. Finding the crowds and their savings, and that a plan never takes more draws than those cuts do, are only tested.
 
 **Panics.** No index, sum or contract in the package's own code can fail, whatever the search's floats come to. That leaves three calls of `panic`, which are described below.
 

@@ -4,6 +4,8 @@
 // So at full response, the only way to save draws is to give a crowd of equal sizes a band of its
 // own. The best crowds are found by dynamic programming, with a layer for each band that's allowed.
 
+part exact_lemmas
+
 import ../design/goal { Rules }
 import ./allocate { Design, draws_are_at_most_units }
 import ./frame { Frame, Group, are_starts, max_units }
@@ -59,6 +61,8 @@ type Layer {
   // The positions before which more can be saved than before any earlier one. Any other band starts
   // at the last of these that it can.
   leaders: List<Int>,
+  // What one band fewer can save before each position.
+  earlier: ProofOnly<List<Int>>,
 }
   claim every leader in @leaders { leader >= 0 }
 
@@ -75,36 +79,35 @@ fn best_starts(savings: [Int], max_bands: Int) -> List<Int> {
   proved require are_savings(savings) and max_bands >= 1
 
   claim are_starts(result, savings.size) and result.size <= max_bands
+  claim every other: [Int] {
+    if are_starts(other, savings.size) and other.size <= max_bands {
+      saved_by(other, savings) <= saved_by(result, savings)
+    }
+  }
 
   // For each position, the most that the bands so far can save on the groups before it.
   var most = List.filled(savings.size + 1, 0), layers = List<Layer>()
   most[1] = savings[0]
   for _ in 1..max_bands {
-    invariant is_possible(most, savings)
-    invariant every layer in layers { layer.is_alone.size == savings.size }
+    invariant is_possible(most, savings) and are_best(layers, most, savings)
 
     layers.push(add_band(edit most, savings))
   }
 
-  trace_back(layers, savings.size)
+  proof none_saves_more(layers, most, savings)
+  trace_back(layers, proof_only(most), savings)
 }
 
-spec fn are_savings(savings: [Int]) -> Bool {
-  savings.size >= 1 and savings.sum() <= max_units and every saved in savings { saved >= 0 }
-}
+fn trace_back(layers: [Layer], most: ProofOnly<List<Int>>, savings: [Int]) -> List<Int> {
+  proved require savings.size >= 1 and are_best(layers, most, savings)
 
-spec fn is_possible(most: [Int], savings: [Int]) -> Bool {
-  most.size == savings.size + 1 and every end, saved in most { 0 <= saved <= savings[..end].sum() }
-}
+  claim are_starts(result, savings.size) and result.size <= layers.size + 1
+  claim saved_by(result, savings) == most[savings.size]
 
-fn trace_back(layers: [Layer], size: Int) -> List<Int> {
-  proved require size >= 1 and every layer in layers { layer.is_alone.size == size }
-
-  claim are_starts(result, size) and result.size <= layers.size + 1
-
-  var cuts = List<Int>(), end = size
-  for layer in reverse layers {
-    invariant are_starts([0] + cuts, size) and end == (cuts.first() else size)
+  var cuts = List<Int>(), end = savings.size
+  for at, layer in reverse layers {
+    invariant are_starts([0] + cuts, savings.size) and end == (cuts.first() else savings.size)
+    invariant most_after(at, layers, most)[end] + saved_by(cuts, savings) == most[savings.size]
 
     start = layer.start_for(end)
     if start == 0 { break }
@@ -119,23 +122,37 @@ fn trace_back(layers: [Layer], size: Int) -> List<Int> {
 fn add_band(edit most: [Int], savings: [Int]) -> Layer {
   proved require are_savings(savings) and is_possible(most, savings)
 
-  claim is_possible(most, savings) and result.is_alone.size == savings.size
+  claim is_possible(most, savings) and result.earlier == old most
+  claim result.gives(most, savings)
 
-  var is_alone = List.filled(savings.size, false), leaders = List<Int>()
+  spec earlier = most
+  var layer = Layer {
+    is_alone: List.filled(savings.size, false),
+    leaders: [],
+    earlier: proof_only(earlier),
+  }
+
   var before = 0, lead = 0
   for at, saved in savings {
     invariant is_possible(most, savings)
     invariant 0 <= before <= savings[..at].sum() and 0 <= lead <= savings[..at].sum()
+    invariant most[0] == 0 and before == earlier[at] and most[at + 1..] == earlier[at + 1..]
+    invariant lead == earlier[layer.leaders.last() else 0]
+      and every start in 0..at { earlier[start] <= lead }
+    invariant every leader in layer.leaders { 0 <= leader < at }
+    invariant every end in 1..=at {
+      is_best(layer.start_for(end), end, most[end], earlier, savings)
+    }
 
     if before > lead {
       lead = before
-      leaders.push(at)
+      layer.leaders.push(at)
     }
 
     alone = before + saved
-    is_alone[at] = alone > lead
+    layer.is_alone[at] = alone > lead
     before = replace(edit most[at + 1], max(alone, lead))
   }
 
-  Layer { is_alone, leaders }
+  layer
 }
