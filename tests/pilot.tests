@@ -30,6 +30,23 @@ test "figures that are in proportion have a noise of exactly 0" (times: List<u16
   expect strata.noise_of(factors.map(by => (by * (Int(size) + 1), F64(by * 7)))) == 0.0
 }
 
+test "decimals that are in proportion have no noise, so an exact total stays cheap" {
+  noise = strata.noise_of([(10, 1.1), (20, 2.2), (30, 3.3)])
+  expect noise == 0.0
+  expect strata.plan(List.filled(100, 10) + [5000, 5000], Goal { cv: 0.0, noise }).total_draws()
+    == 4
+  expect strata.noise_of([(3, 0.21), (7, 0.49), (0, 5.0), (1100, 77.0)]) == 0.0
+}
+
+test "floats that are in proportion have no noise, even if their decimals aren't" {
+  expect strata.noise_of([(1, 1.0 / 3.0), (2, 2.0 / 3.0), (4, 4.0 / 3.0)]) == 0.0
+  expect strata.noise_of([(1, 5e-324), (9, 4.4e-323)]) == 0.0
+}
+
+test "decimals that are nearly in proportion keep their noise" {
+  expect strata.noise_of([(10, 1.1), (20, 2.2), (30, 3.3000000003)]).is_near(5.249e-11, 5e-15)
+}
+
 test "the noise agrees with a plain calculation" (seed: u32) {
   var rng = random.new(seed)
   sizes = model.few_sizes(seed, seed % 40) + model.skewed_sizes(seed, 2 + seed % 9, 2.0)
