@@ -116,5 +116,8 @@ pub fn noise_of(pairs: [(Int, F64)]) -> F64 fails InvalidPilot {
   // A failure is the first that applies.
   claim if fails InvalidPilot(fault) { pilot.is_first_fault(fault, pairs) }
 
+  // Measurements that are in proportion to their sizes, as they print, have no noise at all.
+  claim if pilot.are_usable(pairs) and pilot.are_in_proportion(pairs) { succeeds and result == 0.0 }
+
   pilot.noise_of(pairs)
 }

@@ -1,6 +1,7 @@
 // Works out the noise from a pilot or a past survey, given pairs of a size and a measurement.
 
 import ./band
+import ./fraction { written }
 import ./goal { is_valid_noise, noise_limit }
 
 pub type InvalidPilot =
@@ -43,9 +44,21 @@ pub spec fn are_usable(pairs: [(Int, F64)]) -> Bool {
     and (any pair in pairs { pair.0 > 0 and pair.1 > 0.0 })
 }
 
+// Says that wherever the size is above 0, measurement / size is the same, if each measurement is
+// the decimal that it prints as.
+pub spec fn are_in_proportion(pairs: [(Int, F64)]) -> Bool {
+  every a in pairs {
+    every b in pairs {
+      (x, y) = (written(a.1), written(b.1))
+      if a.0 > 0 and b.0 > 0 { x.top * y.bottom * b.0 == y.top * x.bottom * a.0 }
+    }
+  }
+}
+
 pub fn noise_of(pairs: [(Int, F64)]) -> F64 fails InvalidPilot {
   claim if succeeds { are_usable(pairs) and is_valid_noise(result) }
   claim if fails InvalidPilot(fault) { is_first_fault(fault, pairs) }
+  claim if are_usable(pairs) and are_in_proportion(pairs) { succeeds and result == 0.0 }
 
   first_bad = pairs.find_where(((size, measured)) => {
     size < 0 or not (measured.is_finite() and measured >= 0.0)

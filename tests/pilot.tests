@@ -38,6 +38,23 @@ test "decimals that are in proportion have no noise, so an exact total stays che
   expect strata.noise_of([(3, 0.21), (7, 0.49), (0, 5.0), (1100, 77.0)]) == 0.0
 }
 
+test "decimals in proportion have no noise in any unit, but one that's a digit out does" (
+  seed: u32,
+) {
+  // Each has at most 15 digits, so it prints as it's written here.
+  var rng = random.new(seed)
+  (digits, exponent) = (rng.between(1, 9999), rng.between(-300, 280))
+  factors = List.filled_by(2 + seed % 9, _ => 1 + rng.below(1 << rng.below(33)))
+  step = 1 + rng.below(1 << rng.below(21))
+  pairs = factors.map(factor => (factor * step, F64.from_decimal(factor * digits, exponent)))
+  expect strata.noise_of([(0, 0.7)] + pairs) == 0.0
+
+  var slipped = copy pairs
+  at = rng.below(pairs.size)
+  slipped[at].1 = F64.from_decimal(factors[at] * digits + 1, exponent)
+  expect strata.noise_of(slipped) > 0.0
+}
+
 test "floats that are in proportion have no noise, even if their decimals aren't" {
   expect strata.noise_of([(1, 1.0 / 3.0), (2, 2.0 / 3.0), (4, 4.0 / 3.0)]) == 0.0
   expect strata.noise_of([(1, 5e-324), (9, 4.4e-323)]) == 0.0
