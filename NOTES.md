@@ -43,4 +43,4 @@ These hold at any noise and any `max_weight`.
 - The advised rate uses the allowance for rounding in `silence_risk`, so a least rate of 0.9 may be 0.8999999999 in `sufficient_response_rate`. It prints as 0.9.
 - Picks come in order of band and then of unit, and the same plan and seed give the same picks.
 - A unit that's listed twice among the answers counts once.
-- Past figures that are exactly in proportion to their sizes have a noise of exactly 0, if those sizes are under 2⁵³.
+- Past figures have a noise of exactly 0 if they're in proportion to their sizes as they print. So do those that are in proportion as floats, such as 1 / 3 and 2 / 3, if their sizes are under 2⁵³.

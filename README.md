@@ -117,7 +117,7 @@ If any band gets no answer, nobody can stand in for it, and the survey has no to
 | `plan.cv_at_noise(noise)` | The CV that the plan's bands, draws and response rate would give at that noise. It's rounded up as `cv` is, and may exceed the target. It fails with `InvalidInput` unless the noise is from 0 to 100. |
 | `plan.draw(seed)` | A Sample, whose `picks` each have a `unit`, a `band` and a `weight`. Those weights suppose that everyone answers. |
 | `sample.reweight(answered)` | The picks that answered, weighted to stand for their bands. It fails with `InvalidResponse` if a unit wasn't drawn or a band has no answer. |
-| `noise_of(pairs)` | The noise in pairs of a size and a measurement. It's the standard deviation of measurement / size over its mean, leaving out pairs of size 0. It fails with the first `InvalidPilot` that applies: `bad_pair`, with the index of the first that has a negative size or a measurement that's negative or not finite, then `too_few_pairs` if fewer than two are left, `all_measurements_zero`, and `too_noisy` if it's over 100. |
+| `noise_of(pairs)` | The noise in pairs of a size and a measurement. It's the standard deviation of measurement / size over its mean, leaving out pairs of size 0. It's exactly 0 if the measurements are in proportion to the sizes as they print, as 1.1 and 3.3 are to 10 and 30. It fails with the first `InvalidPilot` that applies: `bad_pair`, with the index of the first that has a negative size or a measurement that's negative or not finite, then `too_few_pairs` if fewer than two are left, `all_measurements_zero`, and `too_noisy` if it's over 100. |
 
 ## What the prediction means
 A band of N units, whose sizes have variance S² and whose squared sizes have mean M, adds N² (S² + noise² M) (1 / (n r) − 1 / N) to the total's variance, for n draws at response rate r. S² is 0 for a lone unit, and the CV is relative to the total of the sizes. So it's the precision for the sizes and the noise that you supplied, if just the expected share of each band answers.
@@ -145,7 +145,8 @@ These are claims on `strata.plan`, `plan.cv_at_noise`, `plan.draw`, `sample.rewe
 **Noise**
 - `cv_at_noise` fails just when the noise isn't from 0 to 100. Its answer, if it's finite, is rounded up from the formula, for the plan's own bands, draws and response rate. That it's always finite, and is the very same float as `plan.cv` at the goal's noise, is only tested.
 - Of two such answers from one plan, the one for the higher noise is never the lower.
-- A noise that `noise_of` returns is from 0 to 100, so it's valid input. It fails for a bad pair, too few pairs or all zeros just when that's the first to apply, and names the first bad pair. The noise's value is only tested, and so is whether it's over 100.
+- A noise that `noise_of` returns is from 0 to 100, so it's valid input. It fails for a bad pair, too few pairs or all zeros just when that's the first to apply, and names the first bad pair.
+- Pairs with none of those faults have a noise of exactly 0 if their measurements, as they print, are in proportion to their sizes. The value of any other noise is only tested, and so is whether it's over 100.
 
 **A sample**
 - It has exactly the draws that each band asks for, from that band's own units. No unit is in it twice, and every certain unit is in it.
@@ -160,7 +161,7 @@ These are claims on `strata.plan`, `plan.cv_at_noise`, `plan.draw`, `sample.rewe
 
 **Where the proofs stop**
 - They don't show that a plan saves any draws over a simple sample, that a refused target is really out of reach, or that the picks are random. Those are only tested.
-- They read `cv`, `response_rate` and `noise` as the decimals that Stet's library says they print as. That 0.1 is then a tenth, that 1.0 is full response, and that those decimals are in the same order as their floats, is only tested.
+- They read `cv`, `response_rate`, `noise` and past measurements as the decimals that Stet's library says they print as. That 0.1 is then a tenth, that 1.0 is full response, and that those decimals are in the same order as their floats, is only tested.
 - A simple sample has the same fewest draws and `max_weight` as a band. That a plan or a simple sample keeps to `silence_risk` is only tested.
 - They don't cover time, memory or the stack, or show that a call ends.
 
@@ -169,7 +170,7 @@ A project that imports the package proves some of these claims again, the first 
 ## What's checked on every call
 - A plan meets its target. The search uses floats, and its answer is then checked in exact fractions. It's proved that no plan skips the check, and that the check is the formula above.
 - A response rate under 1 is only advised once it's been tried, in that same exact check, on the bands that a call at that rate would fall back on.
-- A number that's read as a decimal is finite, and a response rate's decimal is above 0. These are two of the calls of `panic`. A goal or a noise that breaks either is refused before them.
+- A number that's read as a decimal is finite, and a response rate's decimal is above 0. These are two of the calls of `panic`. A goal, a noise or a measurement that breaks either is refused before them.
 - The third is that a ratio which `noise_of` has scaled to 62 bits fits in an Int.
 
 ## What's only tested

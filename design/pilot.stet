@@ -1,7 +1,7 @@
 // Works out the noise from a pilot or a past survey, given pairs of a size and a measurement.
 
 import ./band
-import ./fraction { written }
+import ./fraction { Fraction, written }
 import ./goal { is_valid_noise, noise_limit }
 
 pub type InvalidPilot =
@@ -68,10 +68,25 @@ pub fn noise_of(pairs: [(Int, F64)]) -> F64 fails InvalidPilot {
   kept = pairs.filter(((size, _)) => size > 0)
   if kept.size < 2 { fail :too_few_pairs }
   if kept.all(((_, measured)) => measured == 0.0) { fail :all_measurements_zero }
+  if print_in_proportion(kept) { return 0.0 }
 
   noise = deviation_over_mean(whole_ratios(kept))
   if not (0.0 <= noise <= noise_limit) { fail :too_noisy(noise) }
   noise
+}
+
+// Decimals such as 1.1 and 3.3 are in proportion where the floats that stand for them aren't.
+fn print_in_proportion(pairs: [(Int, F64)]) -> Bool {
+  proved require pairs.size >= 1 and every pair in pairs { pair.0 > 0 }
+
+  claim if are_in_proportion(pairs) { result }
+
+  (first_size, first) = (pairs[0].0, Fraction.as_written(pairs[0].1))
+  pairs.all(((size, measured)) => {
+    other = Fraction.as_written(measured)
+    cross = first.top.mul(other.bottom).mul_int(size)
+    cross.compare(other.top.mul(first.bottom).mul_int(first_size)) == 0
+  })
 }
 
 // Returns whole numbers that are in proportion to each measurement over its size. The measurements
