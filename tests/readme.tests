@@ -1,7 +1,8 @@
 // Surveys that follow README.md's advice. Each piece is quoted, so that the two can't drift apart.
 
 import random
-import strata { Goal, Unreachable }
+import strata { Goal, Plan, Unreachable }
+import ./model
 
 const readme: Str = embed "../README.md"
 
@@ -38,4 +39,47 @@ test "the advice for 95% confidence holds where two giants decide the total" {
   }
 
   expect missed <= 0.05
+}
+
+// Returns the chance that a survey's total is out by over `margin`, given that it has one. It adds
+// up every set of units that could be the ones who are drawn and answer.
+fn chance_of_missing(plan: Plan, sizes: [Int], rate: F64, margin: F64) -> F64 {
+  var missed = 0.0
+  for heard in 0..1 << sizes.size {
+    var chance = 1.0, total = 0.0
+    for band in plan.bands {
+      answers = band.units.filter(unit => ((heard >> unit) & 1) == 1).map(unit => sizes[unit])
+      if not (1 <= answers.size <= band.draws) {
+        chance = 0.0
+        break
+      }
+
+      for at in 0..answers.size {
+        chance *= rate * F64(band.draws - at) / F64(band.units.size - at)
+      }
+
+      chance *= (1.0 - rate).powi(band.draws - answers.size)
+      total += F64(answers.sum() * band.units.size) / F64(answers.size)
+    }
+
+    if (total / F64(sizes.sum()) - 1.0).abs() > margin { missed += chance }
+  }
+
+  missed / (1.0 - plan.chance_of_no_total)
+}
+
+test "the advice for 95% confidence holds for any shape of error, at any response rate" (
+  seed: u32,
+) {
+  // The worst is near 97.4%, where just over one survey in 20 hears from only one of two giants.
+  response_rate = each(0.2, 0.5, 0.9, 0.974, 1.0)
+  sizes = each(model.skewed_sizes(seed, 2 + seed % 7, 2.0), model.few_sizes(seed, 8))
+  goal = Goal { ..model.varied_goal(seed, 0.3 / F64(1 + seed % 20)), response_rate }
+  plan = strata.plan(sizes, goal) catch Unreachable(why) {
+    strata.plan(sizes, Goal { ..goal, cv: why.best_cv })
+  }
+
+  // This is the narrowest margin that the advice would let this plan claim.
+  margin = plan.cv / advised_cv(1.0)
+  expect chance_of_missing(plan, sizes, response_rate, margin) <= 0.05
 }
