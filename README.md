@@ -97,10 +97,17 @@ If any band gets no answer, nobody can stand in for it, and the survey has no to
 - Raise `min_draws`. With 3 it's 10%, for 106 draws. That can't help a band that's already taken whole.
 - Lower `silence_risk`. The chance is at most `max_bands` times that, unless the whole population is too small for it. But bands then have to be larger, which may put your target out of reach.
 
+## From a margin of error to a CV
+**To be safe at 95% confidence, divide your margin by 6.4.** So for ±4%, ask for a `cv` of 0.04 / 6.4. That holds for any shape of error and at any response rate, among the surveys that have a total, so long as your sizes, noise and response rate are right. It may take many more draws than the usual rule, or be refused, and accepting a refusal's looser CV widens the margin to match.
+
+The usual rule, 0.04 / 1.96, is only approximate. It supposes that errors follow a bell curve, and it fails when a few answers decide the total. Take 100 units of size 1, one of 950 and one of 1050, at 90% response. Whenever just one giant answers, the total is 4.8% out, and that's 18% of surveys, even at a `cv` of 0.04 / 1.96 / 1.28.
+
+The 6.4 is √20 × √2, rounded up. By Chebyshev's inequality, at most one total in 20 is out by √20 standard errors, and chance in how many answer can make the standard error at most √2 times the prediction.
+
 ## The goal
 | Field | Default | Meaning |
 |-|-|-|
-| `cv` | | The most that the total's standard error may be, as a share of the total. For ±4% at 95% confidence, ask for 0.04 / 1.96. |
+| `cv` | | The most that the total's standard error may be, as a share of the total. For a margin such as ±4%, see "From a margin of error to a CV". |
 | `response_rate` | 1.0 | The share of the units drawn that you expect to answer. |
 | `max_bands` | 6 | The most bands, including those that are taken whole. It has to be from 1 to 128. |
 | `min_draws` | 2 | The fewest draws in a band that isn't taken whole. |
@@ -122,7 +129,7 @@ If any band gets no answer, nobody can stand in for it, and the survey has no to
 ## What the prediction means
 A band of N units, whose sizes have variance S² and whose squared sizes have mean M, adds N² (S² + noise² M) (1 / (n r) − 1 / N) to the total's variance, for n draws at response rate r. S² is 0 for a lone unit, and the CV is relative to the total of the sizes. So it's the precision for the sizes and the noise that you supplied, if just the expected share of each band answers.
 
-The number of answers also varies by chance, and the prediction leaves that out. So with nonresponse, the real CV is usually above the target. It can exceed the prediction by up to 41% of itself at 99% response, 28% at 90%, 25% at 80%, 19% at 50% and 17% at 20%. The gap is widest when most of the error comes from a few giants that are taken whole, and a higher `min_draws` doesn't help there. To be safe, ask for a `cv` that's tighter by that factor, such as 0.02 / 1.28.
+The number of answers also varies by chance, and the prediction leaves that out. So with nonresponse, the real CV is usually above the target. It can exceed the prediction by up to 41% of itself at 99% response, 28% at 90%, 25% at 80%, 19% at 50% and 17% at 20%. The gap is widest when most of the error comes from a few giants that are taken whole, and a higher `min_draws` doesn't help there. To keep the real CV within a target, ask for a `cv` that's tighter by that factor, such as 0.02 / 1.28.
 
 A million different sizes take about 0.2 s to plan with 6 bands, and 5 s with 128. A target that's nearly unreachable takes about 0.3 s and 8 MB more for each band that's allowed. A refusal takes about three times as long as that, to find its advice: 5 s with 6 bands, and two minutes and 1 GB with 128. Noise and `max_weight` make little difference to these times.
 
@@ -183,5 +190,6 @@ A project that imports the package proves some of these claims again, the first 
 - A plan has the fewest draws of any, on up to 16 units, where a plain model can try every plan. On larger populations the search is bounded, so it may take more, though seldom over a few percent. Two plans, of 80 and 200 units, are held to the draws that they take now. With a `max_weight`, plans of 5,000 and 20,000 units are held to set numbers of draws too.
 - A `cv` of 0 takes the fewest draws that any allowed cuts could, however many different sizes there are, and no looser `cv` takes more. That's compared with a model that tries every cut, on up to 330 different sizes.
 - Every sample that a plan allows is equally likely, so the bands are drawn independently. Simulated surveys are unbiased, and at full response they're as precise as predicted, with or without noise. Answers that vary by chance add no more than the figures above.
+- Dividing a margin by 6.4 gives at least 95% confidence. That's worked out from every way that a survey of up to 8 units could go, without noise.
 - `noise_of` agrees with a plain calculation, whatever the measurements' unit.
 - The order of the picks, which `InvalidInput` is reported, and a Band's `smallest()`, `largest()` and `is_certain()`.

@@ -8,9 +8,8 @@ const readme: Str = embed "../README.md"
 
 // Returns the cv to ask for, so that 95% of totals are within this margin.
 fn advised_cv(margin: F64) -> F64 {
-  expect readme.contains("at 95% confidence, ask for 0.04 / 1.96")
-  expect readme.contains("tighter by that factor, such as 0.02 / 1.28")
-  margin / 1.96 / 1.28
+  expect readme.contains("at 95% confidence, divide your margin by 6.4")
+  margin / 6.4
 }
 
 // Returns the share of simulated surveys with a total in which it's out by over 4%.
@@ -29,6 +28,15 @@ fn share_missed(sizes: [Int], goal: Goal) -> F64 {
 }
 
 const two_giants: List<Int> = List.filled(100, 1) + [950, 1050]
+
+test "1.96 misses 18% of the time where two giants decide the total, as README.md warns" {
+  goal = Goal { cv: 0.04 / 1.96 / 1.28, response_rate: 0.9 }
+  plan = strata.plan(two_giants, goal)
+  expect plan.total_draws() == 4 and plan.chance_of_no_total.is_near(0.0199, 1e-15)
+
+  // The tolerance is about four standard errors of the simulation.
+  expect share_missed(two_giants, goal).is_near(0.18 / 0.99, 0.025)
+}
 
 test "the advice for 95% confidence holds where two giants decide the total" {
   goal = Goal { cv: advised_cv(0.04), response_rate: 0.9 }
