@@ -91,3 +91,36 @@ test "the advice for 95% confidence holds for any shape of error, at any respons
   margin = plan.cv / advised_cv(1.0)
   expect chance_of_missing(plan, sizes, response_rate, margin) <= 0.05
 }
+
+// Returns the size for units that are on record as 0, but are expected to measure this on average.
+fn advised_size(_mean: Int) -> Int {
+  expect readme.contains("If it may not, give it a size above 0.")
+  1
+}
+
+// Returns a plan's CV at full response, on what the units really measure.
+fn real_cv(plan: Plan, measured: [Int]) -> F64 {
+  variances = plan.bands.map(band => {
+    model.variance(band.units.map(unit => measured[unit]), band.draws, 1.0, 0.0)
+  })
+
+  variances.sum().sqrt() / F64(measured.sum())
+}
+
+fn noise_between(sizes: [Int], measured: [Int]) -> F64 {
+  strata.noise_of(List.filled_by(sizes.size, unit => (sizes[unit], F64(measured[unit]))))
+}
+
+fn firms() -> List<Int> { List.filled_by(5000, k => 1_000_000 / (k + 1)) }
+
+// What the firms measure, and 1,000 units that are on record as 0.
+fn firms_and_newcomers() -> List<Int> {
+  firms() + List.filled_by(1000, k => if k % 10 == 0 { 5000 } else { 0 })
+}
+
+test "the advice for units of size 0 meets the target where a tenth of them have grown" {
+  sizes = firms() + List.filled(1000, advised_size(500))
+  measured = firms_and_newcomers()
+  plan = strata.plan(sizes, Goal { cv: 0.02, noise: noise_between(sizes, measured) })
+  expect real_cv(plan, measured) <= 0.02 and plan.total_draws() <= 689
+}
