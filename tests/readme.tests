@@ -124,3 +124,16 @@ test "the advice for units of size 0 meets the target where a tenth of them have
   plan = strata.plan(sizes, Goal { cv: 0.02, noise: noise_between(sizes, measured) })
   expect real_cv(plan, measured) <= 0.02 and plan.total_draws() <= 689
 }
+
+test "the advice for units of size 0 meets the target however many have grown" (seed: u32) {
+  var rng = random.stream(seed, 5)
+  (one_in, mean) = (rng.between(2, 20), rng.between(1, 500))
+  known = model.skewed_sizes(seed, 60, 1.5)
+  newcomers =
+    List.filled_by(one_in * rng.between(1, 8), k => if k % one_in == 0 { one_in * mean } else { 0 })
+  given = List.filled(newcomers.size, advised_size(mean))
+
+  noise = max(noise_between(known + given, known + newcomers), noise_between(given, newcomers))
+  goal = Goal { cv: each(0.02, 0.1), noise }
+  expect real_cv(strata.plan(known + given, goal), known + newcomers) <= goal.cv
+}
