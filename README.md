@@ -61,8 +61,14 @@ noise 0.29
 or 0.029 at a noise of 0.5
 ```
 Each unit's measurement is supposed to be proportional to its size on average, and to stray from that independently, with a standard deviation of `noise` times that average. That has two limits:
-- A unit of size 0 is supposed to measure 0. If it may not, give it a size above 0.
+- A unit of size 0 is supposed to measure 0. If it may not, see the next section.
 - The CV is an average over how the measurements may fall. For the ones that you really meet, the plan may be more precise or less.
+
+## When a unit on record as 0 may measure more
+Give such units about what you expect them to measure on average, on the scale of the sizes. Say that beside the 5,000 sizes above you have 1,000 units on record as 0, and you expect every tenth to measure as much as a firm of size 5,000. Then give each a size of 500, both in the plan and in your past pairs. For a `cv` of 0.02, that takes 689 draws and really gives 0.019.
+- A token size doesn't help. With a size of 1, the same survey takes 2,905 draws and really gives 0.11.
+- The noise from past pairs can't show what units of size 0 measured, since `noise_of` leaves those pairs out. It may return 0 however much they've grown.
+- One noise covers every unit, and these often stray far more than the rest, so the real CV can still be over your target. To be safe, work out the noise from their pairs alone too, and use the higher.
 
 ## When one answer could swamp your total
 A plan draws few of the smallest units, so each of those picks may stand for hundreds. If one has grown since its size was recorded, its answer is multiplied by all of that weight. A `max_weight` limits how many units one pick may stand for.
@@ -191,5 +197,6 @@ A project that imports the package proves some of these claims again, the first 
 - A `cv` of 0 takes the fewest draws that any allowed cuts could, however many different sizes there are, and no looser `cv` takes more. That's compared with a model that tries every cut, on up to 330 different sizes.
 - Every sample that a plan allows is equally likely, so the bands are drawn independently. Simulated surveys are unbiased, and at full response they're as precise as predicted, with or without noise. Answers that vary by chance add no more than the figures above.
 - Dividing a margin by 6.4 gives at least 95% confidence. That's worked out from every way that a survey of up to 8 units could go, without noise.
+- Units on record as 0 that are given their true mean as a size, with the higher of their own noise and everyone's, leave the real CV within the target at full response.
 - `noise_of` agrees with a plain calculation, whatever the measurements' unit.
 - The order of the picks, which `InvalidInput` is reported, and a Band's `smallest()`, `largest()` and `is_certain()`.

@@ -93,9 +93,9 @@ test "the advice for 95% confidence holds for any shape of error, at any respons
 }
 
 // Returns the size for units that are on record as 0, but are expected to measure this on average.
-fn advised_size(_mean: Int) -> Int {
-  expect readme.contains("If it may not, give it a size above 0.")
-  1
+fn advised_size(mean: Int) -> Int {
+  expect readme.contains("Give such units about what you expect them to measure on average")
+  mean
 }
 
 // Returns a plan's CV at full response, on what the units really measure.
@@ -125,6 +125,15 @@ test "the advice for units of size 0 meets the target where a tenth of them have
   expect real_cv(plan, measured) <= 0.02 and plan.total_draws() <= 689
 }
 
+test "a size of 0 hides those units from the noise, and a token size doesn't help" {
+  measured = firms_and_newcomers()
+  expect noise_between(firms() + List.filled(1000, 0), measured) == 0.0
+
+  sizes = firms() + List.filled(1000, 1)
+  plan = strata.plan(sizes, Goal { cv: 0.02, noise: noise_between(sizes, measured) })
+  expect plan.total_draws() == 2905 and real_cv(plan, measured).to_fixed(2) == "0.11"
+}
+
 test "the advice for units of size 0 meets the target however many have grown" (seed: u32) {
   var rng = random.stream(seed, 5)
   (one_in, mean) = (rng.between(2, 20), rng.between(1, 500))
@@ -133,6 +142,7 @@ test "the advice for units of size 0 meets the target however many have grown" (
     List.filled_by(one_in * rng.between(1, 8), k => if k % one_in == 0 { one_in * mean } else { 0 })
   given = List.filled(newcomers.size, advised_size(mean))
 
+  expect readme.contains("work out the noise from their pairs alone too, and use the higher")
   noise = max(noise_between(known + given, known + newcomers), noise_between(given, newcomers))
   goal = Goal { cv: each(0.02, 0.1), noise }
   expect real_cv(strata.plan(known + given, goal), known + newcomers) <= goal.cv
