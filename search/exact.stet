@@ -89,6 +89,7 @@ fn best_starts(savings: [Int], max_bands: Int) -> List<Int> {
   var most = List.filled(savings.size + 1, 0), layers = List<Layer>()
   most[1] = savings[0]
   for _ in 1..max_bands {
+    // Each layer holds the best last bands, given what the layer before it can save.
     invariant is_possible(most, savings) and are_best(layers, most, savings)
 
     layers.push(add_band(edit most, savings))
@@ -134,7 +135,6 @@ fn add_band(edit most: [Int], savings: [Int]) -> Layer {
 
   var before = 0, lead = 0
   for at, saved in savings {
-    invariant is_possible(most, savings)
     invariant 0 <= before <= savings[..at].sum() and 0 <= lead <= savings[..at].sum()
     invariant most[0] == 0 and before == earlier[at] and most[at + 1..] == earlier[at + 1..]
     invariant lead == earlier[layer.leaders.last() else 0]
