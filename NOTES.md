@@ -1,7 +1,8 @@
 # Notes
 
 ## Open questions about the spec
-None.
+- Should a nearly exact target also find a crowd whose sizes are close but not equal? It never takes more draws than an exact total, but with over 256 different sizes it can take far more than it needs. 100 units at each size from 0 to 99, one of 900,000 and the 300 sizes 10⁹, 2 × 10⁹, … take 9,811 draws at a `cv` of 1e-10, where 462 would do. A further search could find those, but would slow down such plans.
+- May scaling the sizes change which of two equally good sets of cuts wins? It can today, against the rule below: see bug 3 in REVIEWS.md. A fix would change some plans without saving a draw, which the ticket rules out.
 
 ## Rules that must always hold
 These hold at any noise and any `max_weight`.
