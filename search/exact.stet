@@ -59,7 +59,7 @@ type Layer {
   // Says for each group that a band which ends with it holds nothing else.
   is_alone: List<Bool>,
   // The positions before which more can be saved than before any earlier one. Any other band starts
-  // at the last of these that it can.
+  // at the last of these that it can, or else at 0.
   leaders: List<Int>,
   // What one band fewer can save before each position.
   earlier: ProofOnly<List<Int>>,
@@ -133,6 +133,7 @@ fn add_band(edit most: [Int], savings: [Int]) -> Layer {
     earlier: proof_only(earlier),
   }
 
+  // What one band fewer can save before `at`, and the most that it can before any position so far.
   var before = 0, lead = 0
   for at, saved in savings {
     invariant 0 <= before <= savings[..at].sum() and 0 <= lead <= savings[..at].sum()
