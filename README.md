@@ -193,7 +193,7 @@ A project that imports the package proves some of these claims again, the first 
 - A `max_weight` doesn't change whether a target is refused, or the advice.
 - A plan keeps to `silence_risk`, but for an allowance for rounding of a billionth of a draw. If the whole population is too small for that, it's taken whole, and `chance_of_no_total` shows the higher risk.
 - `chance_of_no_total` is the chance that `reweight` finds a silent band, but for a float's rounding. It's compared with every way that a sample of up to 10 picks can answer, with exact fractions, and with simulated surveys.
-- A plan has the fewest draws of any, on up to 16 units, where a plain model can try every plan. On larger populations the search is bounded, so it may take more, though seldom over a few percent (NOTES.md has a rare case that's far worse). Two plans, of 80 and 200 units, are held to the draws that they take now. With a `max_weight`, plans of 5,000 and 20,000 units are held to set numbers of draws too.
+- A plan has the fewest draws of any, on up to 16 units, where a plain model can try every plan. On larger populations the search is bounded, so it may take more, though seldom over a few percent. A nearly exact target needn't find a crowd whose sizes are close but not equal, so 100 units at each size from 0 to 99, one of 900,000 and the 300 sizes 10⁹, 2 × 10⁹, … take 9,811 draws at a `cv` of 1e-10, where 462 would do. Two plans, of 80 and 200 units, are held to the draws that they take now. With a `max_weight`, plans of 5,000 and 20,000 units are held to set numbers of draws too.
 - A `cv` of 0 takes the fewest draws that any allowed cuts could, however many different sizes there are, and no looser `cv` takes more. That's compared with a model that tries every cut, on up to 330 different sizes.
 - Every sample that a plan allows is equally likely, so the bands are drawn independently. Simulated surveys are unbiased, and at full response they're as precise as predicted, with or without noise. Answers that vary by chance add no more than the figures above.
 - Dividing a margin by 6.4 gives at least 95% confidence. That's worked out from every way that a survey of up to 8 units could go, without noise.
