@@ -1,13 +1,9 @@
 // What a refusal tells its reader to do.
 
 import random
-import strata { Goal, Unreachable }
+import strata { Goal, InvalidInput, Unreachable }
+import ./helpers { expect_refusal, refusal }
 import ./model
-
-fn refusal(sizes: [Int], goal: Goal) -> Unreachable? {
-  _ = strata.plan(sizes, goal) catch Unreachable(why) { return why }
-  none
-}
 
 // Returns a goal that asks too much of these skewed sizes, at a response rate near this one.
 fn demanding_goal(sizes: [Int], seed: Int, rate: F64) -> Goal {
@@ -35,7 +31,7 @@ test "a reader who types in either printed number gets a plan" (seed: u32) {
     noise: each(0.0, model.varied_noise(seed)),
   }
 
-  why = refusal(sizes, goal) else panic("the target is out of reach")
+  why = expect_refusal(sizes, goal)
 
   cv = number_after("{why}", "every unit gives ")
   expect refusal(sizes, Goal { ..goal, cv }) is none
@@ -48,7 +44,7 @@ test "a reader who types in either printed number gets a plan" (seed: u32) {
 
 // Expects a refusal, whose advice gives a plan and is the least that does. Returns that advice.
 fn expect_least_advice(sizes: [Int], goal: Goal) -> F64 {
-  why = refusal(sizes, goal) else panic("the target is out of reach")
+  why = expect_refusal(sizes, goal)
   advised = why.sufficient_response_rate
   expect refusal(sizes, Goal { ..goal, response_rate: advised }) is none
   expect refusal(sizes, Goal { ..goal, response_rate: advised * (1.0 - 1e-6) }) is not none
@@ -121,14 +117,14 @@ test "a low response rate that's nearly enough is only raised a little" {
   // S² is 4 and the total is 40, so a census has a CV of √((1 - r) / r) / 10.
   sizes = [9, 9, 9, 13]
   goal = Goal { cv: 0.2, response_rate: 0.1 }
-  why = refusal(sizes, goal) else panic("the target is out of reach")
+  why = expect_refusal(sizes, goal)
   expect why
     == Unreachable { goal, best_cv: 0.3, best_band_count: 1, sufficient_response_rate: 0.2 }
   expect "{why}".ends_with("gives 0.3. Accept that CV, or raise the response rate to 0.2")
 }
 
 fn expect_advice(sizes: [Int], goal: Goal, rate: F64, printed: F64) {
-  why = refusal(sizes, goal) else panic("the target is out of reach")
+  why = expect_refusal(sizes, goal)
   expect (why.sufficient_response_rate - rate).abs() <= 1e-6
   expect number_after("{why}", "response rate to ") == printed
   expect refusal(sizes, Goal { ..goal, response_rate: why.sufficient_response_rate }) is none
@@ -139,7 +135,7 @@ test "the advised response rate counts on the smaller bands that it allows" {
   // At 90%, the two giants may have a band to themselves.
   sizes = [1, 2, 3, 1000, 1000]
   goal = Goal { cv: 0.01, response_rate: 0.8 }
-  why = refusal(sizes, goal) else panic("the target is out of reach")
+  why = expect_refusal(sizes, goal)
   expect why.best_band_count == 1
   expect "{why}".ends_with(
     "even asking every unit gives 0.3047. Accept that CV, or raise the response rate to 0.9"
@@ -171,14 +167,14 @@ test "more bands are only suggested if the closest census used all that it could
   sizes = [1, 2, 3, 101, 102, 103, 901, 902, 903]
   max_bands = each(1..6)
   goal = Goal { cv: 0.0, response_rate: 0.8, max_bands, min_draws: 5, silence_risk: 0.02 }
-  why = refusal(sizes, goal) else panic("the target is out of reach")
+  why = expect_refusal(sizes, goal)
   expect why.goal == goal and why.best_band_count == min(max_bands, 3)
   expect "{why}".contains("max_bands") == (max_bands <= 3)
 }
 
 test "a refusal that suggests more bands says what they may cost" {
   firms = List.filled_by(5000, k => 1_000_000 / (k + 1))
-  why = refusal(firms, Goal { cv: 0.019, response_rate: 0.9 }) else panic("it's out of reach")
+  why = expect_refusal(firms, Goal { cv: 0.019, response_rate: 0.9 })
   expect "{why}"
     == "nonresponse makes a CV of 0.019 unreachable: at a response rate of 0.9, even asking every "
       + "unit gives 0.01938. Accept that CV, or raise the response rate to 0.9035. A higher "
@@ -188,13 +184,13 @@ test "a refusal that suggests more bands says what they may cost" {
 test "more bands aren't suggested once there are 128" {
   sizes = List.filled_by(300, unit => unit + 1)
   goal = Goal { cv: 0.0, response_rate: 0.9, max_bands: 127 }
-  below = refusal(sizes, goal) else panic("the target is out of reach")
+  below = expect_refusal(sizes, goal)
   expect below.sufficient_response_rate == 1.0
   expect "{below}".ends_with(
     "A higher max_bands may help too, but may raise the chance of getting no total"
   )
 
-  most = refusal(sizes, Goal { ..goal, max_bands: 128 }) else panic("the target is out of reach")
+  most = expect_refusal(sizes, Goal { ..goal, max_bands: 128 })
   expect most.sufficient_response_rate == 1.0 and most.best_band_count == 128
   expect "{most}".ends_with("raise the response rate to 1")
 }
@@ -208,7 +204,7 @@ test "nothing that a refusal suggests is invalid input" {
     noise: each(0.0, 100.0),
   }
 
-  why = (refusal(sizes, goal) catch strata.InvalidInput(_) { return }) else panic("it's refused")
+  why = expect_refusal(sizes, goal) catch InvalidInput(_) { return }
   suggestions = [
     Goal { ..goal, cv: why.best_cv },
     Goal { ..goal, cv: number_after("{why}", "every unit gives ") },
@@ -228,13 +224,13 @@ test "nothing that a refusal suggests is invalid input" {
 test "a refusal names its noise, and only suggests more bands if noise leaves them a chance" {
   sizes = [1, 2, 3, 900, 1100]
   goal = Goal { cv: 0.05, response_rate: 0.9, max_bands: 2, noise: 0.3 }
-  why = refusal(sizes, goal) else panic("the target is out of reach")
+  why = expect_refusal(sizes, goal)
   expect "{why}"
     == "nonresponse makes a CV of 0.05 unreachable: at a response rate of 0.9 and a noise of 0.3, "
       + "even asking every unit gives 0.07826. Accept that CV, or raise the response rate to 0.9567"
   expect why.sufficient_response_rate.to_fixed(6) == "0.956612"
 
-  looser = refusal(sizes, Goal { ..goal, cv: 0.075 }) else panic("the target is out of reach")
+  looser = expect_refusal(sizes, Goal { ..goal, cv: 0.075 })
   expect "{looser}".ends_with(
     "raise the response rate to 0.9074. "
       + "A higher max_bands may help too, but may raise the chance of getting no total"
@@ -244,18 +240,18 @@ test "a refusal names its noise, and only suggests more bands if noise leaves th
 test "more bands are still suggested where noise alone hits the target exactly" {
   // Noise leaves 0.28² * 0.25 * 25, whose root is a tenth of the total. Two bands leave no more.
   goal = Goal { cv: 0.1, response_rate: 0.8, max_bands: 1, silence_risk: 0.5, noise: 0.28 }
-  why = refusal([3, 4], goal) else panic("the target is out of reach")
+  why = expect_refusal([3, 4], goal)
   expect not why.is_noise_too_high and "{why}".contains("max_bands")
   expect strata.plan([3, 4], Goal { ..goal, max_bands: 2 }).cv == 0.1
 
-  tighter = refusal([3, 4], Goal { ..goal, cv: (0.1).nextafter(0.0) }) else panic("it's refused")
+  tighter = expect_refusal([3, 4], Goal { ..goal, cv: (0.1).nextafter(0.0) })
   expect tighter.is_noise_too_high and not "{tighter}".contains("max_bands")
 }
 
 test "noise is blamed just when a band for each unit wouldn't be enough" (seed: u32) {
   sizes = model.skewed_sizes(seed, 30, 1.5)
   goal = Goal { ..demanding_goal(sizes, seed, 0.8), noise: each(0.0, 0.003, 0.01, 0.03) }
-  why = refusal(sizes, goal) else panic("the target is out of reach")
+  why = expect_refusal(sizes, goal)
   alone = sizes.map(size => model.variance([size], 1, goal.response_rate, goal.noise)).sum()
   expect why.is_noise_too_high == (alone.sqrt() / F64(sizes.sum()) > goal.cv)
 }
@@ -270,7 +266,7 @@ test "a lone giant's noise can put a target out of reach" {
   goal = Goal { cv: 0.04, response_rate: 0.99, noise: 0.5 }
   expect strata.plan(sizes, Goal { ..goal, noise: 0.0 }).total_draws() == 3
 
-  why = refusal(sizes, goal) else panic("the target is out of reach")
+  why = expect_refusal(sizes, goal)
   expect why.best_cv.to_fixed(6) == "0.049221"
   expect why.sufficient_response_rate.to_fixed(6) == "0.993373"
   expect strata.plan(sizes, Goal { ..goal, cv: 0.05 }).total_draws() == 4

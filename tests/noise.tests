@@ -1,13 +1,12 @@
 // Plans for measurements that only roughly follow size.
 
 import random
-import strata { Goal, InvalidInput, Plan, Unreachable }
+import strata { Goal, InvalidInput, Unreachable }
+import ./helpers { closest_plan, draws_of, modeled_cv }
 import ./model
 
 const three_sizes: List<Int> = List.filled(8, 10) + List.filled(4, 100) + [1000]
 const zeros_and_sevens: List<Int> = [0, 0, 0, 0, 0, 7, 7, 7, 7]
-
-fn draws_of(plan: Plan) -> List<Int> { plan.bands.map(band => band.draws) }
 
 test "equal sizes take more draws with noise" {
   sizes = List.filled(100, 10)
@@ -109,21 +108,12 @@ test "a noise that's asked of a plan has to be from 0 to 100" {
   expect plan.cv_at_noise(100.0) == 70.0
 }
 
-// Returns a plan for this target, or else for the tightest that's within reach.
-fn closest_plan(sizes: [Int], goal: Goal) -> Plan {
-  strata.plan(sizes, goal) catch Unreachable(why) {
-    strata.plan(sizes, Goal { ..goal, cv: why.best_cv })
-  }
-}
-
 test "the CV at another noise is that of the plan's own draws and response rate" (seed: u32) {
   sizes = model.skewed_sizes(seed, 30, 1.5)
   goal = Goal { ..model.varied_goal(seed, 0.1), noise: each(0.0, 0.2) }
   plan = closest_plan(sizes, goal)
   noise = model.varied_noise(seed)
-  variances =
-    plan.bands.map(band => model.variance(band.sizes, band.draws, goal.response_rate, noise))
-  expected = variances.sum().sqrt() / F64(sizes.sum())
+  expected = modeled_cv(plan, sizes, goal.response_rate, noise)
   expect (plan.cv_at_noise(noise) / expected - 1.0).abs() <= 1e-12
 }
 

@@ -1,16 +1,8 @@
-import strata { Goal, InvalidInput, Plan, Unreachable }
+import strata { Goal, InvalidInput, Plan }
+import ./helpers { expect_refusal, modeled_cv, outline, refusal }
 import ./model
 
 const farms: List<Int> = [4, 900, 2, 7, 3, 3, 12, 5, 1, 2500, 9, 4, 15, 6, 2, 11]
-
-fn outline(plan: Plan) -> List<(Int, Int, Int, Int)> {
-  plan.bands.map(band => (band.smallest(), band.largest(), band.units.size, band.draws))
-}
-
-fn refusal(sizes: [Int], goal: Goal) -> Unreachable? {
-  _ = strata.plan(sizes, goal) catch Unreachable(why) { return why }
-  none
-}
 
 fn expect_sound(plan: Plan, sizes: [Int], goal: Goal) {
   expect plan.bands.size <= goal.max_bands and plan.cv <= goal.cv
@@ -48,12 +40,9 @@ fn expect_fewest_draws(sizes: [Int], goal: Goal) {
     plan = strata.plan(sizes, goal)
     expect_sound(plan, sizes, goal)
     expect plan.total_draws() == fewest
-
-    variances =
-      plan.bands.map(band => model.variance(band.sizes, band.draws, goal.response_rate, goal.noise))
-    expect (plan.cv - variances.sum().sqrt() / F64(sizes.sum())).abs() <= 1e-12
+    expect (plan.cv - modeled_cv(plan, sizes, goal.response_rate, goal.noise)).abs() <= 1e-12
   } else {
-    why = refusal(sizes, goal) else panic("the target is out of reach")
+    why = expect_refusal(sizes, goal)
     expect (why.best_cv - best_cv).abs() <= 1e-12
   }
 }
@@ -65,7 +54,7 @@ fn expect_true_refusal(sizes: [Int], goal: Goal) {
   expect_sound(strata.plan(sizes, reachable), sizes, reachable)
   if best_cv == 0.0 { return }
 
-  why = refusal(sizes, Goal { ..goal, cv: best_cv * (1.0 - 1e-10) }) else panic("it's out of reach")
+  why = expect_refusal(sizes, Goal { ..goal, cv: best_cv * (1.0 - 1e-10) })
   expect (why.best_cv / best_cv - 1.0).abs() <= 1e-12
 }
 
@@ -142,19 +131,19 @@ test "huge giants don't hide the best cuts among the small units" {
 test "the advice that comes with a refusal works" (seed: u32) {
   sizes = model.skewed_sizes(seed, 40, 1.5)
   goal = Goal { cv: 0.001, response_rate: 0.75, max_bands: 4, noise: each(0.0, 0.3) }
-  why = refusal(sizes, goal) else panic("the target is out of reach")
+  why = expect_refusal(sizes, goal)
   expect strata.plan(sizes, Goal { ..goal, cv: why.best_cv }).cv == why.best_cv
   expect refusal(sizes, Goal { ..goal, cv: why.best_cv.nextafter(0.0) }) is not none
   expect refusal(sizes, Goal { ..goal, response_rate: why.sufficient_response_rate }) is none
 }
 
 test "a refusal says what's wrong and what to do" {
-  why = refusal(farms, Goal { cv: 0.05, response_rate: 0.8 }) else panic("it's out of reach")
+  why = expect_refusal(farms, Goal { cv: 0.05, response_rate: 0.8 })
   expect "{why}"
     == "nonresponse makes a CV of 0.05 unreachable: at a response rate of 0.8, even "
       + "asking every unit gives 0.3131. Accept that CV, or raise the response rate to 0.9883"
 
-  narrow = refusal(farms, Goal { ..why.goal, max_bands: 1 }) else panic("it's out of reach")
+  narrow = expect_refusal(farms, Goal { ..why.goal, max_bands: 1 })
   expect "{narrow}".ends_with(
     ". A higher max_bands may help too, but may raise the chance of getting no total"
   )

@@ -2,6 +2,7 @@
 
 import random
 import strata { Goal, Plan, Unreachable }
+import ./helpers { closest_plan, survey_errors }
 import ./model
 
 const readme: Str = embed "../README.md"
@@ -14,16 +15,7 @@ fn advised_cv(margin: F64) -> F64 {
 
 // Returns the share of simulated surveys with a total in which it's out by over 4%.
 fn share_missed(sizes: [Int], goal: Goal) -> F64 {
-  plan = strata.plan(sizes, goal)
-  var rng = random.new(-1), errors = List<F64>()
-  for seed in 0..4000 {
-    sample = plan.draw(seed)
-    answered = sample.picks.filter(_ => rng.chance(goal.response_rate)).map(pick => pick.unit)
-    respondents = sample.reweight(answered) catch :silent_band(_) { continue }
-    total = respondents.map(pick => pick.weight * F64(sizes[pick.unit])).sum()
-    errors.push(total / F64(sizes.sum()) - 1.0)
-  }
-
+  errors = survey_errors(strata.plan(sizes, goal), sizes, goal.response_rate, surveys: 4000)
   F64(errors.count(error => error.abs() > 0.04)) / F64(errors.size)
 }
 
@@ -83,9 +75,7 @@ test "the advice for 95% confidence holds for any shape of error, at any respons
   response_rate = each(0.2, 0.5, 0.9, 0.974, 1.0)
   sizes = each(model.skewed_sizes(seed, 2 + seed % 7, 2.0), model.few_sizes(seed, 8))
   goal = Goal { ..model.varied_goal(seed, 0.3 / F64(1 + seed % 20)), response_rate }
-  plan = strata.plan(sizes, goal) catch Unreachable(why) {
-    strata.plan(sizes, Goal { ..goal, cv: why.best_cv })
-  }
+  plan = closest_plan(sizes, goal)
 
   // This is the narrowest margin that the advice would let this plan claim.
   margin = plan.cv / advised_cv(1.0)

@@ -1,15 +1,9 @@
-import random
-import strata { Goal, InvalidResponse, Pick, Plan, Unreachable }
+import strata { Goal, InvalidResponse, Pick, Plan }
+import ./helpers { closest_plan, draws_and_units, error_of, survey_errors }
 import ./model
 
-fn estimate(picks: [Pick], sizes: [Int]) -> F64 {
-  picks.map(pick => pick.weight * F64(sizes[pick.unit])).sum()
-}
-
 fn expect_as_predicted(plan: Plan, sizes: [Int]) {
-  errors = List.filled_by(10_000, seed => {
-    estimate(plan.draw(seed).picks, sizes) / F64(sizes.sum()) - 1.0
-  })
+  errors = List.filled_by(10_000, seed => error_of(plan.draw(seed).picks, sizes))
 
   // Each tolerance is about four standard errors of the simulation.
   expect (errors.sum() / 10_000.0).abs() < 0.04 * plan.cv
@@ -61,7 +55,7 @@ test "every sample that a plan allows is equally likely, so no band's draw depen
   // Two of the bands are alike, since a generator that they shared would pick the same places.
   sizes = [1, 2, 3, 4, 101, 102, 103, 104, 901, 902, 903]
   plan = strata.plan(sizes, Goal { cv: 0.005 })
-  expect plan.bands.map(band => (band.draws, band.units.size)) == [(2, 4), (2, 4), (2, 3)]
+  expect draws_and_units(plan) == [(2, 4), (2, 4), (2, 3)]
 
   var times = Map<List<Int>, Int>()
   for seed in 0..10_800 {
@@ -102,13 +96,7 @@ test "respondents stand for their whole bands" {
 test "when each unit answers by chance, the total is unbiased and nearly as precise as predicted" {
   sizes = model.skewed_sizes(2, 600, 1.2)
   plan = strata.plan(sizes, Goal { cv: 0.04, response_rate: 0.8, max_bands: 4 })
-  var rng = random.new(-1), errors = List<F64>()
-  for seed in 0..10_000 {
-    sample = plan.draw(seed)
-    answered = sample.picks.filter(_ => rng.chance(0.8)).map(pick => pick.unit)
-    respondents = sample.reweight(answered) catch :silent_band(_) { continue }
-    errors.push(estimate(respondents, sizes) / F64(sizes.sum()) - 1.0)
-  }
+  errors = survey_errors(plan, sizes, 0.8, surveys: 10_000)
 
   // Each of the four bands has at most a 1% chance of silence.
   expect errors.size >= 9_600
@@ -123,9 +111,7 @@ test "two giants who each answer by chance are 28% less precise than predicted" 
   sample = plan.draw(1)
 
   // Both answer 81 times in 100, with no error, and each answers alone 9 times.
-  errors = [4, 5].map(giant => {
-    estimate(sample.reweight([sample.picks[0].unit, giant]), sizes) / F64(sizes.sum()) - 1.0
-  })
+  errors = [4, 5].map(giant => error_of(sample.reweight([sample.picks[0].unit, giant]), sizes))
 
   cv = (errors.map(error => 9.0 * error * error).sum() / 99.0).sqrt()
   expect (cv / plan.cv).to_fixed(2) == "1.28"
@@ -136,9 +122,7 @@ test "answers that vary by chance add no more to the CV than the README says" (s
   (response_rate, most) = each((0.99, 1.41), (0.9, 1.28), (0.8, 1.25), (0.5, 1.19), (0.2, 1.17))
   sizes = model.skewed_sizes(seed, 60, 1.5)
   goal = Goal { ..model.varied_goal(seed, 0.05), response_rate, noise: each(0.0, 0.3) }
-  plan = strata.plan(sizes, goal) catch Unreachable(why) {
-    strata.plan(sizes, Goal { ..goal, cv: why.best_cv })
-  }
+  plan = closest_plan(sizes, goal)
 
   variances = plan.bands.map(
     band => model.variance_by_chance(band.sizes, band.draws, response_rate, goal.noise)

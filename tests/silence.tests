@@ -2,14 +2,13 @@
 
 import big { Integer }
 import random
-import strata { Goal, Plan, Sample, Unreachable }
+import strata { Goal, Sample }
+import ./helpers { answers_by_chance, closest_plan, draws_of }
 import ./model
 
 const hectares: List<Int> = [4, 900, 2, 7, 3, 3, 12, 5, 1, 950, 9, 4, 15, 6, 2, 11, 1020, 8, 5, 7]
 
 fn firms() -> List<Int> { List.filled_by(5000, k => 1_000_000 / (k + 1)) }
-
-fn draws_of(plan: Plan) -> List<Int> { plan.bands.map(band => band.draws) }
 
 test "a plan gives the chance that any of its bands gets no answer" {
   plan = strata.plan(hectares, Goal { cv: 0.02, response_rate: 0.95 })
@@ -33,13 +32,6 @@ test "more bands take fewer draws, at a higher chance of no total" {
 test "a population that's too small for silence_risk shows the risk that it runs" {
   plan = strata.plan([10, 11, 12], Goal { cv: 0.2, response_rate: 0.2 })
   expect draws_of(plan) == [3] and plan.chance_of_no_total.is_near(0.512, 1e-15)
-}
-
-// Returns a plan for this target, or else for the tightest that's within reach.
-fn closest_plan(sizes: [Int], goal: Goal) -> Plan {
-  strata.plan(sizes, goal) catch Unreachable(why) {
-    strata.plan(sizes, Goal { ..goal, cv: why.best_cv })
-  }
 }
 
 fn has_no_total(sample: Sample, answered: [Int]) -> Bool {
@@ -75,8 +67,7 @@ test "simulated surveys end with no total as often as their plan says" {
   sample = plan.draw(1)
   var rng = random.new(1), lost = 0
   for _ in 0..4000 {
-    answered = sample.picks.filter(_ => rng.chance(0.9)).map(pick => pick.unit)
-    if has_no_total(sample, answered) { lost += 1 }
+    if has_no_total(sample, answers_by_chance(sample, 0.9, edit rng)) { lost += 1 }
   }
 
   // The tolerance is about four standard errors of the simulation.

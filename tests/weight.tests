@@ -1,21 +1,14 @@
 // Plans with a limit on how many units one pick stands for.
 
-import strata { Goal, InvalidInput, Plan, Unreachable }
+import strata { Goal, InvalidInput, Unreachable }
+import ./helpers { draws_and_units, expect_refusal, refusal }
 import ./model
 
 const tens_and_giants: List<Int> = List.filled(100, 10) + [5000, 5000]
 
-// Returns each band's draws and units.
-fn outline(plan: Plan) -> List<(Int, Int)> { plan.bands.map(band => (band.draws, band.units.size)) }
-
-fn refusal(sizes: [Int], goal: Goal) -> Unreachable? {
-  _ = strata.plan(sizes, goal) catch Unreachable(why) { return why }
-  none
-}
-
 test "a limit that a plan already keeps to changes nothing" {
   plan = strata.plan(tens_and_giants, Goal { cv: 0.05 })
-  expect outline(plan) == [(2, 100), (2, 2)]
+  expect draws_and_units(plan) == [(2, 100), (2, 2)]
 
   max_weight = each(50, 1000, Int.max_value())
   expect strata.plan(tens_and_giants, Goal { cv: 0.05, max_weight }) == plan
@@ -33,27 +26,27 @@ test "a lower limit takes more draws, and a weight may equal it" {
 test "the cuts move where that saves a draw" {
   sizes = List.filled(13, 1) + [3, 3] + List.filled(10, 4) + [100]
   goal = Goal { cv: 0.04, max_bands: 3 }
-  expect outline(strata.plan(sizes, goal)) == [(2, 13), (2, 12), (1, 1)]
+  expect draws_and_units(strata.plan(sizes, goal)) == [(2, 13), (2, 12), (1, 1)]
 
   plan = strata.plan(sizes, Goal { ..goal, max_weight: 5 })
-  expect outline(plan) == [(3, 15), (2, 10), (1, 1)] and plan.cv.to_fixed(6) == "0.034284"
+  expect draws_and_units(plan) == [(3, 15), (2, 10), (1, 1)] and plan.cv.to_fixed(6) == "0.034284"
 }
 
 test "with noise and nonresponse, the CV is that of the draws that the limit calls for" {
   sizes = List.filled(80, 10) + List.filled(20, 100) + List.filled(3, 1000)
   goal = Goal { cv: 0.06, response_rate: 0.8, noise: 0.2 }
-  expect outline(strata.plan(sizes, goal)) == [(3, 80), (3, 20), (3, 3)]
+  expect draws_and_units(strata.plan(sizes, goal)) == [(3, 80), (3, 20), (3, 3)]
 
   (max_weight, draws, cv) = each((16, 5, "0.053071"), (10, 8, "0.052394"))
   plan = strata.plan(sizes, Goal { ..goal, max_weight })
-  expect outline(plan) == [(draws, 80), (3, 20), (3, 3)] and plan.cv.to_fixed(6) == cv
+  expect draws_and_units(plan) == [(draws, 80), (3, 20), (3, 3)] and plan.cv.to_fixed(6) == cv
 }
 
 test "a band of zeros keeps to the limit too, and a limit of 1 asks everyone" {
   sizes = List.filled(60, 0) + List.filled(4, 7)
   goal = Goal { cv: 0.0, noise: 0.2 }
   expect strata.plan(sizes, goal).total_draws() == 6
-  expect outline(strata.plan(sizes, Goal { ..goal, max_weight: 10 })) == [(6, 60), (4, 4)]
+  expect draws_and_units(strata.plan(sizes, Goal { ..goal, max_weight: 10 })) == [(6, 60), (4, 4)]
   expect strata.plan(sizes, Goal { ..goal, max_weight: 1 }).total_draws() == 64
 }
 
@@ -83,8 +76,8 @@ test "those who answer still stand for their whole band, even if that's over the
 test "a target that's out of reach is refused just as it is without a limit" {
   sizes = [1, 2, 3, 900, 1100]
   goal = Goal { cv: 0.05, response_rate: 0.9, max_bands: 2, noise: 0.3 }
-  without = refusal(sizes, goal) else panic("the target is out of reach")
-  why = refusal(sizes, Goal { ..goal, max_weight: 2 }) else panic("the target is out of reach")
+  without = expect_refusal(sizes, goal)
+  why = expect_refusal(sizes, Goal { ..goal, max_weight: 2 })
   expect why.best_cv.to_fixed(6) == "0.078259"
   expect why.sufficient_response_rate.to_fixed(6) == "0.956612" and "{why}" == "{without}"
 }
