@@ -3,6 +3,7 @@
 import random
 import strata { Goal, InvalidInput, Unreachable }
 import ./helpers { expect_refusal, refusal }
+import ./inputs { clumped_sizes, far_apart_sizes, firms, skewed_sizes, varied_goal, varied_noise }
 import ./model
 
 // Returns a goal that asks too much of these skewed sizes, at a response rate near this one.
@@ -25,10 +26,10 @@ fn number_after(text: Str, words: Str) -> F64 {
 }
 
 test "a reader who types in either printed number gets a plan" (seed: u32) {
-  sizes = model.skewed_sizes(seed, 30, 1.5)
+  sizes = skewed_sizes(seed, 30, 1.5)
   goal = Goal {
     ..demanding_goal(sizes, seed, each(0.3, 0.8)),
-    noise: each(0.0, model.varied_noise(seed)),
+    noise: each(0.0, varied_noise(seed)),
   }
 
   why = expect_refusal(sizes, goal)
@@ -67,13 +68,13 @@ fn expect_model_advice(sizes: [Int], seed: Int, loose: Goal) {
 }
 
 test "the advised response rate gives a plan, and a millionth less doesn't" (seed: u32) {
-  sizes = model.skewed_sizes(seed, 30, 1.5)
+  sizes = skewed_sizes(seed, 30, 1.5)
   _ = expect_least_advice(sizes, demanding_goal(sizes, seed, each(0.01, 0.3, 0.6, 0.9)))
 }
 
 test "the advice is the least where a lone giant brings a very tight target within reach" {
   seed = 451895247
-  sizes = model.skewed_sizes(seed, 30, 1.5)
+  sizes = skewed_sizes(seed, 30, 1.5)
   goal = demanding_goal(sizes, seed, 0.9)
   expect refusal(sizes, Goal { ..goal, cv: 0.003 }) is none
   _ = expect_least_advice(sizes, goal)
@@ -82,23 +83,23 @@ test "the advice is the least where a lone giant brings a very tight target with
 test "no bands could meet the target at a lower response rate than is advised" (seed: u32) {
   count = 2 + seed % 60
   sizes = each(
-    model.skewed_sizes(seed, count, 1.8),
-    model.clumped_sizes(seed, count),
-    model.far_apart_sizes(seed, 20 + seed % 39),
+    skewed_sizes(seed, count, 1.8),
+    clumped_sizes(seed, count),
+    far_apart_sizes(seed, 20 + seed % 39),
   )
 
-  noise = each(0.0, model.varied_noise(seed))
-  expect_model_advice(sizes, seed, Goal { ..model.varied_goal(seed, 0.0), noise })
+  noise = each(0.0, varied_noise(seed))
+  expect_model_advice(sizes, seed, Goal { ..varied_goal(seed, 0.0), noise })
 }
 
 test "the advice is the least when there are more sizes than the search's grid holds" {
   set_time_limit(120s)
   seed = each(0..8)
   smooth = List.filled_by(700, unit => unit * unit)
-  sizes = each(model.skewed_sizes(seed, 900, 2.5), model.clumped_sizes(seed, 700), smooth)
+  sizes = each(skewed_sizes(seed, 900, 2.5), clumped_sizes(seed, 700), smooth)
   expect Set.of(sizes).size > 256
   goal = Goal { cv: 0.0, response_rate: each(0.01, 0.3), max_bands: 2 + seed }
-  expect_model_advice(sizes, seed, Goal { ..goal, noise: each(0.0, model.varied_noise(seed)) })
+  expect_model_advice(sizes, seed, Goal { ..goal, noise: each(0.0, varied_noise(seed)) })
 }
 
 test "the advice works where floats can't tell which of two cuts is better" {
@@ -173,8 +174,7 @@ test "more bands are only suggested if the closest census used all that it could
 }
 
 test "a refusal that suggests more bands says what they may cost" {
-  firms = List.filled_by(5000, k => 1_000_000 / (k + 1))
-  why = expect_refusal(firms, Goal { cv: 0.019, response_rate: 0.9 })
+  why = expect_refusal(firms(), Goal { cv: 0.019, response_rate: 0.9 })
   expect "{why}"
     == "nonresponse makes a CV of 0.019 unreachable: at a response rate of 0.9, even asking every "
       + "unit gives 0.01938. Accept that CV, or raise the response rate to 0.9035. A higher "
@@ -249,7 +249,7 @@ test "more bands are still suggested where noise alone hits the target exactly" 
 }
 
 test "noise is blamed just when a band for each unit wouldn't be enough" (seed: u32) {
-  sizes = model.skewed_sizes(seed, 30, 1.5)
+  sizes = skewed_sizes(seed, 30, 1.5)
   goal = Goal { ..demanding_goal(sizes, seed, 0.8), noise: each(0.0, 0.003, 0.01, 0.03) }
   why = expect_refusal(sizes, goal)
   alone = sizes.map(size => model.variance([size], 1, goal.response_rate, goal.noise)).sum()

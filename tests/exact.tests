@@ -3,6 +3,7 @@
 import random
 import strata { Goal, Unreachable }
 import ./helpers { draws_and_units }
+import ./inputs { crowded_sizes, few_sizes }
 import ./model
 
 fn zeros_and_squares() -> List<Int> {
@@ -57,7 +58,7 @@ fn expect_fewest_and_a_ceiling(sizes: [Int], goal: Goal) {
 }
 
 test "the model of an exact total agrees with the one that tries every plan" (seed: u32) {
-  sizes = model.few_sizes(seed, 1 + seed % 14)
+  sizes = few_sizes(seed, 1 + seed % 14)
   goal = Goal { ..exact_goal(seed), response_rate: each(1.0, 0.9), noise: each(0.0, 0.2) }
   expect model.exact_draws(sizes, goal) == model.least_cvs(sizes, goal).find(0.0)
 }
@@ -66,7 +67,7 @@ test "an exact total takes the fewest draws of any cuts, and no looser target ta
   seed: u32,
 ) {
   // The larger count is more sizes than the search's grid holds.
-  sizes = model.crowded_sizes(seed, each(2 + seed % 30, 330))
+  sizes = crowded_sizes(seed, each(2 + seed % 30, 330))
   expect_fewest_and_a_ceiling(sizes, exact_goal(seed))
 }
 

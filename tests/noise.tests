@@ -3,7 +3,7 @@
 import random
 import strata { Goal, InvalidInput, Unreachable }
 import ./helpers { closest_plan, draws_of, modeled_cv }
-import ./model
+import ./inputs { few_sizes, firms, skewed_sizes, varied_goal, varied_noise }
 
 const three_sizes: List<Int> = List.filled(8, 10) + List.filled(4, 100) + [1000]
 const zeros_and_sevens: List<Int> = [0, 0, 0, 0, 0, 7, 7, 7, 7]
@@ -69,7 +69,7 @@ fn outcome(sizes: [Int], goal: Goal) -> F64 {
 
 test "a noise that's too faint for a float to square is planned for like any other" (seed: u32) {
   // At such targets no band may add variance by its sizes, so only cv / noise matters.
-  sizes = model.few_sizes(seed, 40)
+  sizes = few_sizes(seed, 40)
   goal = Goal {
     cv: 0.0,
     response_rate: each(1.0, 0.9, 0.5),
@@ -87,8 +87,8 @@ test "a noise that's too faint for a float to square is planned for like any oth
 }
 
 test "a faint noise takes no more draws at an ordinary target" (seed: u32) {
-  sizes = model.skewed_sizes(seed, 30, 1.5)
-  goal = model.varied_goal(seed, 0.0500001)
+  sizes = skewed_sizes(seed, 30, 1.5)
+  goal = varied_goal(seed, 0.0500001)
   faint = Goal { ..goal, noise: each(1e-30, 1e-200, 5e-324) }
   expect outcome(sizes, faint).is_near(outcome(sizes, goal), 1e-12)
 }
@@ -109,23 +109,21 @@ test "a noise that's asked of a plan has to be from 0 to 100" {
 }
 
 test "the CV at another noise is that of the plan's own draws and response rate" (seed: u32) {
-  sizes = model.skewed_sizes(seed, 30, 1.5)
-  goal = Goal { ..model.varied_goal(seed, 0.1), noise: each(0.0, 0.2) }
+  sizes = skewed_sizes(seed, 30, 1.5)
+  goal = Goal { ..varied_goal(seed, 0.1), noise: each(0.0, 0.2) }
   plan = closest_plan(sizes, goal)
-  noise = model.varied_noise(seed)
+  noise = varied_noise(seed)
   expected = modeled_cv(plan, sizes, goal.response_rate, noise)
   expect (plan.cv_at_noise(noise) / expected - 1.0).abs() <= 1e-12
 }
 
 test "the same plan never gives a lower CV at a higher noise, even by one float" (seed: u32) {
-  sizes = each(model.skewed_sizes(seed, 30, 1.5), model.few_sizes(seed, 30))
-  plan = closest_plan(sizes, model.varied_goal(seed, 0.1))
-  noise = min(model.varied_noise(seed), 99.0)
+  sizes = each(skewed_sizes(seed, 30, 1.5), few_sizes(seed, 30))
+  plan = closest_plan(sizes, varied_goal(seed, 0.1))
+  noise = min(varied_noise(seed), 99.0)
   noises = [0.0, 5e-324, 1e-200, 1e-8, noise.nextafter(0.0), noise, noise.nextafter(100.0), 100.0]
   expect noises.map(level => plan.cv_at_noise(level)).is_sorted()
 }
-
-fn firms() -> List<Int> { List.filled_by(5000, k => 1_000_000 / (k + 1)) }
 
 test "5,000 firms whose figures stray by 30% take few draws" {
   goal = Goal { cv: 0.02, noise: 0.3 }

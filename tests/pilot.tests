@@ -2,6 +2,7 @@
 
 import random
 import strata { Goal, InvalidPilot }
+import ./inputs { few_sizes, skewed_sizes }
 import ./model
 
 // Returns pairs of size 1, of which just one measures above 0. Their noise is the root of `count`.
@@ -66,7 +67,7 @@ test "decimals that are nearly in proportion keep their noise" {
 
 test "the noise agrees with a plain calculation" (seed: u32) {
   var rng = random.new(seed)
-  sizes = model.few_sizes(seed, seed % 40) + model.skewed_sizes(seed, 2 + seed % 9, 2.0)
+  sizes = few_sizes(seed, seed % 40) + skewed_sizes(seed, 2 + seed % 9, 2.0)
   pairs = sizes.map(size => (size, F64(size + 1) * rng.normal().exp()))
   expect strata.noise_of(pairs).is_near(model.noise_of(pairs), 1e-12)
 }

@@ -1,8 +1,9 @@
 import strata { Goal, InvalidInput, Plan }
 import ./helpers { expect_refusal, modeled_cv, outline, refusal }
+import ./inputs {
+  clumped_sizes, far_apart_sizes, farms, few_sizes, skewed_sizes, varied_goal, varied_noise,
+}
 import ./model
-
-const farms: List<Int> = [4, 900, 2, 7, 3, 3, 12, 5, 1, 2500, 9, 4, 15, 6, 2, 11]
 
 fn expect_sound(plan: Plan, sizes: [Int], goal: Goal) {
   expect plan.bands.size <= goal.max_bands and plan.cv <= goal.cv
@@ -59,30 +60,30 @@ fn expect_true_refusal(sizes: [Int], goal: Goal) {
 }
 
 test "a plan has the fewest draws of any, or else there's no plan at all" (seed: u32, tight: u8) {
-  sizes = model.skewed_sizes(seed, 8 + seed % 9, 1.2)
+  sizes = skewed_sizes(seed, 8 + seed % 9, 1.2)
   rate = each(1.0, 0.9, 0.7)
   goal = Goal { cv: 0.50001 / F64(1 + tight % 40), response_rate: rate, max_bands: 1 + seed % 4 }
   expect_fewest_draws(sizes, goal)
 }
 
 test "the draws are still the fewest at any min_draws and silence_risk" (seed: u32, tight: u8) {
-  sizes = model.skewed_sizes(seed, 1 + seed % 15, 1.2)
-  expect_fewest_draws(sizes, model.varied_goal(seed, 0.50001 / F64(1 + tight % 40)))
+  sizes = skewed_sizes(seed, 1 + seed % 15, 1.2)
+  expect_fewest_draws(sizes, varied_goal(seed, 0.50001 / F64(1 + tight % 40)))
 }
 
 test "the draws are still the fewest at any noise" (seed: u32, tight: u8) {
-  sizes = each(model.skewed_sizes(seed, 1 + seed % 15, 1.2), model.few_sizes(seed, 14))
-  varied = model.varied_goal(seed, 0.50001 / F64(1 + tight % 40))
-  noise = model.varied_noise(seed)
+  sizes = each(skewed_sizes(seed, 1 + seed % 15, 1.2), few_sizes(seed, 14))
+  varied = varied_goal(seed, 0.50001 / F64(1 + tight % 40))
+  noise = varied_noise(seed)
   expect_fewest_draws(sizes, Goal { ..varied, noise })
   expect_fewest_draws(sizes, Goal { ..varied, response_rate: 1.0, noise })
 }
 
 test "the draws are still the fewest at any max_weight" (seed: u32, tight: u8, weight: u8) {
-  sizes = each(model.skewed_sizes(seed, 1 + seed % 15, 1.2), model.few_sizes(seed, 16))
+  sizes = each(skewed_sizes(seed, 1 + seed % 15, 1.2), few_sizes(seed, 16))
   goal = Goal {
-    ..model.varied_goal(seed, 0.50001 / F64(1 + tight % 40)),
-    noise: each(0.0, model.varied_noise(seed)),
+    ..varied_goal(seed, 0.50001 / F64(1 + tight % 40)),
+    noise: each(0.0, varied_noise(seed)),
     max_weight: 1 + weight % 6,
   }
 
@@ -94,9 +95,9 @@ test "the draws are still the fewest at any max_weight" (seed: u32, tight: u8, w
 
 test "a target is refused just when it's out of reach, whatever the rest of the goal" (seed: u32) {
   count = 17 + seed % 50
-  sizes = each(model.skewed_sizes(seed, count, 1.8), model.clumped_sizes(seed, count))
-  noise = each(0.0, model.varied_noise(seed))
-  expect_true_refusal(sizes, Goal { ..model.varied_goal(seed, 0.0), noise })
+  sizes = each(skewed_sizes(seed, count, 1.8), clumped_sizes(seed, count))
+  noise = each(0.0, varied_noise(seed))
+  expect_true_refusal(sizes, Goal { ..varied_goal(seed, 0.0), noise })
 }
 
 test "a refusal is true when there are more sizes than the search's grid holds" {
@@ -105,20 +106,16 @@ test "a refusal is true when there are more sizes than the search's grid holds" 
 
   // The grid is good at giants, so it takes smoothly spread sizes to make it miss the best cuts.
   smooth = List.filled_by(900, unit => unit * unit)
-  sizes = each(model.skewed_sizes(seed, 900, 2.5), model.clumped_sizes(seed, 900), smooth)
+  sizes = each(skewed_sizes(seed, 900, 2.5), clumped_sizes(seed, 900), smooth)
   expect Set.of(sizes).size > 256
-  noise = each(0.0, model.varied_noise(seed))
-  expect_true_refusal(sizes, Goal { ..model.varied_goal(seed, 0.0), max_bands: 2 + seed, noise })
+  noise = each(0.0, varied_noise(seed))
+  expect_true_refusal(sizes, Goal { ..varied_goal(seed, 0.0), max_bands: 2 + seed, noise })
 }
 
 test "a refusal is true however far the giants are from the rest" (seed: u32) {
-  sizes = model.far_apart_sizes(seed, each(20, 40, 52, 56, 57, 58))
-  noise = each(0.0, model.varied_noise(seed))
-  expect_true_refusal(sizes, Goal {
-    ..model.varied_goal(seed, 0.0),
-    max_bands: 3 + seed % 4,
-    noise,
-  })
+  sizes = far_apart_sizes(seed, each(20, 40, 52, 56, 57, 58))
+  noise = each(0.0, varied_noise(seed))
+  expect_true_refusal(sizes, Goal { ..varied_goal(seed, 0.0), max_bands: 3 + seed % 4, noise })
 }
 
 test "huge giants don't hide the best cuts among the small units" {
@@ -129,7 +126,7 @@ test "huge giants don't hide the best cuts among the small units" {
 }
 
 test "the advice that comes with a refusal works" (seed: u32) {
-  sizes = model.skewed_sizes(seed, 40, 1.5)
+  sizes = skewed_sizes(seed, 40, 1.5)
   goal = Goal { cv: 0.001, response_rate: 0.75, max_bands: 4, noise: each(0.0, 0.3) }
   why = expect_refusal(sizes, goal)
   expect strata.plan(sizes, Goal { ..goal, cv: why.best_cv }).cv == why.best_cv
@@ -157,7 +154,7 @@ test "a target that's hit exactly takes no extra draw, and one just below it doe
 }
 
 test "a target that a plan just misses takes only the draws that it needs" (seed: u32) {
-  sizes = model.skewed_sizes(seed, 14, 1.2)
+  sizes = skewed_sizes(seed, 14, 1.2)
   goal = Goal { cv: 0.1, max_bands: 3 }
   plan = strata.plan(sizes, goal)
   expect strata.plan(sizes, Goal { ..goal, cv: plan.cv }).total_draws() == plan.total_draws()

@@ -3,6 +3,7 @@
 import random
 import strata { Goal, Plan, Unreachable }
 import ./helpers { closest_plan, survey_errors }
+import ./inputs { few_sizes, firms, skewed_sizes, varied_goal }
 import ./model
 
 const readme: Str = embed "../README.md"
@@ -73,8 +74,8 @@ test "the advice for 95% confidence holds for any shape of error, at any respons
 ) {
   // The worst is near 97.4%, where just over one survey in 20 hears from only one of two giants.
   response_rate = each(0.2, 0.5, 0.9, 0.974, 1.0)
-  sizes = each(model.skewed_sizes(seed, 2 + seed % 7, 2.0), model.few_sizes(seed, 8))
-  goal = Goal { ..model.varied_goal(seed, 0.3 / F64(1 + seed % 20)), response_rate }
+  sizes = each(skewed_sizes(seed, 2 + seed % 7, 2.0), few_sizes(seed, 8))
+  goal = Goal { ..varied_goal(seed, 0.3 / F64(1 + seed % 20)), response_rate }
   plan = closest_plan(sizes, goal)
 
   // This is the narrowest margin that the advice would let this plan claim.
@@ -101,8 +102,6 @@ fn noise_between(sizes: [Int], measured: [Int]) -> F64 {
   strata.noise_of(List.filled_by(sizes.size, unit => (sizes[unit], F64(measured[unit]))))
 }
 
-fn firms() -> List<Int> { List.filled_by(5000, k => 1_000_000 / (k + 1)) }
-
 // What the firms measure, and 1,000 units that are on record as 0.
 fn firms_and_newcomers() -> List<Int> {
   firms() + List.filled_by(1000, k => if k % 10 == 0 { 5000 } else { 0 })
@@ -127,7 +126,7 @@ test "a size of 0 hides those units from the noise, and a token size doesn't hel
 test "the advice for units of size 0 meets the target however many have grown" (seed: u32) {
   var rng = random.stream(seed, 5)
   (one_in, mean) = (rng.between(2, 20), rng.between(1, 500))
-  known = model.skewed_sizes(seed, 60, 1.5)
+  known = skewed_sizes(seed, 60, 1.5)
   newcomers =
     List.filled_by(one_in * rng.between(1, 8), k => if k % one_in == 0 { one_in * mean } else { 0 })
   given = List.filled(newcomers.size, advised_size(mean))

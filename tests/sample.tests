@@ -1,5 +1,6 @@
 import strata { Goal, InvalidResponse, Pick, Plan }
 import ./helpers { closest_plan, draws_and_units, error_of, survey_errors }
+import ./inputs { skewed_sizes, varied_goal }
 import ./model
 
 fn expect_as_predicted(plan: Plan, sizes: [Int]) {
@@ -12,7 +13,7 @@ fn expect_as_predicted(plan: Plan, sizes: [Int]) {
 }
 
 test "a sample has each band's draws, no unit twice, and every certain unit" (seed: Int) {
-  sizes = model.skewed_sizes(seed, 50, 1.8)
+  sizes = skewed_sizes(seed, 50, 1.8)
   plan = strata.plan(sizes, Goal { cv: 0.03, max_bands: 3 })
   picks = plan.draw(seed).picks
   expect Set.of(picks.map(pick => pick.unit)).size == plan.total_draws()
@@ -26,7 +27,7 @@ test "a sample has each band's draws, no unit twice, and every certain unit" (se
 }
 
 test "the seed decides the sample" {
-  plan = strata.plan(model.skewed_sizes(1, 200, 1.5), Goal { cv: 0.03 })
+  plan = strata.plan(skewed_sizes(1, 200, 1.5), Goal { cv: 0.03 })
   expect plan.draw(7).picks == plan.draw(7).picks and plan.draw(7).picks != plan.draw(8).picks
 
   // Every bit of it counts, so that a fresh seed gives a fresh sample.
@@ -44,7 +45,7 @@ test "a seed that was kept repeats its draw in later versions, however large it 
 }
 
 test "over many draws, the total is unbiased and as precise as predicted" {
-  sizes = model.skewed_sizes(2, 300, 1.6)
+  sizes = skewed_sizes(2, 300, 1.6)
   plan = strata.plan(sizes, Goal { cv: 0.04, max_bands: 4 })
   expect_as_predicted(plan, sizes)
 }
@@ -94,7 +95,7 @@ test "respondents stand for their whole bands" {
 }
 
 test "when each unit answers by chance, the total is unbiased and nearly as precise as predicted" {
-  sizes = model.skewed_sizes(2, 600, 1.2)
+  sizes = skewed_sizes(2, 600, 1.2)
   plan = strata.plan(sizes, Goal { cv: 0.04, response_rate: 0.8, max_bands: 4 })
   errors = survey_errors(plan, sizes, 0.8, surveys: 10_000)
 
@@ -120,8 +121,8 @@ test "two giants who each answer by chance are 28% less precise than predicted" 
 
 test "answers that vary by chance add no more to the CV than the README says" (seed: u32) {
   (response_rate, most) = each((0.99, 1.41), (0.9, 1.28), (0.8, 1.25), (0.5, 1.19), (0.2, 1.17))
-  sizes = model.skewed_sizes(seed, 60, 1.5)
-  goal = Goal { ..model.varied_goal(seed, 0.05), response_rate, noise: each(0.0, 0.3) }
+  sizes = skewed_sizes(seed, 60, 1.5)
+  goal = Goal { ..varied_goal(seed, 0.05), response_rate, noise: each(0.0, 0.3) }
   plan = closest_plan(sizes, goal)
 
   variances = plan.bands.map(

@@ -1,4 +1,5 @@
 import strata { Goal, Unreachable }
+import ./inputs { skewed_sizes, varied_noise }
 import ./model
 
 fn expect_true_saving(sizes: [Int], goal: Goal) {
@@ -23,22 +24,22 @@ fn expect_true_saving(sizes: [Int], goal: Goal) {
 
 test "the saving is measured against the smallest simple sample that would do" (seed: u32) {
   goal = Goal { cv: each(0.08, 0.2, 0.7), response_rate: each(1.0, 0.9) }
-  expect_true_saving(model.skewed_sizes(seed, 60, 1.0), goal)
+  expect_true_saving(skewed_sizes(seed, 60, 1.0), goal)
 }
 
 test "the simple sample has the same noise as the plan" (seed: u32) {
-  noise = model.varied_noise(seed)
+  noise = varied_noise(seed)
   goal = Goal { cv: each(0.08, 0.2, 0.7), response_rate: each(1.0, 0.9), noise }
-  expect_true_saving(model.skewed_sizes(seed, 60, 1.0), goal)
+  expect_true_saving(skewed_sizes(seed, 60, 1.0), goal)
 }
 
 test "the simple sample has the same max_weight as the plan" (seed: u32) {
   goal = Goal { cv: each(0.08, 0.7), response_rate: each(1.0, 0.9), max_weight: 1 + seed % 31 }
-  expect_true_saving(model.skewed_sizes(seed, 60, 1.0), goal)
+  expect_true_saving(skewed_sizes(seed, 60, 1.0), goal)
 }
 
 test "a rare giant can put even such a loose target out of reach" {
-  sizes = model.skewed_sizes(3518415891, 60, 1.0)
+  sizes = skewed_sizes(3518415891, 60, 1.0)
   goal = Goal { cv: 0.08, response_rate: 0.9 }
   expect model.best_cv(sizes, goal) > goal.cv
   expect_true_saving(sizes, goal)

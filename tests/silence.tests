@@ -4,11 +4,7 @@ import big { Integer }
 import random
 import strata { Goal, Sample }
 import ./helpers { answers_by_chance, closest_plan, draws_of }
-import ./model
-
-const hectares: List<Int> = [4, 900, 2, 7, 3, 3, 12, 5, 1, 950, 9, 4, 15, 6, 2, 11, 1020, 8, 5, 7]
-
-fn firms() -> List<Int> { List.filled_by(5000, k => 1_000_000 / (k + 1)) }
+import ./inputs { few_sizes, firms, hectares, skewed_sizes, varied_goal }
 
 test "a plan gives the chance that any of its bands gets no answer" {
   plan = strata.plan(hectares, Goal { cv: 0.02, response_rate: 0.95 })
@@ -40,8 +36,8 @@ fn has_no_total(sample: Sample, answered: [Int]) -> Bool {
 }
 
 test "the chance adds up every way of answering that leaves a sample with no total" (seed: u32) {
-  sizes = each(model.skewed_sizes(seed, 1 + seed % 10, 1.5), model.few_sizes(seed, 10))
-  varied = model.varied_goal(seed, each(0.02, 0.3))
+  sizes = each(skewed_sizes(seed, 1 + seed % 10, 1.5), few_sizes(seed, 10))
+  varied = varied_goal(seed, each(0.02, 0.3))
   goal = Goal { ..varied, noise: 0.1 * F64(seed % 3), max_weight: 1 + seed % 7 }
   plan = closest_plan(sizes, goal)
   sample = plan.draw(seed)
@@ -80,7 +76,7 @@ test "the chance keeps its digits however near it is to 0 or 1" (seed: u32) {
   (answers, places) = each((1, 20), (1, 3), (5, 1), (999, 3), (9_999_999_999_999_999, 16))
   response_rate = F64.from_decimal(answers, -places)
   goal = Goal { cv: 0.1, response_rate, min_draws: 1 + seed % 12, silence_risk: 0.999 }
-  plan = closest_plan(model.skewed_sizes(seed, 15, 1.5), goal)
+  plan = closest_plan(skewed_sizes(seed, 15, 1.5), goal)
 
   whole = Integer.from_int(10).pow(places)
   var heard = Integer.from_int(1)
@@ -100,7 +96,7 @@ test "a higher min_draws lowers the chance, as README.md says" {
 }
 
 test "the chance is at most max_bands times silence_risk, given enough units" (seed: u32) {
-  goal = model.varied_goal(seed, 0.05)
-  plan = closest_plan(model.skewed_sizes(seed, 60, 1.5), goal)
+  goal = varied_goal(seed, 0.05)
+  plan = closest_plan(skewed_sizes(seed, 60, 1.5), goal)
   expect plan.chance_of_no_total <= F64(goal.max_bands) * goal.silence_risk * 1.000001
 }

@@ -2,7 +2,7 @@
 
 import strata { Goal, InvalidInput, Unreachable }
 import ./helpers { draws_and_units, expect_refusal, refusal }
-import ./model
+import ./inputs { few_sizes, firms, skewed_sizes, varied_goal, varied_noise }
 
 const tens_and_giants: List<Int> = List.filled(100, 10) + [5000, 5000]
 
@@ -50,8 +50,6 @@ test "a band of zeros keeps to the limit too, and a limit of 1 asks everyone" {
   expect strata.plan(sizes, Goal { ..goal, max_weight: 1 }).total_draws() == 64
 }
 
-fn firms() -> List<Int> { List.filled_by(5000, k => 1_000_000 / (k + 1)) }
-
 test "5,000 firms take few draws under a limit" {
   (max_weight, most) = each((100, 155), (50, 180), (25, 256))
   plan = strata.plan(firms(), Goal { cv: 0.02, noise: 0.3, max_weight })
@@ -83,11 +81,8 @@ test "a target that's out of reach is refused just as it is without a limit" {
 }
 
 test "no limit changes whether a target is refused, or the advice" (seed: u32, tight: u8) {
-  sizes = each(model.skewed_sizes(seed, 40, 1.5), model.few_sizes(seed, 40))
-  goal = Goal {
-    ..model.varied_goal(seed, 0.005 * F64(tight % 40)),
-    noise: each(0.0, model.varied_noise(seed)),
-  }
+  sizes = each(skewed_sizes(seed, 40, 1.5), few_sizes(seed, 40))
+  goal = Goal { ..varied_goal(seed, 0.005 * F64(tight % 40)), noise: each(0.0, varied_noise(seed)) }
 
   limited = Goal { ..goal, max_weight: 1 + seed % 9 }
   expected = refusal(sizes, goal).map(why => Unreachable { ..why, goal: limited })
