@@ -1,8 +1,9 @@
-// Plans for an exact total, and for targets that are nearly as tight.
+// Plans for an exact total, and for targets that are nearly as tight. The advice when one is
+// refused is in refusal.tests.
 
 import random
 import strata { Goal, Unreachable }
-import ./helpers { draws_and_units }
+import ./helpers { draws_and_units, draws_of, outline }
 import ./inputs { crowded_sizes, few_sizes }
 import ./model
 
@@ -30,6 +31,35 @@ test "an exact total samples as many crowds as it has bands for" {
   expect draws_and_units(plan) == [(2, 3000), (2, 3000), (1200, 1200)]
   expect strata.plan(sizes, Goal { cv: 0.0, max_bands: 2 }).total_draws() == 4202
   expect strata.plan(sizes, Goal { cv: 0.0, max_bands: 1 }).total_draws() == 7200
+}
+
+test "a crowd of equal sizes is found among thousands of others" {
+  sizes = List.filled_by(3000, unit => unit) + List.filled(2000, 1234)
+  plan = strata.plan(sizes, Goal { cv: 0.0, max_bands: 3 })
+  expect outline(plan) == [(0, 1233, 1234, 1234), (1234, 1234, 2001, 2), (1235, 2999, 1765, 1765)]
+}
+
+test "populations with nothing to cut" {
+  goal = Goal { cv: each(0.0, -0.0), response_rate: each(1.0, 0.9) }
+  expect outline(strata.plan([7], goal)) == [(7, 7, 1, 1)]
+  expect outline(strata.plan([7; 50], goal)) == [(7, 7, 50, 2)]
+}
+
+const zeros_and_sevens: List<Int> = [0, 0, 0, 0, 0, 7, 7, 7, 7]
+
+test "with noise, an exact total takes every unit whose size is above 0" {
+  expect strata.plan(zeros_and_sevens, Goal { cv: 0.0 }).total_draws() == 4
+
+  noise = each(0.2, 1e-200, 5e-324)
+  expect draws_of(strata.plan(zeros_and_sevens, Goal { cv: 0.0, noise })) == [2, 4]
+}
+
+test "a band of zeros keeps to the limit too, and a limit of 1 asks everyone" {
+  sizes = List.filled(60, 0) + List.filled(4, 7)
+  goal = Goal { cv: 0.0, noise: 0.2 }
+  expect strata.plan(sizes, goal).total_draws() == 6
+  expect draws_and_units(strata.plan(sizes, Goal { ..goal, max_weight: 10 })) == [(6, 60), (4, 4)]
+  expect strata.plan(sizes, Goal { ..goal, max_weight: 1 }).total_draws() == 64
 }
 
 // Returns a goal for an exact total at full response, with its other fields varied.

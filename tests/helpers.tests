@@ -21,6 +21,29 @@ pub fn closest_plan(sizes: [Int], goal: Goal) -> Plan {
   }
 }
 
+// Expects a plan to keep to all that its goal and its sizes call for.
+pub fn expect_sound(plan: Plan, sizes: [Int], goal: Goal) {
+  expect plan.bands.size <= goal.max_bands and plan.cv <= goal.cv
+  expect plan.cv_at_noise(goal.noise) == plan.cv
+    and plan.cv <= plan.cv_at_noise(100.0) < F64.infinity()
+  expect plan.bands.all(band => 1 <= band.draws <= band.units.size)
+  for band in plan.bands {
+    expect band.draws >= goal.min_draws or band.is_certain()
+    expect band.weight() <= F64(goal.max_weight)
+
+    // Only a whole population can be too small to make an answer likely enough.
+    silence = (F64(band.draws) * (-goal.response_rate).log1p()).exp()
+    expect silence <= goal.silence_risk * 1.000001 or band.draws == sizes.size
+  }
+
+  for unit, size in sizes {
+    homes = plan.bands.filter(band => band.smallest() <= size <= band.largest())
+    expect homes.size == 1 and homes[0].units.has(unit)
+  }
+
+  expect plan.bands.sum(band => band.units.size) == sizes.size
+}
+
 pub fn draws_of(plan: Plan) -> List<Int> { plan.bands.map(band => band.draws) }
 
 pub fn draws_and_units(plan: Plan) -> List<(Int, Int)> {

@@ -9,6 +9,7 @@ pub const hectares: List<Int> = [
 ]
 
 pub const farms: List<Int> = [4, 900, 2, 7, 3, 3, 12, 5, 1, 2500, 9, 4, 15, 6, 2, 11]
+pub const three_sizes: List<Int> = List.filled(8, 10) + List.filled(4, 100) + [1000]
 
 // The 5,000 sizes in README.md's later examples.
 pub fn firms() -> List<Int> { List.filled_by(5000, k => 1_000_000 / (k + 1)) }

@@ -1,12 +1,8 @@
 // Plans for measurements that only roughly follow size.
 
-import random
-import strata { Goal, InvalidInput, Unreachable }
+import strata { Goal, Unreachable }
 import ./helpers { closest_plan, draws_of, modeled_cv }
-import ./inputs { few_sizes, firms, skewed_sizes, varied_goal, varied_noise }
-
-const three_sizes: List<Int> = List.filled(8, 10) + List.filled(4, 100) + [1000]
-const zeros_and_sevens: List<Int> = [0, 0, 0, 0, 0, 7, 7, 7, 7]
+import ./inputs { few_sizes, firms, skewed_sizes, three_sizes, varied_goal, varied_noise }
 
 test "equal sizes take more draws with noise" {
   sizes = List.filled(100, 10)
@@ -38,27 +34,6 @@ test "more noise sends draws to the larger units" {
   expect draws_of(noisier) == [2, 3, 1] and noisier.cv.to_fixed(6) == "0.042376"
   expect noisier.saving.simple_draws == 13 and noisier.saving.draws_saved == 7
   expect noisier.saving.simple_cv.to_fixed(6) == "0.801201"
-}
-
-test "with noise, an exact total takes every unit whose size is above 0" {
-  expect strata.plan(zeros_and_sevens, Goal { cv: 0.0 }).total_draws() == 4
-
-  noise = each(0.2, 1e-200, 5e-324)
-  expect draws_of(strata.plan(zeros_and_sevens, Goal { cv: 0.0, noise })) == [2, 4]
-}
-
-test "a goal's noise has to be from 0 to 100" {
-  noise = each(-0.1, 100.5, F64.infinity(), F64.nan())
-  expect strata.plan(three_sizes, Goal { cv: 0.05, noise }) fails InvalidInput.noise
-  expect "{InvalidInput.noise}" == "noise has to be from 0 to 100"
-  expect strata.plan(three_sizes, Goal { cv: 0.05, noise: 100.0 }).total_draws() == 13
-  expect strata.plan(three_sizes, Goal { cv: 0.05, noise: -0.0 }).total_draws() == 5
-}
-
-test "noise is checked after all the other input" {
-  goal = Goal { cv: 0.05, noise: -1.0 }
-  expect strata.plan([1], Goal { ..goal, silence_risk: 0.0 }) fails InvalidInput.silence_risk
-  expect strata.plan([0], goal) fails InvalidInput.all_sizes_zero
 }
 
 // Returns the draws that a plan takes, or else the response rate that's advised.
@@ -102,12 +77,6 @@ test "a plan gives its CV at another noise, even where that's over the target" {
   expect plan.cv_at_noise(0.5).to_fixed(6) == "0.069565"
 }
 
-test "a noise that's asked of a plan has to be from 0 to 100" {
-  plan = strata.plan(List.filled(100, 10), Goal { cv: 0.05 })
-  expect plan.cv_at_noise(each(-0.1, 100.5, F64.infinity(), F64.nan())) fails InvalidInput.noise
-  expect plan.cv_at_noise(100.0) == 70.0
-}
-
 test "the CV at another noise is that of the plan's own draws and response rate" (seed: u32) {
   sizes = skewed_sizes(seed, 30, 1.5)
   goal = Goal { ..varied_goal(seed, 0.1), noise: each(0.0, 0.2) }
@@ -129,24 +98,4 @@ test "5,000 firms whose figures stray by 30% take few draws" {
   goal = Goal { cv: 0.02, noise: 0.3 }
   expect strata.plan(firms(), goal).total_draws() <= 150
   expect strata.plan(firms(), Goal { ..goal, max_bands: 20 }).total_draws() <= 100
-}
-
-test "surveys with fresh noisy measurements are unbiased, and as precise as predicted" {
-  set_time_limit(120s)
-  sizes = firms()
-  (max_bands, noise) = each((6, 0.3), (20, 0.3), (20, 0.0))
-  plan = strata.plan(sizes, Goal { cv: 0.02, max_bands, noise })
-  var rng = random.new(-1), errors = List<F64>()
-  for seed in 0..2500 {
-    // An even spread has a standard deviation of its width over √12.
-    measured = sizes.map(size => F64(size) * (1.0 + 0.3 * (12.0).sqrt() * (rng.float() - 0.5)))
-    estimate = plan.draw(seed).picks.map(pick => pick.weight * measured[pick.unit]).sum()
-    errors.push((estimate - measured.sum()) / F64(sizes.sum()))
-  }
-
-  // Each tolerance is about four standard errors of the simulation.
-  predicted = plan.cv_at_noise(0.3)
-  expect (errors.sum() / 2500.0).abs() < 0.08 * predicted
-  cv = (errors.map(error => error * error).sum() / 2500.0).sqrt()
-  expect (cv / predicted - 1.0).abs() < 0.06
 }

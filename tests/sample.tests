@@ -1,6 +1,9 @@
+// Drawing a plan's sample and weighting it, and how precise the total then is.
+
+import random
 import strata { Goal, InvalidResponse, Pick, Plan }
 import ./helpers { closest_plan, draws_and_units, error_of, survey_errors }
-import ./inputs { skewed_sizes, varied_goal }
+import ./inputs { firms, skewed_sizes, varied_goal }
 import ./model
 
 fn expect_as_predicted(plan: Plan, sizes: [Int]) {
@@ -48,6 +51,26 @@ test "over many draws, the total is unbiased and as precise as predicted" {
   sizes = skewed_sizes(2, 300, 1.6)
   plan = strata.plan(sizes, Goal { cv: 0.04, max_bands: 4 })
   expect_as_predicted(plan, sizes)
+}
+
+test "surveys with fresh noisy measurements are unbiased, and as precise as predicted" {
+  set_time_limit(120s)
+  sizes = firms()
+  (max_bands, noise) = each((6, 0.3), (20, 0.3), (20, 0.0))
+  plan = strata.plan(sizes, Goal { cv: 0.02, max_bands, noise })
+  var rng = random.new(-1), errors = List<F64>()
+  for seed in 0..2500 {
+    // An even spread has a standard deviation of its width over √12.
+    measured = sizes.map(size => F64(size) * (1.0 + 0.3 * (12.0).sqrt() * (rng.float() - 0.5)))
+    estimate = plan.draw(seed).picks.map(pick => pick.weight * measured[pick.unit]).sum()
+    errors.push((estimate - measured.sum()) / F64(sizes.sum()))
+  }
+
+  // Each tolerance is about four standard errors of the simulation.
+  predicted = plan.cv_at_noise(0.3)
+  expect (errors.sum() / 2500.0).abs() < 0.08 * predicted
+  cv = (errors.map(error => error * error).sum() / 2500.0).sqrt()
+  expect (cv / predicted - 1.0).abs() < 0.06
 }
 
 // The predicted CV adds up the bands' variances, which is only right if they're drawn

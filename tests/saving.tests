@@ -1,3 +1,5 @@
+// How a plan compares with a simple random sample.
+
 import strata { Goal, Unreachable }
 import ./inputs { skewed_sizes, varied_noise }
 import ./model

@@ -1,10 +1,87 @@
-// What a refusal tells its reader to do.
+// When a target is refused, and what the refusal tells its reader to do.
 
 import random
 import strata { Goal, InvalidInput, Unreachable }
-import ./helpers { expect_refusal, refusal }
-import ./inputs { clumped_sizes, far_apart_sizes, firms, skewed_sizes, varied_goal, varied_noise }
+import ./helpers { expect_refusal, expect_sound, refusal }
+import ./inputs {
+  clumped_sizes, far_apart_sizes, farms, few_sizes, firms, skewed_sizes, varied_goal, varied_noise,
+}
 import ./model
+
+// Expects a plan for a target that's barely within reach, and a refusal for one that's barely not.
+fn expect_true_refusal(sizes: [Int], goal: Goal) {
+  best_cv = model.best_cv(sizes, goal)
+  reachable = Goal { ..goal, cv: best_cv * (1.0 + 1e-10) }
+  expect_sound(strata.plan(sizes, reachable), sizes, reachable)
+  if best_cv == 0.0 { return }
+
+  why = expect_refusal(sizes, Goal { ..goal, cv: best_cv * (1.0 - 1e-10) })
+  expect (why.best_cv / best_cv - 1.0).abs() <= 1e-12
+}
+
+test "a target is refused just when it's out of reach, whatever the rest of the goal" (seed: u32) {
+  count = 17 + seed % 50
+  sizes = each(skewed_sizes(seed, count, 1.8), clumped_sizes(seed, count))
+  noise = each(0.0, varied_noise(seed))
+  expect_true_refusal(sizes, Goal { ..varied_goal(seed, 0.0), noise })
+}
+
+test "a refusal is true when there are more sizes than the search's grid holds" {
+  set_time_limit(120s)
+  seed = each(0..6)
+
+  // The grid is good at giants, so it takes smoothly spread sizes to make it miss the best cuts.
+  smooth = List.filled_by(900, unit => unit * unit)
+  sizes = each(skewed_sizes(seed, 900, 2.5), clumped_sizes(seed, 900), smooth)
+  expect Set.of(sizes).size > 256
+  noise = each(0.0, varied_noise(seed))
+  expect_true_refusal(sizes, Goal { ..varied_goal(seed, 0.0), max_bands: 2 + seed, noise })
+}
+
+test "a refusal is true however far the giants are from the rest" (seed: u32) {
+  sizes = far_apart_sizes(seed, each(20, 40, 52, 56, 57, 58))
+  noise = each(0.0, varied_noise(seed))
+  expect_true_refusal(sizes, Goal { ..varied_goal(seed, 0.0), max_bands: 3 + seed % 4, noise })
+}
+
+test "huge giants don't hide the best cuts among the small units" {
+  // Each run of seven is best cut into three and four, for a CV of √(2 (3 + 20/3) / 4) / total.
+  sizes = List.filled_by(7, unit => 1 + unit) + List.filled_by(7, unit => (10).pow(17) + unit)
+  plan = strata.plan(sizes, Goal { cv: 3.2e-18, response_rate: 0.8 })
+  expect plan.bands.size == 4
+}
+
+test "a lone giant's noise can put a target out of reach" {
+  sizes = [1, 2, 3, 4, 5, 6, 1000]
+  goal = Goal { cv: 0.04, response_rate: 0.99, noise: 0.5 }
+  expect strata.plan(sizes, Goal { ..goal, noise: 0.0 }).total_draws() == 3
+
+  why = expect_refusal(sizes, goal)
+  expect why.best_cv.to_fixed(6) == "0.049221"
+  expect why.sufficient_response_rate.to_fixed(6) == "0.993373"
+  expect strata.plan(sizes, Goal { ..goal, cv: 0.05 }).total_draws() == 4
+}
+
+test "a refusal says what's wrong and what to do" {
+  why = expect_refusal(farms, Goal { cv: 0.05, response_rate: 0.8 })
+  expect "{why}"
+    == "nonresponse makes a CV of 0.05 unreachable: at a response rate of 0.8, even "
+      + "asking every unit gives 0.3131. Accept that CV, or raise the response rate to 0.9883"
+
+  narrow = expect_refusal(farms, Goal { ..why.goal, max_bands: 1 })
+  expect "{narrow}".ends_with(
+    ". A higher max_bands may help too, but may raise the chance of getting no total"
+  )
+}
+
+test "the advice that comes with a refusal works" (seed: u32) {
+  sizes = skewed_sizes(seed, 40, 1.5)
+  goal = Goal { cv: 0.001, response_rate: 0.75, max_bands: 4, noise: each(0.0, 0.3) }
+  why = expect_refusal(sizes, goal)
+  expect strata.plan(sizes, Goal { ..goal, cv: why.best_cv }).cv == why.best_cv
+  expect refusal(sizes, Goal { ..goal, cv: why.best_cv.nextafter(0.0) }) is not none
+  expect refusal(sizes, Goal { ..goal, response_rate: why.sufficient_response_rate }) is none
+}
 
 // Returns a goal that asks too much of these skewed sizes, at a response rate near this one.
 fn demanding_goal(sizes: [Int], seed: Int, rate: F64) -> Goal {
@@ -261,13 +338,20 @@ test "with noise, an exact total takes a full response even if each size has its
   expect refusal([0, 0, 0, 0, 0, 7, 7, 7, 7], goal)?.sufficient_response_rate == 1.0
 }
 
-test "a lone giant's noise can put a target out of reach" {
-  sizes = [1, 2, 3, 4, 5, 6, 1000]
-  goal = Goal { cv: 0.04, response_rate: 0.99, noise: 0.5 }
-  expect strata.plan(sizes, Goal { ..goal, noise: 0.0 }).total_draws() == 3
+test "a target that's out of reach is refused just as it is without a limit" {
+  sizes = [1, 2, 3, 900, 1100]
+  goal = Goal { cv: 0.05, response_rate: 0.9, max_bands: 2, noise: 0.3 }
+  without = expect_refusal(sizes, goal)
+  why = expect_refusal(sizes, Goal { ..goal, max_weight: 2 })
+  expect why.best_cv.to_fixed(6) == "0.078259"
+  expect why.sufficient_response_rate.to_fixed(6) == "0.956612" and "{why}" == "{without}"
+}
 
-  why = expect_refusal(sizes, goal)
-  expect why.best_cv.to_fixed(6) == "0.049221"
-  expect why.sufficient_response_rate.to_fixed(6) == "0.993373"
-  expect strata.plan(sizes, Goal { ..goal, cv: 0.05 }).total_draws() == 4
+test "no limit changes whether a target is refused, or the advice" (seed: u32, tight: u8) {
+  sizes = each(skewed_sizes(seed, 40, 1.5), few_sizes(seed, 40))
+  goal = Goal { ..varied_goal(seed, 0.005 * F64(tight % 40)), noise: each(0.0, varied_noise(seed)) }
+
+  limited = Goal { ..goal, max_weight: 1 + seed % 9 }
+  expected = refusal(sizes, goal).map(why => Unreachable { ..why, goal: limited })
+  expect refusal(sizes, limited) == expected
 }
