@@ -39,6 +39,14 @@ test "a crowd of equal sizes is found among thousands of others" {
   expect outline(plan) == [(0, 1233, 1234, 1234), (1234, 1234, 2001, 2), (1235, 2999, 1765, 1765)]
 }
 
+test "a nearly exact target may miss a crowd of close sizes, but does as well as an exact total" {
+  sizes = List.filled_by(10_000, unit => unit / 100)
+    + [900_000]
+    + List.filled_by(300, k => (k + 1) * 1_000_000_000)
+  expect strata.plan(sizes, Goal { cv: 0.0 }).total_draws() == 9811
+  expect strata.plan(sizes, Goal { cv: 1e-10 }).total_draws() <= 9811
+}
+
 test "populations with nothing to cut" {
   goal = Goal { cv: each(0.0, -0.0), response_rate: each(1.0, 0.9) }
   expect outline(strata.plan([7], goal)) == [(7, 7, 1, 1)]

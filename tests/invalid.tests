@@ -5,6 +5,32 @@ import ./inputs { three_sizes }
 
 expect strata.plan([], Goal { cv: 0.1 }) fails InvalidInput.no_units
 
+fn complaint(sizes: [Int], goal: Goal) -> Text {
+  _ = strata.plan(sizes, goal) catch InvalidInput(why) { return "{why}" }
+  panic("the input should be turned away")
+}
+
+test "sizes without a total are told why" {
+  expect complaint([], Goal { cv: 0.1 }) == "there are no units to sample"
+  expect complaint([0], Goal { cv: 0.1 })
+    == "every size is 0, so there's no total to measure precision against"
+}
+
+test "the first fault is reported, among the sizes and then among the goal's fields" {
+  var goal = Goal { cv: -1.0, response_rate: 0.0, min_draws: 0, silence_risk: 0.0 }
+  expect complaint([3, -1, -2], goal) == "unit 1 has a negative size"
+  expect complaint([3], goal) == "cv has to be a finite number that's at least 0"
+
+  goal.cv = 0.1
+  expect complaint([3], goal) == "response_rate has to be above 0 and at most 1"
+
+  goal.response_rate = 1.0
+  expect complaint([3], goal) == "min_draws has to be at least 1"
+
+  goal.min_draws = 1
+  expect complaint([3], goal) == "silence_risk has to be above 0 and below 1"
+}
+
 test "a max_bands over 128 is turned away, whatever the sizes need" {
   sizes = [1, 2, 3, 1000, 1000]
   expect strata.plan(sizes, Goal { cv: 0.01, max_bands: 128 }).total_draws() == 4

@@ -1,14 +1,38 @@
 // A plan's bands and draws, and whether any others would take fewer.
 
 import strata { Goal }
-import ./helpers { expect_refusal, expect_sound, modeled_cv, outline, refusal }
-import ./inputs { farms, few_sizes, skewed_sizes, varied_goal, varied_noise }
+import ./helpers { draws_of, expect_refusal, expect_sound, modeled_cv, outline, refusal }
+import ./inputs { farms, few_sizes, firms, hectares, skewed_sizes, varied_goal, varied_noise }
 import ./model
 
 test "the giants are certain, and the rest are sampled" {
   plan = strata.plan(farms, Goal { cv: 0.0115, max_bands: 2 })
   expect outline(plan) == [(1, 15, 14, 2), (900, 2500, 2, 2)]
   expect plan.bands[1].is_certain() and plan.bands[1].units == [1, 9] and plan.total_draws() == 4
+}
+
+test "the order of the sizes only changes which units the bands name" {
+  goal = Goal { cv: 0.02, response_rate: 0.95 }
+  plan = strata.plan(hectares.reversed(), goal)
+  expect outline(plan) == outline(strata.plan(hectares, goal)) and draws_of(plan) == [2, 3]
+  expect plan.cv.to_fixed(6) == "0.017195"
+  expect plan.bands[1].is_certain() and plan.bands[1].units == [3, 10, 18]
+}
+
+test "sizes that are scaled up get cuts that are just as good" {
+  scale = each(1, 10_000)
+  plan = strata.plan(List.filled_by(100, unit => (unit + 1) * scale), Goal { cv: 0.024 })
+  expect plan.total_draws() == 15 and plan.bands.size == 6 and plan.cv.to_fixed(6) == "0.023542"
+}
+
+test "spare bands are only used where the target calls for them" {
+  goal = Goal { cv: 0.05, response_rate: 0.9, max_weight: 1 }
+  loose = strata.plan(firms(), goal)
+  expect draws_of(loose) == [5000] and loose.cv.to_fixed(6) == "0.046786"
+
+  tight = strata.plan(firms(), Goal { ..goal, cv: 0.0194 })
+  expect tight.total_draws() == 5000 and tight.bands.size == 6
+  expect tight.cv.to_fixed(6) == "0.019377" and tight.chance_of_no_total.to_fixed(6) == "0.019910"
 }
 
 fn expect_fewest_draws(sizes: [Int], goal: Goal) {

@@ -4,7 +4,8 @@ import random
 import strata { Goal, InvalidInput, Unreachable }
 import ./helpers { expect_refusal, expect_sound, refusal }
 import ./inputs {
-  clumped_sizes, far_apart_sizes, farms, few_sizes, firms, skewed_sizes, varied_goal, varied_noise,
+  clumped_sizes, far_apart_sizes, farms, few_sizes, firms, hectares, skewed_sizes, varied_goal,
+  varied_noise,
 }
 import ./model
 
@@ -72,6 +73,16 @@ test "a refusal says what's wrong and what to do" {
   expect "{narrow}".ends_with(
     ". A higher max_bands may help too, but may raise the chance of getting no total"
   )
+}
+
+test "a higher silence_risk may lift a refusal" {
+  goal = Goal { cv: 0.05, response_rate: 0.7 }
+  expect "{expect_refusal(hectares, goal)}"
+    == "nonresponse makes a CV of 0.05 unreachable: at a response rate of 0.7, even "
+      + "asking every unit gives 0.2085. Accept that CV, or raise the response rate to 0.7846"
+
+  plan = strata.plan(hectares, Goal { ..goal, silence_risk: 0.03 })
+  expect plan.total_draws() == 6 and plan.cv.to_fixed(6) == "0.027097"
 }
 
 test "the advice that comes with a refusal works" (seed: u32) {

@@ -3,7 +3,7 @@
 import random
 import strata { Goal, InvalidResponse, Pick, Plan }
 import ./helpers { closest_plan, draws_and_units, error_of, survey_errors }
-import ./inputs { firms, skewed_sizes, varied_goal }
+import ./inputs { firms, hectares, skewed_sizes, varied_goal }
 import ./model
 
 fn expect_as_predicted(plan: Plan, sizes: [Int]) {
@@ -115,6 +115,15 @@ test "respondents stand for their whole bands" {
   expect sample.reweight([small, 8, 11]) fails :not_drawn(11)
   expect "{InvalidResponse.not_drawn(11)}".starts_with("unit 11 answered")
   expect "{InvalidResponse.silent_band(1)}".starts_with("nobody in band 1 answered")
+}
+
+test "the first unit that wasn't drawn is named, even if a band is silent too" {
+  sample = strata.plan(hectares, Goal { cv: 0.02, response_rate: 0.95 }).draw(2027)
+  expect sample.picks.map(pick => (pick.unit, pick.weight))
+    == [(3, 8.5), (10, 8.5), (1, 1.0), (9, 1.0), (16, 1.0)]
+  expect sample.reweight([1]) fails :silent_band(0)
+  expect sample.reweight([1, 99, -1]) fails :not_drawn(99)
+  expect sample.reweight([-1, 99]) fails :not_drawn(-1)
 }
 
 test "when each unit answers by chance, the total is unbiased and nearly as precise as predicted" {
