@@ -2,6 +2,7 @@
 
 import big { Integer }
 import ./fraction { Fraction, Ratio, ratio_product, ratio_sum }
+import ./sums { Sums, scatter_of, squares_of }
 
 pub type Band {
   // Indexes into the list of sizes that the plan was made for, in order.
@@ -10,19 +11,10 @@ pub type Band {
   pub readonly sizes: List<Int>,
   // How many of them are drawn.
   pub readonly draws: Int,
-  scatter: Integer,
-  squares: Integer,
+  sums: Sums,
 } where sizes.size == units.size
   claim 1 <= @draws <= @units.size
-  claim @scatter.value() == scatter_of(@sizes) and @squares.value() == squares_of(@sizes)
-
-// For N sizes, this is N times the mean M of their squares.
-pub spec fn squares_of(sizes: [Int]) -> Int { sizes.sum(size => size * size) }
-
-// For N sizes, this is N (N - 1) times their variance S².
-pub spec fn scatter_of(sizes: [Int]) -> Int {
-  sizes.size * squares_of(sizes) - sizes.sum() * sizes.sum()
-}
+  claim @sums.are_of(@sizes)
 
 // This is N (S² + noise² M).
 pub spec fn spread_of(sizes: [Int], noise: Ratio) -> Ratio {
@@ -55,10 +47,8 @@ pub fn new(all_sizes: [Int], units: [Int], draws: Int) -> Band {
   claim every at, unit in units { result.sizes[at] == all_sizes[unit] }
 
   sizes = units.map(unit => all_sizes[unit])
-  sum = total(sizes)
-  squares = sum_of_squares(sizes)
-  scatter = squares.mul_int(sizes.size).sub(sum.mul(sum))
-  Band { units, sizes, draws, scatter, squares }
+  sums = Sums(sizes)
+  Band { units, sizes, draws, sums }
 }
 
 // Returns a band of the whole population, which is how a simple random sample sees it.
@@ -70,23 +60,6 @@ pub fn of_everyone(sizes: [Int], draws: Int) -> Band {
     and result.units == range_list(0, sizes.size)
 
   new(sizes, List.filled_by(sizes.size, unit => unit), draws)
-}
-
-pub fn total(sizes: [Int]) -> Integer {
-  claim result.value() == sizes.sum()
-
-  var sum: i128 = 0
-  for size in sizes { sum += size }
-  Integer.from_i128(sum)
-}
-
-pub fn sum_of_squares(sizes: [Int]) -> Integer {
-  claim result.value() == squares_of(sizes)
-
-  var sum = Integer.from_int(0)
-  for size in sizes { sum = sum.add(Integer.from_i128(i128(size) * size)) }
-
-  sum
 }
 
 pub fn Band.smallest(self) -> Int { @sizes.min() else never }
@@ -110,7 +83,7 @@ pub fn variance(band: Band, draws: Int, rate: Fraction, noise: Fraction) -> Frac
 
   // This gives the same fraction, and small plans spend much of their time here.
   if noise.is_whole_zero() {
-    return Fraction(band.scatter.mul(unheard), answers.mul_int(max(band.sizes.size - 1, 1)))
+    return Fraction(band.sums.scatter.mul(unheard), answers.mul_int(max(band.sizes.size - 1, 1)))
   }
 
   spread(band, noise).times(Fraction(unheard, answers))
@@ -119,8 +92,8 @@ pub fn variance(band: Band, draws: Int, rate: Fraction, noise: Fraction) -> Frac
 fn spread(band: Band, noise: Fraction) -> Fraction {
   claim result.ratio() == spread_of(band.sizes, noise.ratio())
 
-  from_sizes = Fraction(band.scatter, Integer.from_int(max(band.sizes.size - 1, 1)))
-  from_sizes.plus(noise.times(noise).times(Fraction.whole(band.squares)))
+  from_sizes = Fraction(band.sums.scatter, Integer.from_int(max(band.sizes.size - 1, 1)))
+  from_sizes.plus(noise.times(noise).times(Fraction.whole(band.sums.squares)))
 }
 
 // Returns the variance that noise leaves when every unit is asked, however they're cut into bands.
@@ -129,5 +102,5 @@ pub fn noise_floor(sizes: [Int], rate: Fraction, noise: Fraction) -> Fraction {
 
   claim result.ratio() == noise_floor_of(sizes, rate.ratio(), noise.ratio())
 
-  noise.times(noise).times(Fraction(sum_of_squares(sizes).mul(rate.bottom.sub(rate.top)), rate.top))
+  noise.times(noise).times(Fraction(Sums(sizes).squares.mul(rate.bottom.sub(rate.top)), rate.top))
 }

@@ -1,9 +1,10 @@
 // Why more noise never lowers a plan's CV.
 
-import ./band { Band, band_variance, scatter_of, spread_of, squares_of }
+import ./band { Band, band_variance, spread_of }
 import ./fraction { Ratio, ratio_is_at_most, ratio_product, ratio_sum, written }
 import ./plan { Plan }
 import ./precision { float_before, is_cv_of, is_within, total_variance }
+import ./sums { scatter_of, squares_of }
 
 // Says that two noises are in order, and that the plan's response rate is at most 1, all as the
 // decimals that they print as. Stet's library doesn't claim that those are in the floats' order.

@@ -1,8 +1,8 @@
 // Works out the noise from a pilot or a past survey, given pairs of a size and a measurement.
 
-import ./band
 import ./fraction { Fraction, written }
 import ./goal { is_valid_noise, noise_limit }
+import ./sums { Sums }
 
 pub type InvalidPilot =
   | bad_pair(Int)  // This holds the pair's index.
@@ -68,6 +68,11 @@ pub fn noise_of(pairs: [(Int, F64)]) -> F64 fails InvalidPilot {
   kept = pairs.filter(((size, _)) => size > 0)
   if kept.size < 2 { fail :too_few_pairs }
   if kept.all(((_, measured)) => measured == 0.0) { fail :all_measurements_zero }
+
+  // Any noise at all makes an exact total ask every unit, so figures that are in proportion have to
+  // give exactly 0. They may be so as decimals but not as floats, like 1.1 and 3.3 for the sizes 10
+  // and 30, which only this test sees. Or they may be so as floats but not as decimals, like 1 / 3
+  // and 4 / 3 for the sizes 1 and 4, whose equal ratios give a deviation of 0 below.
   if print_in_proportion(kept) { return 0.0 }
 
   noise = deviation_over_mean(whole_ratios(kept))
@@ -75,7 +80,6 @@ pub fn noise_of(pairs: [(Int, F64)]) -> F64 fails InvalidPilot {
   noise
 }
 
-// Decimals such as 1.1 and 3.3 are in proportion where the floats that stand for them aren't.
 fn print_in_proportion(pairs: [(Int, F64)]) -> Bool {
   proved require pairs.size >= 1 and every pair in pairs { pair.0 > 0 }
 
@@ -109,9 +113,7 @@ fn scaled_to_62_bits(numbers: [F64]) -> List<F64> {
 
 // The sums are exact, so equal numbers give just 0, and rounding doesn't push 100 over the limit.
 fn deviation_over_mean(numbers: [Int]) -> F64 {
-  count = numbers.size
-  sum = band.total(numbers)
-  scatter = band.sum_of_squares(numbers).mul_int(count).sub(sum.mul(sum))
-  squared = scatter.mul_int(count).divide_to_float(sum.mul(sum).mul_int(count - 1))
+  Sums { count, total, scatter, .. } = Sums(numbers)
+  squared = scatter.mul_int(count).divide_to_float(total.mul(total).mul_int(count - 1))
   (squared else F64.infinity()).sqrt()
 }

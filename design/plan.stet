@@ -13,6 +13,7 @@ import ./promises { divides, keeps_to_limits, meets_target, reports_its_cv, repo
 import ./sample { Sample, are_disjoint, follows, has_no_unit_twice, is_weighted }
 import ./saving { Saving, simple_meets }
 import ./search_scale
+import ./sums
 import ./unreachable { Unreachable, is_sufficient, noise_alone_misses }
 
 // The search's variances are floats, and are well within this share of the exact ones.
@@ -115,7 +116,7 @@ pub fn make(sizes: [Int], goal: Goal) -> Plan fails InvalidInput | Unreachable {
   claim if fails Unreachable(why) { why.is_noise_too_high == noise_alone_misses(sizes, goal) }
 
   rules = Rules.of(sizes, goal)
-  total = band.total(sizes)
+  total = sums.add_up(sizes)
   rate = Fraction.of_rate(goal.response_rate)
   noise = Fraction.as_written(goal.noise)
   var bands = search_for_bands(sizes, total, goal, rules)
@@ -165,7 +166,7 @@ fn search_for_bands(sizes: [Int], total: Integer, goal: Goal, rules: Rules) -> L
   proved require is_valid_input(sizes, goal) and rules.min_units <= sizes.size
   proved require rules.max_bands == goal.max_bands and rules.min_draws >= goal.min_draws
   proved require rules.max_weight == goal.max_weight
-  proved require identical(total, band.total(sizes))
+  proved require identical(total, sums.add_up(sizes))
   proved require if Rules(sizes.size, goal) returns usual { identical(rules, usual) }
 
   claim divides(result, sizes) and keeps_to_limits(result, goal)
@@ -195,7 +196,7 @@ pub fn census_bands(sizes: [Int], goal: Goal) -> List<Band> {
   proved require is_valid_input(sizes, goal)
 
   rules = Rules(sizes.size, goal)
-  bands_for(starting_census(Frame.of_sizes(sizes), band.total(sizes), goal, rules), sizes, rules)
+  bands_for(starting_census(Frame.of_sizes(sizes), sums.add_up(sizes), goal, rules), sizes, rules)
 }
 
 pub spec fn census_meets(sizes: [Int], goal: Goal) -> Bool {

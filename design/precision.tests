@@ -1,3 +1,5 @@
+import ./sums { Sums }
+
 // The total is 100. The variances are 3² * 1 * (1/1 - 1/3) = 6 and 2² * 50 * (1/1 - 1/2) = 100.
 const sizes: List<Int> = [1, 2, 3, 42, 52]
 
@@ -20,17 +22,17 @@ test "the bands' variances add up" {
 
 test "a target that's hit exactly is met, and the next float below it isn't" {
   nine = Fraction.as_written(9.0)
-  expect meets(nine, 0.03, band.total(sizes))
-  expect not meets(nine, (0.03).nextafter(0.0), band.total(sizes))
-  expect cv_of(nine, band.total(sizes)) == 0.03
-  expect cv_of(Fraction.as_written(0.0), band.total(sizes)) == 0.0
+  expect meets(nine, 0.03, Sums(sizes).total)
+  expect not meets(nine, (0.03).nextafter(0.0), Sums(sizes).total)
+  expect cv_of(nine, Sums(sizes).total) == 0.03
+  expect cv_of(Fraction.as_written(0.0), Sums(sizes).total) == 0.0
 }
 
 test "a reported CV is the root of the variance, and can be met" (squared: u32) {
   exact = Fraction.whole(Integer.from_int(squared))
-  cv = cv_of(exact, band.total(sizes))
+  cv = cv_of(exact, Sums(sizes).total)
   expect (cv - F64(squared).sqrt() / 100.0).abs() <= cv * 1e-15
-  expect meets(exact, cv, band.total(sizes))
+  expect meets(exact, cv, Sums(sizes).total)
 }
 
 test "bisection finds the first number that passes" {

@@ -2,10 +2,11 @@
 
 part saving_lemmas
 
-import ./band { Band, band_variance, scatter_of, squares_of }
+import ./band { Band, band_variance }
 import ./fraction { Fraction, Ratio, written }
 import ./goal { Goal, Rules }
 import ./precision { is_cv_of, is_within }
+import ./sums { scatter_of, squares_of }
 
 pub data Saving {
   // The fewest draws with which a simple random sample meets the target. It's none if nonresponse
@@ -44,7 +45,7 @@ pub fn simple_draws(everyone: Band, goal: Goal, rules: Rules) -> Int? {
   units = everyone.units.size
   rate = Fraction.of_rate(goal.response_rate)
   noise = Fraction.as_written(goal.noise)
-  total = band.total(everyone.sizes)
+  total = sums.add_up(everyone.sizes)
   draws = precision.least_int(rules.fewest_draws(units), units + 1, draws => {
     draws >= 1 and precision.meets(band.variance(everyone, draws, rate, noise), goal.cv, total)
   })
@@ -64,5 +65,5 @@ pub fn simple_cv(everyone: Band, draws: Int, goal: Goal) -> F64 {
 
   rate = Fraction.of_rate(goal.response_rate)
   variance = band.variance(everyone, draws, rate, Fraction.as_written(goal.noise))
-  precision.cv_of(variance, band.total(everyone.sizes))
+  precision.cv_of(variance, sums.add_up(everyone.sizes))
 }
