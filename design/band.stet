@@ -72,35 +72,54 @@ pub fn Band.is_certain(self) -> Bool { @draws == @units.size }
 // Returns how many of the band's units each draw stands for, if all of them answer.
 pub fn Band.weight(self) -> F64 { F64(@units.size) / F64(@draws) }
 
-// Returns the variance of the band's estimated total, if it were given this many draws.
-pub fn variance(band: Band, draws: Int, rate: Fraction, noise: Fraction) -> Fraction {
+// Returns the variance of the band's estimated total.
+pub fn variance(band: Band, rate: Fraction, noise: Fraction) -> Fraction {
+  require rate.top.sign() > 0
+
+  claim result.ratio() == band_variance(band.sizes, band.draws, rate.ratio(), noise.ratio())
+
+  variance_from(band.sums, band.draws, rate, noise)
+}
+
+// Returns the variance that a band would have, if its sizes had these sums.
+pub fn variance_from(sums: Sums, draws: Int, rate: Fraction, noise: Fraction) -> Fraction {
   require draws >= 1, rate.top.sign() > 0
 
-  claim result.ratio() == band_variance(band.sizes, draws, rate.ratio(), noise.ratio())
+  claim every sizes: [Int] {
+    if sums.are_of(sizes) {
+      result.ratio() == band_variance(sizes, draws, rate.ratio(), noise.ratio())
+    }
+  }
 
   answers = rate.top.mul_int(draws)
-  unheard = rate.bottom.mul_int(band.sizes.size).sub(answers)
+  unheard = rate.bottom.mul_int(sums.count).sub(answers)
 
   // This gives the same fraction, and small plans spend much of their time here.
   if noise.is_whole_zero() {
-    return Fraction(band.sums.scatter.mul(unheard), answers.mul_int(max(band.sizes.size - 1, 1)))
+    return Fraction(sums.scatter.mul(unheard), answers.mul_int(max(sums.count - 1, 1)))
   }
 
-  spread(band, noise).times(Fraction(unheard, answers))
+  spread(sums, noise).times(Fraction(unheard, answers))
 }
 
-fn spread(band: Band, noise: Fraction) -> Fraction {
-  claim result.ratio() == spread_of(band.sizes, noise.ratio())
+fn spread(sums: Sums, noise: Fraction) -> Fraction {
+  claim every sizes: [Int] {
+    if sums.are_of(sizes) { result.ratio() == spread_of(sizes, noise.ratio()) }
+  }
 
-  from_sizes = Fraction(band.sums.scatter, Integer.from_int(max(band.sizes.size - 1, 1)))
-  from_sizes.plus(noise.times(noise).times(Fraction.whole(band.sums.squares)))
+  from_sizes = Fraction(sums.scatter, Integer.from_int(max(sums.count - 1, 1)))
+  from_sizes.plus(noise.times(noise).times(Fraction.whole(sums.squares)))
 }
 
 // Returns the variance that noise leaves when every unit is asked, however they're cut into bands.
-pub fn noise_floor(sizes: [Int], rate: Fraction, noise: Fraction) -> Fraction {
+pub fn noise_floor(sums: Sums, rate: Fraction, noise: Fraction) -> Fraction {
   require rate.top.sign() > 0
 
-  claim result.ratio() == noise_floor_of(sizes, rate.ratio(), noise.ratio())
+  claim every sizes: [Int] {
+    if sums.are_of(sizes) {
+      result.ratio() == noise_floor_of(sizes, rate.ratio(), noise.ratio())
+    }
+  }
 
-  noise.times(noise).times(Fraction(Sums(sizes).squares.mul(rate.bottom.sub(rate.top)), rate.top))
+  noise.times(noise).times(Fraction(sums.squares.mul(rate.bottom.sub(rate.top)), rate.top))
 }

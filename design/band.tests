@@ -1,6 +1,6 @@
 fn variance_of(sizes: [Int], draws: Int, rate: F64, noise: F64 = 0.0) -> F64 {
   band = new(sizes, List.filled_by(sizes.size, unit => unit), draws)
-  variance(band, draws, Fraction.as_written(rate), Fraction.as_written(noise)).to_float()
+  variance(band, Fraction.as_written(rate), Fraction.as_written(noise)).to_float()
 }
 
 test "a band describes the units that it was given" {

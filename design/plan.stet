@@ -13,7 +13,7 @@ import ./promises { divides, keeps_to_limits, meets_target, reports_its_cv, repo
 import ./sample { Sample, are_disjoint, follows, has_no_unit_twice, is_weighted }
 import ./saving { Saving, simple_meets }
 import ./search_scale
-import ./sums
+import ./survey { Survey }
 import ./unreachable { Unreachable, is_sufficient, noise_alone_misses }
 
 // The search's variances are floats, and are well within this share of the exact ones.
@@ -115,38 +115,32 @@ pub fn make(sizes: [Int], goal: Goal) -> Plan fails InvalidInput | Unreachable {
   claim if fails Unreachable(why) { is_sufficient(why.sufficient_response_rate, sizes, goal) }
   claim if fails Unreachable(why) { why.is_noise_too_high == noise_alone_misses(sizes, goal) }
 
-  rules = Rules.of(sizes, goal)
-  total = sums.add_up(sizes)
-  rate = Fraction.of_rate(goal.response_rate)
-  noise = Fraction.as_written(goal.noise)
-  var bands = search_for_bands(sizes, total, goal, rules)
-  is_met = precision.meets(precision.variance(bands, rate, noise), goal.cv, total)
+  survey = Survey.of(sizes, goal)
+  var bands = search_for_bands(survey)
+  is_met = survey.is_met_by(bands)
 
   // The search weighs a single band too, but rounding could have made it pass that over.
-  everyone = band.of_everyone(sizes, 1)
-  simple_draws = saving.simple_draws(everyone, goal, rules)
+  simple_draws = saving.simple_draws(survey)
   if simple_draws is some(simple) and (not is_met or simple < draws_in(bands)) {
     bands = simple_bands(sizes, simple)
     prove meets_target(bands, sizes, goal)
   }
 
-  variance = precision.variance(bands, rate, noise)
-  if not precision.meets(variance, goal.cv, total) {
-    fail unreachable.explain(bands, sizes, total, goal, rules)
-  }
+  variance = survey.variance(bands)
+  if not survey.accepts(variance) { fail unreachable.explain(bands, survey) }
 
   draws = draws_in(bands)
   Plan {
     bands,
-    cv: precision.cv_of(variance, total, known: goal.cv),
-    chance_of_no_total: chance_of_silence(bands, rules),
+    cv: precision.cv_of(variance, survey.sums.total, known: goal.cv),
+    chance_of_no_total: chance_of_silence(bands, survey.rules),
     saving: Saving {
       simple_draws,
       draws_saved: simple_draws.map(simple => simple - draws),
-      simple_cv: saving.simple_cv(everyone, draws, goal),
+      simple_cv: saving.simple_cv(draws, survey),
     },
-    rate,
-    total,
+    rate: survey.rate,
+    total: survey.sums.total,
   }
 }
 
@@ -162,41 +156,32 @@ fn chance_of_silence(bands: [Band], rules: Rules) -> F64 {
 }
 
 // Returns bands that meet the target, or else those of the census that comes closest.
-fn search_for_bands(sizes: [Int], total: Integer, goal: Goal, rules: Rules) -> List<Band> {
-  proved require is_valid_input(sizes, goal) and rules.min_units <= sizes.size
-  proved require rules.max_bands == goal.max_bands and rules.min_draws >= goal.min_draws
-  proved require rules.max_weight == goal.max_weight
-  proved require identical(total, sums.add_up(sizes))
-  proved require if Rules(sizes.size, goal) returns usual { identical(rules, usual) }
+fn search_for_bands(survey: Survey) -> List<Band> {
+  claim divides(result, survey.sizes) and keeps_to_limits(result, survey.goal)
+  claim result.sum(band => band.draws) <= survey.sizes.size
+  claim if census_meets(survey.sizes, survey.goal) {
+    meets_target(result, survey.sizes, survey.goal)
+  }
 
-  claim divides(result, sizes) and keeps_to_limits(result, goal)
-  claim result.sum(band => band.draws) <= sizes.size
-  claim if census_meets(sizes, goal) { meets_target(result, sizes, goal) }
-
-  rate = Fraction.of_rate(goal.response_rate)
-  noise = Fraction.as_written(goal.noise)
-  limit = search_scale.limit(goal, total)
-  frame = Frame.of_sizes(sizes)
-  census = starting_census(frame, total, goal, rules)
+  limit = search_scale.limit(survey.goal, survey.sums.total)
+  frame = Frame.of_sizes(survey.sizes)
+  census = starting_census(frame, survey)
 
   // The generous limit admits a design that hits the target exactly. If it admits one that just
   // misses, the strict limit is safe. If nothing meets that, only the census is left.
   for margin in [rounding, -rounding] {
-    design = search.fewest_draws(frame, census, limit * (1.0 + margin), rules) else break
-    bands = bands_for(design, sizes, rules)
-    if precision.meets(precision.variance(bands, rate, noise), goal.cv, total) { return bands }
+    design = search.fewest_draws(frame, census, limit * (1.0 + margin), survey.rules) else break
+    bands = bands_for(design, survey)
+    if survey.is_met_by(bands) { return bands }
   }
 
-  bands_for(census, sizes, rules)
+  bands_for(census, survey)
 }
 
 // Returns the bands of the census that the search starts from. It falls back on them, so if they
 // meet the target, there's a plan.
-pub fn census_bands(sizes: [Int], goal: Goal) -> List<Band> {
-  proved require is_valid_input(sizes, goal)
-
-  rules = Rules(sizes.size, goal)
-  bands_for(starting_census(Frame.of_sizes(sizes), sums.add_up(sizes), goal, rules), sizes, rules)
+pub fn census_bands(survey: Survey) -> List<Band> {
+  bands_for(starting_census(Frame.of_sizes(survey.sizes), survey), survey)
 }
 
 pub spec fn census_meets(sizes: [Int], goal: Goal) -> Bool {
@@ -204,16 +189,16 @@ pub spec fn census_meets(sizes: [Int], goal: Goal) -> Bool {
 
   claim if result { is_valid_input(sizes, goal) }
 
-  is_valid_input(sizes, goal)
-    and census_bands(sizes, goal) returns _
-    and meets_target(census_bands(sizes, goal), sizes, goal)
+  Survey.of(sizes, goal) returns survey
+    and census_bands(survey) returns _
+    and meets_target(census_bands(survey), sizes, goal)
 }
 
-fn starting_census(frame: Frame, total: Integer, goal: Goal, rules: Rules) -> Design {
-  proved require rules.min_units <= frame.sizes.size
+fn starting_census(frame: Frame, survey: Survey) -> Design {
+  proved require frame.sizes == survey.sizes
 
-  limit = search_scale.limit(goal, total)
-  search.starting_census(frame, limit * (1.0 - rounding), rules)
+  limit = search_scale.limit(survey.goal, survey.sums.total)
+  search.starting_census(frame, limit * (1.0 - rounding), survey.rules)
 }
 
 fn simple_bands(sizes: [Int], draws: Int) -> List<Band> {
@@ -225,8 +210,10 @@ fn simple_bands(sizes: [Int], draws: Int) -> List<Band> {
   [band.of_everyone(sizes, draws)]
 }
 
-pub fn bands_for(design: Design, sizes: [Int], rules: Rules) -> List<Band> {
-  proved require design.fits(sizes, rules)
+pub fn bands_for(design: Design, survey: Survey) -> List<Band> {
+  proved require design.fits(survey.sizes, survey.rules)
+
+  spec sizes = survey.sizes
 
   claim divides(result, sizes) and result.size == design.bands.size
   claim result.sum(band => band.draws) <= sizes.size
@@ -237,7 +224,7 @@ pub fn bands_for(design: Design, sizes: [Int], rules: Rules) -> List<Band> {
   cuts = design.cuts()
   proof cuts_match(design.bands, sizes, cuts)
   proof units_add_up(design.bands, sizes, 0, design.bands.size)
-  bands_of(cuts, design.draws, sizes)
+  bands_of(cuts, design.draws, survey.sizes)
 }
 
 fn bands_of(cuts: [Int], draws: [Int], sizes: [Int]) -> List<Band> {

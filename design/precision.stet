@@ -28,7 +28,7 @@ pub fn variance(bands: [Band], rate: Fraction, noise: Fraction) -> Fraction {
   for at, next in bands {
     invariant sum.ratio() == total_variance(bands[..at], rate.ratio(), noise.ratio())
 
-    sum = sum.plus(band.variance(next, next.draws, rate, noise))
+    sum = sum.plus(band.variance(next, rate, noise))
   }
 
   sum

@@ -2,11 +2,12 @@
 
 part saving_lemmas
 
-import ./band { Band, band_variance }
+import ./band { band_variance }
 import ./fraction { Fraction, Ratio, written }
 import ./goal { Goal, Rules }
 import ./precision { is_cv_of, is_within }
 import ./sums { scatter_of, squares_of }
+import ./survey { Survey }
 
 pub data Saving {
   // The fewest draws with which a simple random sample meets the target. It's none if nonresponse
@@ -39,31 +40,38 @@ pub spec fn is_least_simple(least: Int?, sizes: [Int], goal: Goal, rules: Rules)
 }
 
 // A simple random sample is a plan with one band, so the rules for a band apply to it too.
-pub fn simple_draws(everyone: Band, goal: Goal, rules: Rules) -> Int? {
-  claim is_least_simple(result, everyone.sizes, goal, rules)
+pub fn simple_draws(survey: Survey) -> Int? {
+  spec sizes = survey.sizes
+  spec goal = survey.goal
 
-  units = everyone.units.size
-  rate = Fraction.of_rate(goal.response_rate)
-  noise = Fraction.as_written(goal.noise)
-  total = sums.add_up(everyone.sizes)
-  draws = precision.least_int(rules.fewest_draws(units), units + 1, draws => {
-    draws >= 1 and precision.meets(band.variance(everyone, draws, rate, noise), goal.cv, total)
+  claim is_least_simple(result, sizes, goal, survey.rules)
+
+  units = survey.sizes.size
+  fewest = survey.rules.fewest_draws(units)
+  draws = precision.least_int(fewest, units + 1, draws => {
+    draws >= 1 and survey.accepts(variance_with(draws, survey))
   })
 
   // The bisection ends between a number that misses the target and one that meets it.
-  prove draws == rules.fewest_draws(units) or not simple_meets(everyone.sizes, draws - 1, goal)
-  prove draws > units or simple_meets(everyone.sizes, draws, goal)
-  proof more_draws_never_hurt(everyone.sizes, goal)
+  prove draws == fewest or not simple_meets(sizes, draws - 1, goal)
+  prove draws > units or simple_meets(sizes, draws, goal)
+  proof more_draws_never_hurt(sizes, goal)
   if draws <= units { draws } else { none }
 }
 
-pub fn simple_cv(everyone: Band, draws: Int, goal: Goal) -> F64 {
+pub fn simple_cv(draws: Int, survey: Survey) -> F64 {
   proved require draws >= 1
 
   claim not result.is_finite()
-    or is_cv_of(simple_variance(everyone.sizes, draws, goal), result, everyone.sizes.sum())
+    or is_cv_of(simple_variance(survey.sizes, draws, survey.goal), result, survey.sizes.sum())
 
-  rate = Fraction.of_rate(goal.response_rate)
-  variance = band.variance(everyone, draws, rate, Fraction.as_written(goal.noise))
-  precision.cv_of(variance, sums.add_up(everyone.sizes))
+  precision.cv_of(variance_with(draws, survey), survey.sums.total)
+}
+
+fn variance_with(draws: Int, survey: Survey) -> Fraction {
+  require draws >= 1
+
+  claim result.ratio() == simple_variance(survey.sizes, draws, survey.goal)
+
+  band.variance_from(survey.sums, draws, survey.rate, survey.noise)
 }

@@ -28,7 +28,7 @@ pub fn Sums.new(numbers: [Int]) -> Sums {
   Sums { count: numbers.size, total, squares, scatter }
 }
 
-pub fn add_up(numbers: [Int]) -> Integer {
+fn add_up(numbers: [Int]) -> Integer {
   claim result.value() == numbers.sum()
 
   var sum: i128 = 0

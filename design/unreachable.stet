@@ -1,14 +1,14 @@
 // Explains why nonresponse puts a target out of reach, and what would bring it back.
 
-import big { Integer }
 import ../search/frame { Frame }
 import ../search/least_rate
 import ./band { Band, noise_floor_of }
 import ./fraction { Fraction, written }
-import ./goal { Goal, Rules, band_limit, is_valid_input }
+import ./goal { Goal, band_limit, is_valid_input }
 import ./plan { bands_for, census_bands, census_meets }
 import ./precision { is_within }
 import ./search_scale
+import ./survey { Survey }
 
 pub data Unreachable {
   goal: Goal,
@@ -55,66 +55,48 @@ pub spec fn noise_alone_misses(sizes: [Int], goal: Goal) -> Bool {
 }
 
 // Takes the bands of the census that came closest.
-pub fn explain(
-  closest: [Band],
-  sizes: [Int],
-  total: Integer,
-  goal: Goal,
-  rules: Rules,
-) -> Unreachable {
-  proved require is_valid_input(sizes, goal) and rules.min_units <= sizes.size
-  proved require total.value() == sizes.sum()
+pub fn explain(closest: [Band], survey: Survey) -> Unreachable {
+  claim is_sufficient(result.sufficient_response_rate, survey.sizes, survey.goal)
+  claim result.is_noise_too_high == noise_alone_misses(survey.sizes, survey.goal)
 
-  claim is_sufficient(result.sufficient_response_rate, sizes, goal)
-  claim result.is_noise_too_high == noise_alone_misses(sizes, goal)
-
-  rate = Fraction.of_rate(goal.response_rate)
-  noise = Fraction.as_written(goal.noise)
-  variance = precision.variance(closest, rate, noise)
   Unreachable {
-    goal,
-    best_cv: precision.cv_of(variance, total),
+    goal: survey.goal,
+    best_cv: precision.cv_of(survey.variance(closest), survey.sums.total),
     best_band_count: closest.size,
-    sufficient_response_rate: sufficient_rate(sizes, total, goal, rules),
-    is_noise_too_high: not noise.is_whole_zero()
-      and not precision.meets(band.noise_floor(sizes, rate, noise), goal.cv, total),
+    sufficient_response_rate: sufficient_rate(survey),
+    is_noise_too_high: not survey.accepts(band.noise_floor(survey.sums, survey.rate, survey.noise)),
   }
 }
 
-fn sufficient_rate(sizes: [Int], total: Integer, goal: Goal, rules: Rules) -> F64 {
-  proved require is_valid_input(sizes, goal) and rules.min_units <= sizes.size
-  proved require total.value() == sizes.sum()
+fn sufficient_rate(survey: Survey) -> F64 {
+  claim is_sufficient(result, survey.sizes, survey.goal)
 
-  claim is_sufficient(result, sizes, goal)
-
-  frame = Frame.of_sizes(sizes)
-  limit = search_scale.limit(goal, total)
-  best = least_rate.find(frame, limit, goal, rules)
-  allowed = least_rate.rate_for_bands(best, goal, rules)
-  var rate = rate_to_meet(bands_for(best, sizes, rules), allowed, total, goal)
+  frame = Frame.of_sizes(survey.sizes)
+  limit = search_scale.limit(survey.goal, survey.sums.total)
+  best = least_rate.find(frame, limit, survey.goal, survey.rules)
+  allowed = least_rate.rate_for_bands(best, survey.goal, survey.rules)
+  var rate = rate_to_meet(bands_for(best, survey), allowed, survey)
 
   // Those bands would do, but where others tie with them in floats, a call at that rate may find
   // the others and just miss. So this tries what that call would start from. Each miss raises the
   // rate, and it's rare to have even one.
   while rate < 1.0 {
-    bands = census_bands(sizes, Goal { ..goal, response_rate: rate })
-    if meets_at(rate, bands, total, goal) { break }
-    rate = rate_to_meet(bands, rate, total, goal)
+    advised = survey.at_rate(rate)
+    bands = census_bands(advised)
+    if advised.is_met_by(bands) { break }
+    rate = rate_to_meet(bands, rate, survey)
   }
 
   rate
 }
 
 // Returns the least rate, from `lowest` up, at which these bands meet the target.
-fn rate_to_meet(bands: [Band], lowest: F64, total: Integer, goal: Goal) -> F64 {
+fn rate_to_meet(bands: [Band], lowest: F64, survey: Survey) -> F64 {
   proved require 0.0 < lowest <= 1.0
 
-  precision.least_float(lowest, 1.0, rate => meets_at(rate, bands, total, goal))
-}
-
-fn meets_at(rate: F64, bands: [Band], total: Integer, goal: Goal) -> Bool {
-  variance = precision.variance(bands, Fraction.of_rate(rate), Fraction.as_written(goal.noise))
-  precision.meets(variance, goal.cv, total)
+  precision.least_float(lowest, 1.0, rate => {
+    survey.accepts(precision.variance(bands, Fraction.of_rate(rate), survey.noise))
+  })
 }
 
 // Keeps four digits, and rounds up so that a reader who follows the advice gets a plan.
