@@ -11,7 +11,9 @@ import ./design/goal { Rules, is_valid_input }
 import ./design/noise_lemmas
 import ./design/pilot
 import ./design/plan as planning
+import ./design/planner
 import ./design/promises
+import ./design/proposal
 import ./design/sample
 import ./design/saving
 import ./design/unreachable
@@ -66,13 +68,13 @@ pub fn plan(sizes: [Int], goal: Goal) -> Plan fails InvalidInput | Unreachable {
   }
 
   // These two give advice_gives_a_plan, below.
-  claim if planning.census_meets(sizes, goal) { succeeds }
+  claim if proposal.census_meets(sizes, goal) { succeeds }
   claim if fails Unreachable(why) {
     unreachable.is_sufficient(why.sufficient_response_rate, sizes, goal)
   }
 
   proof saving.full_response_is_exact(sizes, goal)
-  planning.make(sizes, goal)
+  planner.make(sizes, goal)
 }
 
 // The response rate that a refusal advises is valid input, and gives a plan. If it's 1.0, that

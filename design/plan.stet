@@ -1,23 +1,14 @@
-// Makes a plan. The search only proposes cuts and draws. They're applied and judged here.
+// A plan, and what its user can do with it.
 
 import big { Integer }
-import ../search/allocate { Design }
-import ../search/frame { Frame, cuts_match, max_units, units_add_up }
-import ../search/search
+import ../search/frame { max_units }
 import ./band { Band }
 import ./fraction { Fraction, Rate, Ratio, written }
-import ./goal { Goal, InvalidInput, Rules, check_noise, is_valid_input, is_valid_noise }
-import ./partition { partition, units_in_band }
+import ./goal { InvalidInput, Rules, check_noise, is_valid_noise }
 import ./precision { is_cv_of, total_variance }
-import ./promises { divides, keeps_to_limits, meets_target, reports_its_cv, reports_its_saving }
 import ./sample { Sample, are_disjoint, follows, has_no_unit_twice, is_weighted }
-import ./saving { Saving, simple_meets }
-import ./search_scale
+import ./saving { Saving }
 import ./survey { Survey }
-import ./unreachable { Unreachable, is_sufficient, noise_alone_misses }
-
-// The search's variances are floats, and are well within this share of the exact ones.
-const rounding = 1e-12
 
 pub type Plan {
   // These go from the smallest sizes to the largest.
@@ -59,7 +50,7 @@ pub fn Plan.total_draws(self) -> Int {
   draws_in(@bands)
 }
 
-fn draws_in(bands: [Band]) -> Int {
+pub fn draws_in(bands: [Band]) -> Int {
   proved require bands.sum(band => band.draws) <= max_units
 
   claim result == bands.sum(band => band.draws)
@@ -92,53 +83,18 @@ pub fn Plan.draw(self, seed: Int) -> Sample {
   drawn
 }
 
-pub fn make(sizes: [Int], goal: Goal) -> Plan fails InvalidInput | Unreachable {
-  claim if succeeds { divides(result.bands, sizes) }
-  claim if succeeds { keeps_to_limits(result.bands, goal) }
-  claim if succeeds { meets_target(result.bands, sizes, goal) }
-  claim if succeeds { reports_its_cv(result, sizes, goal) }
-  claim if succeeds { promises.remembers_its_goal(result, sizes, goal) }
-  claim if succeeds {
-    reports_its_saving(result, sizes, goal, Rules.of(sizes, goal))
-  }
+// Returns the plan for bands that meet the survey's target.
+internal fn Plan.new(take bands: List<Band>, simple_draws: Int?, survey: Survey) -> Plan {
+  proved require are_disjoint(bands) and 1 <= bands.sum(band => band.draws) <= max_units
 
-  claim (fails InvalidInput) == not is_valid_input(sizes, goal)
-  claim if Rules.of(sizes, goal) returns rules {
-    every draws in 1..=sizes.size {
-      if rules.allows(draws, sizes.size) and simple_meets(sizes, draws, goal) {
-        succeeds and result.bands.sum(band => band.draws) <= draws
-      }
-    }
-  }
-
-  claim if census_meets(sizes, goal) { succeeds }
-  claim if fails Unreachable(why) { is_sufficient(why.sufficient_response_rate, sizes, goal) }
-  claim if fails Unreachable(why) { why.is_noise_too_high == noise_alone_misses(sizes, goal) }
-
-  survey = Survey.of(sizes, goal)
-  var bands = search_for_bands(survey)
-  is_met = survey.is_met_by(bands)
-
-  // The search weighs a single band too, but rounding could have made it pass that over.
-  simple_draws = saving.simple_draws(survey)
-  if simple_draws is some(simple) and (not is_met or simple < draws_in(bands)) {
-    bands = simple_bands(sizes, simple)
-    prove meets_target(bands, sizes, goal)
-  }
-
-  variance = survey.variance(bands)
-  if not survey.accepts(variance) { fail unreachable.explain(bands, survey) }
-
-  draws = draws_in(bands)
+  cv = precision.cv_of(survey.variance(bands), survey.sums.total, known: survey.goal.cv)
+  chance = chance_of_silence(bands, survey.rules)
+  compared = saving.compare(draws_in(bands), simple_draws, survey)
   Plan {
     bands,
-    cv: precision.cv_of(variance, survey.sums.total, known: goal.cv),
-    chance_of_no_total: chance_of_silence(bands, survey.rules),
-    saving: Saving {
-      simple_draws,
-      draws_saved: simple_draws.map(simple => simple - draws),
-      simple_cv: saving.simple_cv(draws, survey),
-    },
+    cv,
+    chance_of_no_total: chance,
+    saving: compared,
     rate: survey.rate,
     total: survey.sums.total,
   }
@@ -153,90 +109,4 @@ fn chance_of_silence(bands: [Band], rules: Rules) -> F64 {
   }
 
   chance
-}
-
-// Returns bands that meet the target, or else those of the census that comes closest.
-fn search_for_bands(survey: Survey) -> List<Band> {
-  claim divides(result, survey.sizes) and keeps_to_limits(result, survey.goal)
-  claim result.sum(band => band.draws) <= survey.sizes.size
-  claim if census_meets(survey.sizes, survey.goal) {
-    meets_target(result, survey.sizes, survey.goal)
-  }
-
-  limit = search_scale.limit(survey.goal, survey.sums.total)
-  frame = Frame.of_sizes(survey.sizes)
-  census = starting_census(frame, survey)
-
-  // The generous limit admits a design that hits the target exactly. If it admits one that just
-  // misses, the strict limit is safe. If nothing meets that, only the census is left.
-  for margin in [rounding, -rounding] {
-    design = search.fewest_draws(frame, census, limit * (1.0 + margin), survey.rules) else break
-    bands = bands_for(design, survey)
-    if survey.is_met_by(bands) { return bands }
-  }
-
-  bands_for(census, survey)
-}
-
-// Returns the bands of the census that the search starts from. It falls back on them, so if they
-// meet the target, there's a plan.
-pub fn census_bands(survey: Survey) -> List<Band> {
-  bands_for(starting_census(Frame.of_sizes(survey.sizes), survey), survey)
-}
-
-pub spec fn census_meets(sizes: [Int], goal: Goal) -> Bool {
-  opaque
-
-  claim if result { is_valid_input(sizes, goal) }
-
-  Survey.of(sizes, goal) returns survey
-    and census_bands(survey) returns _
-    and meets_target(census_bands(survey), sizes, goal)
-}
-
-fn starting_census(frame: Frame, survey: Survey) -> Design {
-  proved require frame.sizes == survey.sizes
-
-  limit = search_scale.limit(survey.goal, survey.sums.total)
-  search.starting_census(frame, limit * (1.0 - rounding), survey.rules)
-}
-
-fn simple_bands(sizes: [Int], draws: Int) -> List<Band> {
-  proved require 1 <= draws <= sizes.size
-
-  claim divides(result, sizes) and result.size == 1
-  claim result[0].sizes == sizes and result[0].draws == draws
-
-  [band.of_everyone(sizes, draws)]
-}
-
-pub fn bands_for(design: Design, survey: Survey) -> List<Band> {
-  proved require design.fits(survey.sizes, survey.rules)
-
-  spec sizes = survey.sizes
-
-  claim divides(result, sizes) and result.size == design.bands.size
-  claim result.sum(band => band.draws) <= sizes.size
-  claim every at, band in result {
-    band.draws == design.draws[at] and band.units.size == design.bands[at].units
-  }
-
-  cuts = design.cuts()
-  proof cuts_match(design.bands, sizes, cuts)
-  proof units_add_up(design.bands, sizes, 0, design.bands.size)
-  bands_of(cuts, design.draws, survey.sizes)
-}
-
-fn bands_of(cuts: [Int], draws: [Int], sizes: [Int]) -> List<Band> {
-  require draws.size == cuts.size + 1
-  proved require every at, count in draws { 1 <= count <= units_in_band(at, sizes, cuts) }
-
-  claim divides(result, sizes)
-  claim result.map(band => band.draws) == draws
-  claim every at, band in result { band.units.size == units_in_band(at, sizes, cuts) }
-
-  members = partition(sizes, cuts)
-  bands = List.filled_by(members.size, at => band.new(sizes, members[at], draws[at]))
-  prove every unit, size in sizes { bands[cuts.count(cut => cut <= size)].units.has(unit) }
-  bands
 }

@@ -59,7 +59,18 @@ pub fn simple_draws(survey: Survey) -> Int? {
   if draws <= units { draws } else { none }
 }
 
-pub fn simple_cv(draws: Int, survey: Survey) -> F64 {
+// Takes a plan's draws, and what simple_draws returned.
+pub fn compare(draws: Int, simple_draws: Int?, survey: Survey) -> Saving {
+  proved require draws >= 1 and if simple_draws is some(simple) { simple >= 1 }
+
+  Saving {
+    simple_draws,
+    draws_saved: simple_draws.map(simple => simple - draws),
+    simple_cv: simple_cv(draws, survey),
+  }
+}
+
+fn simple_cv(draws: Int, survey: Survey) -> F64 {
   proved require draws >= 1
 
   claim not result.is_finite()

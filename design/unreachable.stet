@@ -3,10 +3,11 @@
 import ../search/frame { Frame }
 import ../search/least_rate
 import ./band { Band, noise_floor_of }
+import ./banding { bands_for }
 import ./fraction { Fraction, written }
 import ./goal { Goal, band_limit, is_valid_input }
-import ./plan { bands_for, census_bands, census_meets }
 import ./precision { is_within }
+import ./proposal { census_bands, census_meets }
 import ./search_scale
 import ./survey { Survey }
 
