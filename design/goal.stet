@@ -87,6 +87,7 @@ pub data Rules {
   // This is the noise that the search works with, to go with search_scale.limit.
   noise: F64,
   max_bands: Int,
+  silence_risk: F64,
   // The fewest units that a band may hold. The whole population is always enough.
   min_units: Int,
   // The fewest draws in a band, unless it holds fewer units than this.
@@ -116,12 +117,13 @@ pub fn Rules.new(population: Int, goal: Goal) -> Rules {
   proved require population >= 1 and is_valid_goal(goal)
 
   nonresponse = Fraction.as_written(1.0).plus(Fraction.as_written(-goal.response_rate))
-  min_units = draws_to_hear_back(goal, population)
+  min_units = draws_to_hear_back(goal.response_rate, goal.silence_risk, population)
   Rules {
     response_rate: goal.response_rate,
     nonresponse_rate: nonresponse.to_float(),
     noise: search_scale.noise(goal),
     max_bands: goal.max_bands,
+    silence_risk: goal.silence_risk,
     min_units,
     min_draws: max(goal.min_draws, min_units),
     max_weight: goal.max_weight,
@@ -129,11 +131,11 @@ pub fn Rules.new(population: Int, goal: Goal) -> Rules {
 }
 
 // Returns the least n for which (1 - response_rate)^n is at most silence_risk, or else `most`.
-pub fn draws_to_hear_back(goal: Goal, most: Int) -> Int {
+pub fn draws_to_hear_back(response_rate: F64, silence_risk: F64, most: Int) -> Int {
   require most >= 1
 
   // Rounding mustn't add a draw where the two are equal, as 0.1^2 and 0.01 are.
-  (goal.silence_risk.ln() / (-goal.response_rate).log1p() - 1e-9).ceil().to_int_clamped(1, most)
+  (silence_risk.ln() / (-response_rate).log1p() - 1e-9).ceil().to_int_clamped(1, most)
 }
 
 // Says that a band of this many units may have this many draws.

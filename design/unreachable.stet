@@ -74,8 +74,8 @@ fn sufficient_rate(survey: Survey) -> F64 {
 
   frame = Frame.of_sizes(survey.sizes)
   limit = search_scale.limit(survey.goal, survey.sums.total)
-  best = least_rate.find(frame, limit, survey.goal, survey.rules)
-  allowed = least_rate.rate_for_bands(best, survey.goal, survey.rules)
+  best = least_rate.find(frame, limit, survey.rules)
+  allowed = least_rate.rate_for_bands(best, survey.rules)
   var rate = rate_to_meet(bands_for(best, survey), allowed, survey)
 
   // Those bands would do, but where others tie with them in floats, a call at that rate may find

@@ -1,4 +1,5 @@
 import random
+import ../design/goal { Goal }
 
 // Returns more sizes than a small frame has, with a clump of giants far above the rest.
 fn large_population(seed: Int, giants: Int) -> List<Int> {
@@ -21,8 +22,8 @@ test "no min_units does with a lower rate than the one that's found" {
 
   for share in [0.9, 0.5, 0.1, 0.01, 1e-4, 1e-8] {
     limit = share * censuses[rules.min_units - 1].variance
-    least = censuses.map(design => rate_for(design, limit, goal, rules)).min() else never
-    expect rate_for(find(frame, limit, goal, rules), limit, goal, rules).is_near(least, 1e-12)
+    least = censuses.map(design => rate_for(design, limit, rules)).min() else never
+    expect rate_for(find(frame, limit, rules), limit, rules).is_near(least, 1e-12)
   }
 }
 
@@ -34,7 +35,7 @@ test "the first guess at a large frame has the right min_units" {
   rules = Rules.of(sizes, goal)
   frame = Frame.of_sizes(sizes)
   limit = each(0.8, 0.1, 0.001) * census.find(frame, 0.0, rules).variance
-  guessed = rate_for(first_guess(frame, limit, goal, rules), limit, goal, rules)
-  least = rate_for(find(frame, limit, goal, rules), limit, goal, rules)
-  expect min_units_at(guessed, goal, rules) == min_units_at(least, goal, rules)
+  guessed = rate_for(first_guess(frame, limit, rules), limit, rules)
+  least = rate_for(find(frame, limit, rules), limit, rules)
+  expect min_units_at(guessed, rules) == min_units_at(least, rules)
 }
