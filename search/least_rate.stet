@@ -9,7 +9,7 @@ import ../design/precision { least_float }
 import ./allocate { Design }
 import ./census
 import ./frame { Frame }
-import ./search { grid_around, grid_size }
+import ./grids { grid_size }
 
 // On fewer sizes than this, a census of the whole frame takes no longer than those of the grids.
 const large_frame = 16 * grid_size
@@ -35,14 +35,11 @@ fn first_guess(frame: Frame, limit: F64, rules: Rules) -> Design {
   if frame.size <= large_frame { return best }
 
   improve(edit best, frame.coarsened(grid_size), limit, rules)
-  var zoom = 16
-  loop {
-    decreases 16 * frame.size - zoom
-
-    improve(edit best, grid_around(best, frame, zoom), limit, rules)
-    if zoom >= frame.size { return best }
-    zoom *= 4
+  for zoom in grids.zooms(frame) {
+    improve(edit best, grids.around(best, frame, zoom), limit, rules)
   }
+
+  best
 }
 
 // Replaces `best` if the cuts that a grid offers need a lower rate.

@@ -1,15 +1,12 @@
 // Searches for the design with the fewest draws whose variance is within a limit.
 
 import ../design/goal { Rules }
-import ../design/precision { least_int }
 import ./allocate { Design, allocate }
 import ./census
 import ./exact
 import ./frame { Frame, are_starts }
+import ./grids { grid_size }
 import ./pricing { Costs }
-
-// How many places to cut are weighed at once. The time for that grows with its square.
-pub const grid_size = 256
 
 // How many partial designs close_gap may queue. That's all of them if there are up to 15 sizes.
 const max_partials = 50_000
@@ -53,75 +50,15 @@ fn zoom_in(edit best: Design, frame: Frame, limit: F64, rules: Rules) {
 
   claim best.fits(frame.sizes, rules)
 
-  var zoom = 16
-  loop {
-    decreases 16 * frame.size - zoom
-
-    improve(edit best, grid_around(best, frame, zoom), limit, rules)
-    if zoom >= frame.size { break }
-    zoom *= 4
+  for zoom in grids.zooms(frame) {
+    improve(edit best, grids.around(best, frame, zoom), limit, rules)
   }
 
   // A band that's a few units over a multiple of max_weight wastes a draw, and zooming seldom lines
   // up several cuts at once.
   if best.bands.any(band => band.units > rules.max_weight) {
-    improve(edit best, grid_of_multiples(best, frame, rules), limit, rules)
+    improve(edit best, grids.of_multiples(best, frame, rules), limit, rules)
   }
-}
-
-// Returns a grid with a design's own cuts and some on either side of each. Their spacing is the
-// width of the narrower band beside that cut, divided by zoom.
-pub fn grid_around(design: Design, frame: Frame, zoom: Int) -> Frame {
-  proved require zoom >= 1
-
-  claim result.sizes == frame.sizes
-
-  edges = design.bands.map(band => frame.position_of(band.lowest)) + [frame.size]
-  reach = max(grid_size / (2 * design.bands.size), 4)
-  var starts: List<Int> = [0]
-  for at in 1..edges.size - 1 {
-    invariant starts.has(0) and every start in starts { 0 <= start < frame.size }
-
-    width = min(edges[at] - edges[at - 1], edges[at + 1] - edges[at])
-    for step in -reach..reach + 1 {
-      invariant starts.has(0) and every start in starts { 0 <= start < frame.size }
-
-      start = edges[at] + step * width.ceil_div(zoom)
-      if 0 < start < frame.size { starts.push(start) }
-    }
-  }
-
-  starts.sort()
-  starts.dedup()
-  frame.regrouped(starts)
-}
-
-// Returns a grid with a design's own cuts, and those near each that have a multiple of max_weight
-// units below them. Where equal sizes rule such a cut out, it takes the last one before that.
-fn grid_of_multiples(design: Design, frame: Frame, rules: Rules) -> Frame {
-  claim result.sizes == frame.sizes
-
-  reach = max(grid_size / (2 * design.bands.size), 4)
-  var starts: List<Int> = [0]
-  for band in design.bands {
-    invariant starts.has(0) and every start in starts { 0 <= start < frame.size }
-
-    own = frame.position_of(band.lowest)
-    if not (0 < own < frame.size) { continue }
-    starts.push(own)
-    nearest = frame.span(0, own).units / rules.max_weight
-    for multiple in nearest - reach..nearest + reach + 1 {
-      invariant starts.has(0) and every start in starts { 0 <= start < frame.size }
-
-      starts.push(least_int(0, frame.size - 1, last => {
-        frame.span(0, last + 1).units.ceil_div(rules.max_weight) > multiple
-      }))
-    }
-  }
-
-  starts.sort()
-  starts.dedup()
-  frame.regrouped(starts)
 }
 
 // Replaces `best` if the cuts that a grid offers give a better design.
