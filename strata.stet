@@ -36,7 +36,7 @@ pub fn plan(sizes: [Int], goal: Goal) -> Plan fails InvalidInput | Unreachable {
 
   // No band is asked for more units than it holds, and the plan keeps to max_bands, min_draws and
   // max_weight.
-  claim if succeeds { promises.keeps_to_limits(result.bands, goal) }
+  claim if succeeds { promises.has_allowed_counts(result.bands, goal) }
 
   // The plan meets the target, and its `cv` is the tightest one that it meets.
   claim if succeeds { promises.meets_target(result.bands, sizes, goal) }

@@ -3,12 +3,11 @@
 import ./fraction { Fraction }
 import ./search_scale
 
-// The highest max_bands that's allowed. A refusal's time and memory grow with the number of bands,
-// and the search for few draws grows with its cube.
-pub const band_limit = 128
+// A refusal's time and memory grow with the number of bands, and the search for few draws grows
+// with its cube.
+pub const highest_max_bands = 128
 
-// The highest noise that's allowed.
-pub const noise_limit = 100.0
+pub const highest_noise = 100.0
 
 pub data Goal {
   // The most that the total's standard error may be, as a share of the total. 0.02 is 2%.
@@ -24,7 +23,7 @@ pub data Goal {
   // How far what's measured strays from being proportional to size: its standard deviation, as a
   // share of what's expected for that unit. It can be from 0 to 100, and 0.3 is 30%.
   noise: F64 = 0.0,
-  // The most units that one pick may stand for, if every pick answers. The default is no limit.
+  // The most units that one pick may stand for, if every pick answers. The default allows any.
   max_weight: Int = Int.max_value(),
 }
 
@@ -48,10 +47,10 @@ pub InvalidInput is Shown {
       :all_sizes_zero => "every size is 0, so there's no total to measure precision against"
       :cv => "cv has to be a finite number that's at least 0"
       :response_rate => "response_rate has to be above 0 and at most 1"
-      :max_bands => "max_bands has to be from 1 to {band_limit}"
+      :max_bands => "max_bands has to be from 1 to {highest_max_bands}"
       :min_draws => "min_draws has to be at least 1"
       :silence_risk => "silence_risk has to be above 0 and below 1"
-      :noise => "noise has to be from 0 to {noise_limit}"
+      :noise => "noise has to be from 0 to {highest_noise}"
       :max_weight => "max_weight has to be at least 1"
     }
   }
@@ -76,7 +75,7 @@ pub spec fn is_valid_noise(noise: F64) -> Bool { 0.0 <= noise <= 100.0 }
 pub fn check_noise(noise: F64) fails InvalidInput {
   claim succeeds == is_valid_noise(noise)
 
-  if not (0.0 <= noise <= noise_limit) { fail :noise }
+  if not (0.0 <= noise <= highest_noise) { fail :noise }
 }
 
 // A goal as it applies to one population.
@@ -105,7 +104,7 @@ pub fn Rules.of(sizes: [Int], goal: Goal) -> Rules fails InvalidInput {
   if sizes.all(size => size == 0) { fail :all_sizes_zero }
   if not (goal.cv.is_finite() and goal.cv >= 0.0) { fail :cv }
   if not (0.0 < goal.response_rate <= 1.0) { fail :response_rate }
-  if not (1 <= goal.max_bands <= band_limit) { fail :max_bands }
+  if not (1 <= goal.max_bands <= highest_max_bands) { fail :max_bands }
   if goal.min_draws < 1 { fail :min_draws }
   if not (0.0 < goal.silence_risk < 1.0) { fail :silence_risk }
   check_noise(goal.noise)
@@ -144,7 +143,7 @@ pub spec fn Rules.allows(self, draws: Int, units: Int) -> Bool {
 }
 
 // Returns the fewest draws that a band of this many units may have.
-pub fn Rules.fewest_draws(self, units: Int) -> Int {
+pub fn Rules.min_draws_for(self, units: Int) -> Int {
   proved require units >= 1
 
   claim 1 <= result <= units
@@ -152,6 +151,6 @@ pub fn Rules.fewest_draws(self, units: Int) -> Int {
 
   fewest = min(@min_draws, units)
 
-  // The search spends its time here, and without a limit it needn't divide.
+  // The search spends its time here, and needn't divide for a band that's within max_weight.
   if units <= @max_weight { fewest } else { max(fewest, units.ceil_div(@max_weight)) }
 }

@@ -36,15 +36,15 @@ test "a population that's smaller than that can still be one band" {
 
 test "a band gets two draws, or enough to hear back, or all that it holds" {
   sizes = List.filled(100, 1)
-  expect Rules.of(sizes, Goal { cv: 0.1 }).fewest_draws(50) == 2
-  expect Rules.of(sizes, Goal { cv: 0.1 }).fewest_draws(1) == 1
-  expect Rules.of(sizes, Goal { cv: 0.1, response_rate: 0.5 }).fewest_draws(50) == 7
-  expect Rules.of(sizes, Goal { cv: 0.1, response_rate: 0.5, min_draws: 9 }).fewest_draws(50) == 9
+  expect Rules.of(sizes, Goal { cv: 0.1 }).min_draws_for(50) == 2
+  expect Rules.of(sizes, Goal { cv: 0.1 }).min_draws_for(1) == 1
+  expect Rules.of(sizes, Goal { cv: 0.1, response_rate: 0.5 }).min_draws_for(50) == 7
+  expect Rules.of(sizes, Goal { cv: 0.1, response_rate: 0.5, min_draws: 9 }).min_draws_for(50) == 9
 }
 
 test "a band also gets enough draws that none stands for more than max_weight" {
   rules = Rules.of([1], Goal { cv: 0.1, min_draws: 3, max_weight: 20 })
-  expect [1, 20, 21, 60, 61, 100, 101].map(units => rules.fewest_draws(units))
+  expect [1, 20, 21, 60, 61, 100, 101].map(units => rules.min_draws_for(units))
     == [1, 3, 3, 3, 4, 5, 6]
 }
 

@@ -1,7 +1,7 @@
 // Works out the noise from a pilot or a past survey, given pairs of a size and a measurement.
 
 import ./fraction { Fraction, written }
-import ./goal { is_valid_noise, noise_limit }
+import ./goal { is_valid_noise, highest_noise }
 import ./sums { Sums }
 
 pub type InvalidPilot =
@@ -17,7 +17,7 @@ pub InvalidPilot is Shown {
         "pair {at} has a negative size, or a measurement that's negative or not finite"
       :too_few_pairs => "it takes at least two pairs whose sizes are above 0 to work out a noise"
       :all_measurements_zero => "every pair whose size is above 0 has a measurement of 0"
-      :too_noisy(noise) => "the noise would be {noise}, which is over {noise_limit}"
+      :too_noisy(noise) => "the noise would be {noise}, which is over {highest_noise}"
     }
   }
 }
@@ -76,7 +76,7 @@ pub fn noise_of(pairs: [(Int, F64)]) -> F64 fails InvalidPilot {
   if print_in_proportion(kept) { return 0.0 }
 
   noise = deviation_over_mean(whole_ratios(kept))
-  if not (0.0 <= noise <= noise_limit) { fail :too_noisy(noise) }
+  if not (0.0 <= noise <= highest_noise) { fail :too_noisy(noise) }
   noise
 }
 
@@ -111,7 +111,7 @@ fn scaled_to_62_bits(numbers: [F64]) -> List<F64> {
   numbers.map(number => number.ldexp(62 - bits))
 }
 
-// The sums are exact, so equal numbers give just 0, and rounding doesn't push 100 over the limit.
+// The sums are exact, so equal numbers give just 0, and rounding can't push a noise past 100.
 fn deviation_over_mean(numbers: [Int]) -> F64 {
   Sums { count, total, scatter, .. } = Sums(numbers)
   squared = scatter.mul_int(count).divide_to_float(total.mul(total).mul_int(count - 1))

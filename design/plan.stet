@@ -88,7 +88,7 @@ internal fn Plan.new(take bands: List<Band>, simple_draws: Int?, survey: Survey)
   proved require are_disjoint(bands) and 1 <= bands.sum(band => band.draws) <= max_units
 
   cv = precision.cv_of(survey.variance(bands), survey.sums.total, known: survey.goal.cv)
-  chance = chance_of_silence(bands, survey.rules)
+  chance = chance_of_no_total(bands, survey.rules)
   compared = saving.compare(draws_in(bands), simple_draws, survey)
   Plan {
     bands,
@@ -102,7 +102,7 @@ internal fn Plan.new(take bands: List<Band>, simple_draws: Int?, survey: Survey)
 
 // Returns the chance that at least one band gets no answer. It adds up each band's chance of being
 // the first, since 1 less the chance that they all answer would round a small risk away.
-fn chance_of_silence(bands: [Band], rules: Rules) -> F64 {
+fn chance_of_no_total(bands: [Band], rules: Rules) -> F64 {
   var chance = 0.0
   for band in bands {
     chance += (1.0 - chance) * rules.nonresponse_rate.pow(F64(band.draws))

@@ -3,7 +3,7 @@
 import ./banding { simple_bands }
 import ./goal { Goal, InvalidInput, Rules, is_valid_input }
 import ./plan { Plan, draws_in }
-import ./promises { divides, keeps_to_limits, meets_target, reports_its_cv, reports_its_saving }
+import ./promises { divides, has_allowed_counts, meets_target, reports_its_cv, reports_its_saving }
 import ./proposal { census_meets, search_for_bands }
 import ./saving { simple_meets }
 import ./survey { Survey }
@@ -11,7 +11,7 @@ import ./unreachable { Unreachable, is_sufficient, noise_alone_misses }
 
 pub fn make(sizes: [Int], goal: Goal) -> Plan fails InvalidInput | Unreachable {
   claim if succeeds { divides(result.bands, sizes) }
-  claim if succeeds { keeps_to_limits(result.bands, goal) }
+  claim if succeeds { has_allowed_counts(result.bands, goal) }
   claim if succeeds { meets_target(result.bands, sizes, goal) }
   claim if succeeds { reports_its_cv(result, sizes, goal) }
   claim if succeeds { promises.remembers_its_goal(result, sizes, goal) }

@@ -29,7 +29,7 @@ pub spec fn divides(bands: [Band], sizes: [Int]) -> Bool {
 
 // Says that no band is asked for more units than it holds, or for none, and that the bands keep to
 // the goal's max_bands, min_draws and max_weight.
-pub spec fn keeps_to_limits(bands: [Band], goal: Goal) -> Bool {
+pub spec fn has_allowed_counts(bands: [Band], goal: Goal) -> Bool {
   bands.size <= goal.max_bands and every band in bands {
     1 <= band.draws <= band.units.size
       and band.draws >= min(goal.min_draws, band.units.size)

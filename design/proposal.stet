@@ -6,7 +6,7 @@ import ../search/search
 import ./band { Band }
 import ./banding { bands_for }
 import ./goal { Goal, is_valid_input }
-import ./promises { divides, keeps_to_limits, meets_target }
+import ./promises { divides, has_allowed_counts, meets_target }
 import ./search_scale
 import ./survey { Survey }
 
@@ -17,7 +17,7 @@ const rounding = 1e-12
 pub data Proposal { bands: List<Band>, is_met: Bool }
 
 pub fn search_for_bands(survey: Survey) -> Proposal {
-  claim divides(result.bands, survey.sizes) and keeps_to_limits(result.bands, survey.goal)
+  claim divides(result.bands, survey.sizes) and has_allowed_counts(result.bands, survey.goal)
   claim result.bands.sum(band => band.draws) <= survey.sizes.size
   claim result.is_met == meets_target(result.bands, survey.sizes, survey.goal)
   claim if census_meets(survey.sizes, survey.goal) { result.is_met }
@@ -29,7 +29,7 @@ pub fn search_for_bands(survey: Survey) -> Proposal {
   // The generous limit admits a design that hits the target exactly. If it admits one that just
   // misses, the strict limit is safe. If nothing meets that, only the census is left.
   for margin in [rounding, -rounding] {
-    design = search.fewest_draws(frame, census, limit * (1.0 + margin), survey.rules) else break
+    design = search.best_design(frame, census, limit * (1.0 + margin), survey.rules) else break
     proposal = judged(design, survey)
     if proposal.is_met { return proposal }
   }

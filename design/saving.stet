@@ -47,7 +47,7 @@ pub fn simple_draws(survey: Survey) -> Int? {
   claim is_least_simple(result, sizes, goal, survey.rules)
 
   units = survey.sizes.size
-  fewest = survey.rules.fewest_draws(units)
+  fewest = survey.rules.min_draws_for(units)
   draws = precision.least_int(fewest, units + 1, draws => {
     draws >= 1 and survey.accepts(variance_with(draws, survey))
   })

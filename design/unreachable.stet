@@ -5,7 +5,7 @@ import ../search/least_rate
 import ./band { Band, noise_floor_of }
 import ./banding { bands_for }
 import ./fraction { Fraction, written }
-import ./goal { Goal, band_limit, is_valid_input }
+import ./goal { Goal, highest_max_bands, is_valid_input }
 import ./precision { is_within }
 import ./proposal { census_bands, census_meets }
 import ./search_scale
@@ -40,7 +40,9 @@ pub Unreachable is Shown {
 }
 
 fn Unreachable.may_need_more_bands(self) -> Bool {
-  @best_band_count == @goal.max_bands and @goal.max_bands < band_limit and not @is_noise_too_high
+  @best_band_count == @goal.max_bands
+    and @goal.max_bands < highest_max_bands
+    and not @is_noise_too_high
 }
 
 // Says that a rate is valid, and is either full response or one at which a census meets the target.

@@ -5,7 +5,7 @@
 
 import ../design/goal { Rules }
 import ../design/precision { least_float }
-import ./frame { Group, covers, max_units, units_in }
+import ./frame { Group, counts_are_at_most_units, covers, max_units, units_in }
 
 // A candidate for a plan. Its variance is in floats, so it still has to be checked exactly.
 pub type Design {
@@ -66,19 +66,8 @@ pub fn Design.cuts(self) -> List<Int> { @bands[1..].map(band => band.lowest) }
 pub fn Design.total_draws(self) -> Int {
   claim result == @draws.sum() and 0 <= result <= units_in(@bands)
 
-  proof draws_are_at_most_units(@bands, @draws)
+  proof counts_are_at_most_units(@bands, @draws)
   @draws.sum()
-}
-
-pub proof fn draws_are_at_most_units(bands: [Group], draws: [Int]) {
-  require draws.size == bands.size, every at, band in bands { draws[at] <= band.units }
-  decreases bands.size
-
-  claim draws.sum() <= units_in(bands)
-
-  if bands.size > 0 {
-    draws_are_at_most_units(bands[..bands.size - 1], draws[..draws.size - 1])
-  }
 }
 
 pub fn Design.is_better_than(self, other: Design) -> Bool {
@@ -107,7 +96,7 @@ pub fn draws_at(price: F64, band: Summary, rules: Rules) -> Int {
 
   // One more draw than n removes worth / (n (n + 1)) of cost, and adds 1.
   worth = price * band.spread * F64(band.units) / rules.response_rate
-  ((worth + 0.25).sqrt() - 0.5).ceil().to_int_clamped(rules.fewest_draws(band.units), band.units)
+  ((worth + 0.25).sqrt() - 0.5).ceil().to_int_clamped(rules.min_draws_for(band.units), band.units)
 }
 
 // Returns the variance that Design.at_price would have, without making the design.

@@ -84,7 +84,7 @@ fn trace_back(history: [List<Int>], size: Int) -> List<Int> {
 
 // Finds the best last band for each of `ends`, given that it begins at one of `starts`.
 //
-// The best start never moves back as the end moves on, so the middle end's start limits those on
+// The best start never moves back as the end moves on, so the middle end's start bounds those on
 // either side. That's because spread obeys the quadrangle inequality. Take m units, one more that's
 // u below their mean, and one that's v above it. Adding both raises the spread by at least
 // 2 u v / (m + 1) more than the two raise it separately.

@@ -5,11 +5,11 @@ fn draws_for(sizes: [Int], goal: Goal) -> List<Int>? {
 }
 
 test "crowds that are side by side share a cut, and so may beat a larger one" {
-  savings = [0, 5, 0, 3, 3, 0]
-  expect best_starts(savings, 2) == [0]
-  expect best_starts(savings, 3) == [0, 1, 2]
-  expect best_starts(savings, 4) == [0, 3, 4, 5]
-  expect best_starts(savings, 128) == [0, 1, 2, 3, 4, 5]
+  spared = [0, 5, 0, 3, 3, 0]
+  expect best_starts(spared, 2) == [0]
+  expect best_starts(spared, 3) == [0, 1, 2]
+  expect best_starts(spared, 4) == [0, 3, 4, 5]
+  expect best_starts(spared, 128) == [0, 1, 2, 3, 4, 5]
 }
 
 test "with nonresponse, each size needs a band that's large enough, and no noise" {

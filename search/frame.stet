@@ -15,7 +15,7 @@ pub data Group {
   units: Int,
   mean_excess: F64 = 0.0,
   // The sum of the squared distances from the mean.
-  squares: F64 = 0.0,
+  squared_deviations: F64 = 0.0,
 } where lowest >= 0 and units >= 1
 
 pub fn Group.join(self, above: Group) -> Group {
@@ -28,13 +28,13 @@ pub fn Group.join(self, above: Group) -> Group {
     lowest: @lowest,
     units,
     mean_excess: @mean_excess + shift,
-    squares: @squares + above.squares + gap * shift * F64(@units),
+    squared_deviations: @squared_deviations + above.squared_deviations + gap * shift * F64(@units),
   }
 }
 
 // Returns N S², which is all that cuts can change in the variance of a census.
 pub fn Group.spread(self) -> F64 {
-  if @units == 1 { 0.0 } else { @squares * F64(@units) / F64(@units - 1) }
+  if @units == 1 { 0.0 } else { @squared_deviations * F64(@units) / F64(@units - 1) }
 }
 
 // Returns N (S² + noise² M), where M is the mean of the squared sizes.
@@ -42,7 +42,7 @@ pub fn Group.noisy_spread(self, noise: F64) -> F64 {
   if noise == 0.0 { return @spread() }
 
   mean = F64(@lowest) + @mean_excess
-  @spread() + noise * noise * (@squares + F64(@units) * mean * mean)
+  @spread() + noise * noise * (@squared_deviations + F64(@units) * mean * mean)
 }
 
 pub spec fn units_below(size: Int, sizes: [Int]) -> Int { sizes.count(each => each < size) }
@@ -226,7 +226,7 @@ pub fn Frame.coarsened(self, max_groups: Int) -> Frame {
     invariant are_starts(starts, @size)
 
     groups = @split_at(starts)
-    widest = groups.find_max_by(group => group.squares * F64(group.units)) else never
+    widest = groups.find_max_by(group => group.squared_deviations * F64(group.units)) else never
     group = groups[widest]
     (from, to) = (starts[widest], starts.get(widest + 1) else @size)
 

@@ -12,10 +12,10 @@ test "every span agrees with a plain calculation" (first: u8, rest: List<u8>) {
     for from in 0..to {
       inside = sizes.filter(size => frame.at(from).lowest <= size <= frame.at(to - 1).lowest)
       mean = F64(inside.sum()) / F64(inside.size)
-      squares = inside.map(size => (F64(size) - mean).powi(2)).sum()
+      squared_deviations = inside.map(size => (F64(size) - mean).powi(2)).sum()
       group = frame.span(from, to)
       expect group.units == inside.size and group.lowest == inside.min()
-      expect (group.squares - squares).abs() <= squares * 1e-12
+      expect (group.squared_deviations - squared_deviations).abs() <= squared_deviations * 1e-12
 
       noisy = group.spread() + 0.25 * F64(inside.sum(size => size * size))
       expect (group.noisy_spread(0.5) - noisy).abs() <= noisy * 1e-12
@@ -26,7 +26,7 @@ test "every span agrees with a plain calculation" (first: u8, rest: List<u8>) {
 test "small differences between huge sizes aren't lost" {
   top = Int.max_value()
   frame = Frame.of_sizes([0, top - 2, top - 1, top])
-  expect frame.span(1, 4).squares == 2.0 and frame.span(1, 4).spread() == 3.0
+  expect frame.span(1, 4).squared_deviations == 2.0 and frame.span(1, 4).spread() == 3.0
 }
 
 test "a coarse frame keeps every unit, and keeps giants apart" {

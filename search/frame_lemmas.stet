@@ -29,6 +29,18 @@ pub proof fn units_add_up(row: [Group], sizes: [Int], from: Int, to: Int) {
   if from < to { units_add_up(row, sizes, from, to - 1) }
 }
 
+// Counts of some of each group's units come to no more than the groups hold.
+pub proof fn counts_are_at_most_units(groups: [Group], counts: [Int]) {
+  require counts.size == groups.size, every at, group in groups { counts[at] <= group.units }
+  decreases groups.size
+
+  claim counts.sum() <= units_in(groups)
+
+  if groups.size > 0 {
+    counts_are_at_most_units(groups[..groups.size - 1], counts[..counts.size - 1])
+  }
+}
+
 // A run of the tree's nodes holds as many units as their children do.
 proof fn parents_add_up(tree: [Group], from: Int, to: Int) {
   require 0 <= from <= to, 2 * to <= tree.size, every node in from..to { is_joined(node, tree) }

@@ -133,12 +133,12 @@ pub fn balance(
     price = F64(within.total_draws() - over.total_draws()) / (over.variance - within.variance)
     costs = Costs(frame, price, rules)
     found = costs.cheapest(frame, rules)
-    saving =
+    gain =
       F64(within.total_draws() - found.total_draws()) + price * (within.variance - found.variance)
     if found.variance <= limit { within = found } else { over = found }
 
     steps += 1
-    if saving < 1e-6 or within.total_draws() <= over.total_draws() or steps >= max_steps {
+    if gain < 1e-6 or within.total_draws() <= over.total_draws() or steps >= max_steps {
       return Balance { over, within, costs }
     }
   }

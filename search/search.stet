@@ -1,4 +1,5 @@
-// Searches for the design with the fewest draws whose variance is within a limit.
+// Searches for the design with the fewest draws whose variance is within a limit. Throughout the
+// search, a limit is the most variance that a design may have.
 
 import ../design/goal { Rules }
 import ./allocate { Design, allocate }
@@ -26,7 +27,7 @@ pub fn starting_census(frame: Frame, limit: F64, rules: Rules) -> Design {
 }
 
 // Returns the best design that can be found, or none if even `start`'s bands can't meet the limit.
-pub fn fewest_draws(frame: Frame, start: Design, limit: F64, rules: Rules) -> Design? {
+pub fn best_design(frame: Frame, start: Design, limit: F64, rules: Rules) -> Design? {
   proved require start.fits(frame.sizes, rules)
 
   claim if result is some(design) { design.fits(frame.sizes, rules) }

@@ -7,7 +7,7 @@ fn skewed_sizes(edit rng: random.Rng, count: Size, skew: F64) -> List<Int> {
 
 fn searched(frame: Frame, limit: F64, rules: Rules) -> Int? {
   start = starting_census(frame, limit, rules)
-  fewest_draws(frame, start, limit, rules).map(design => design.total_draws())
+  best_design(frame, start, limit, rules).map(design => design.total_draws())
 }
 
 // Allocates for every way to cut the frame into at most three bands.
@@ -73,6 +73,6 @@ test "all 128 bands are used where each saves draws" {
   sizes = List.filled_by(600, unit => unit / 4)
   frame = Frame.of_sizes(sizes)
   rules = Rules.of(sizes, Goal { cv: 0.0, max_bands: 128 })
-  design = fewest_draws(frame, starting_census(frame, 0.0, rules), 0.0, rules)
+  design = best_design(frame, starting_census(frame, 0.0, rules), 0.0, rules)
   expect design?.bands.size == 128 and design?.variance == 0.0
 }

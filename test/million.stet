@@ -43,11 +43,11 @@ fn with_noise(sizes: [Int], edit rng: random.Rng) {
   _ = strata.plan(sizes, Goal { ..why.goal, response_rate: why.sufficient_response_rate })
 }
 
-// Plans under limits that hold one band, most bands and every unit.
+// Plans with a max_weight that holds back one band, most bands or every unit.
 fn with_max_weight(sizes: [Int]) {
   for (max_weight, most) in [(1000, 3_500), (100, 11_000), (1, 1_000_000)] {
     plan = strata.plan(sizes, Goal { cv: 0.01, response_rate: 0.9, noise: 0.3, max_weight })
-    if plan.total_draws() > most { panic("a limit of {max_weight} takes too many draws") }
+    if plan.total_draws() > most { panic("a max_weight of {max_weight} takes too many draws") }
     if plan.draw(1).picks.any(pick => pick.weight > F64(max_weight)) {
       panic("a pick stands for more than {max_weight} units")
     }

@@ -62,7 +62,7 @@ test "with noise, an exact total takes every unit whose size is above 0" {
   expect draws_of(strata.plan(zeros_and_sevens, Goal { cv: 0.0, noise })) == [2, 4]
 }
 
-test "a band of zeros keeps to the limit too, and a limit of 1 asks everyone" {
+test "a band of zeros keeps to max_weight too, and a max_weight of 1 asks everyone" {
   sizes = List.filled(60, 0) + List.filled(4, 7)
   goal = Goal { cv: 0.0, noise: 0.2 }
   expect strata.plan(sizes, goal).total_draws() == 6

@@ -6,8 +6,8 @@ import strata { Goal }
 pub fn variance(sizes: [Int], draws: Int, rate: F64, noise: F64) -> F64 {
   units = F64(sizes.size)
   mean = F64(sizes.sum()) / units
-  squares = sizes.map(size => (F64(size) - mean).powi(2)).sum()
-  s_squared = if sizes.size == 1 { 0.0 } else { squares / (units - 1.0) }
+  squared_deviations = sizes.map(size => (F64(size) - mean).powi(2)).sum()
+  s_squared = if sizes.size == 1 { 0.0 } else { squared_deviations / (units - 1.0) }
   m = sizes.map(size => F64(size).powi(2)).sum() / units
   units * units * (s_squared + noise * noise * m) * (1.0 / (F64(draws) * rate) - 1.0 / units)
 }

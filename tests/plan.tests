@@ -80,7 +80,7 @@ test "the draws are still the fewest at any max_weight" (seed: u32, tight: u8, w
 
   expect_fewest_draws(sizes, goal)
 
-  // Here nothing but the limit and the target calls for a second draw in a band.
+  // Here nothing but max_weight and the target calls for a second draw in a band.
   expect_fewest_draws(sizes, Goal { ..goal, response_rate: 1.0, min_draws: 1 })
 }
 

@@ -349,7 +349,7 @@ test "with noise, an exact total takes a full response even if each size has its
   expect refusal([0, 0, 0, 0, 0, 7, 7, 7, 7], goal)?.sufficient_response_rate == 1.0
 }
 
-test "a target that's out of reach is refused just as it is without a limit" {
+test "a target that's out of reach is refused just as it is without a max_weight" {
   sizes = [1, 2, 3, 900, 1100]
   goal = Goal { cv: 0.05, response_rate: 0.9, max_bands: 2, noise: 0.3 }
   without = expect_refusal(sizes, goal)
@@ -358,11 +358,11 @@ test "a target that's out of reach is refused just as it is without a limit" {
   expect why.sufficient_response_rate.to_fixed(6) == "0.956612" and "{why}" == "{without}"
 }
 
-test "no limit changes whether a target is refused, or the advice" (seed: u32, tight: u8) {
+test "no max_weight changes whether a target is refused, or the advice" (seed: u32, tight: u8) {
   sizes = each(skewed_sizes(seed, 40, 1.5), few_sizes(seed, 40))
   goal = Goal { ..varied_goal(seed, 0.005 * F64(tight % 40)), noise: each(0.0, varied_noise(seed)) }
 
-  limited = Goal { ..goal, max_weight: 1 + seed % 9 }
-  expected = refusal(sizes, goal).map(why => Unreachable { ..why, goal: limited })
-  expect refusal(sizes, limited) == expected
+  capped = Goal { ..goal, max_weight: 1 + seed % 9 }
+  expected = refusal(sizes, goal).map(why => Unreachable { ..why, goal: capped })
+  expect refusal(sizes, capped) == expected
 }
