@@ -4,7 +4,8 @@ import ../search/allocate { Design }
 import ../search/frame { cuts_match, units_add_up }
 import ./band { Band }
 import ./partition { partition, units_in_band }
-import ./promises { divides }
+import ./promises { divides, variance_for }
+import ./saving { simple_variance }
 import ./survey { Survey }
 
 pub fn bands_for(design: Design, survey: Survey) -> List<Band> {
@@ -39,11 +40,12 @@ fn bands_of(cuts: [Int], draws: [Int], sizes: [Int]) -> List<Band> {
 }
 
 // Returns the one band of a simple random sample.
-pub fn simple_bands(sizes: [Int], draws: Int) -> List<Band> {
-  proved require 1 <= draws <= sizes.size
+pub fn simple_bands(draws: Int, survey: Survey) -> List<Band> {
+  proved require 1 <= draws <= survey.sizes.size
 
-  claim divides(result, sizes) and result.size == 1
-  claim result[0].sizes == sizes and result[0].draws == draws
+  claim divides(result, survey.sizes) and result.size == 1
+  claim result[0].sizes == survey.sizes and result[0].draws == draws
+  claim variance_for(result, survey.goal) == simple_variance(survey.sizes, draws, survey.goal)
 
-  [band.of_everyone(sizes, draws)]
+  [band.of_everyone(survey.sizes, draws)]
 }

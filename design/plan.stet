@@ -5,7 +5,7 @@ import ../search/frame { max_units }
 import ./band { Band }
 import ./fraction { Fraction, Rate, Ratio, written }
 import ./goal { InvalidInput, Rules, check_noise, is_valid_noise }
-import ./precision { is_cv_of, total_variance }
+import ./precision { is_cv_of, is_within, total_variance }
 import ./sample { Sample, are_disjoint, follows, has_no_unit_twice, is_weighted }
 import ./saving { Saving }
 import ./survey { Survey }
@@ -50,7 +50,7 @@ pub fn Plan.total_draws(self) -> Int {
   draws_in(@bands)
 }
 
-pub fn draws_in(bands: [Band]) -> Int {
+internal fn draws_in(bands: [Band]) -> Int {
   proved require bands.sum(band => band.draws) <= max_units
 
   claim result == bands.sum(band => band.draws)
@@ -86,6 +86,14 @@ pub fn Plan.draw(self, seed: Int) -> Sample {
 // Returns the plan for bands that meet the survey's target.
 internal fn Plan.new(take bands: List<Band>, simple_draws: Int?, survey: Survey) -> Plan {
   proved require are_disjoint(bands) and 1 <= bands.sum(band => band.draws) <= max_units
+  proved require if simple_draws is some(simple) { simple >= 1 }
+
+  spec variance = total_variance(old bands, survey.rate.ratio(), survey.noise.ratio())
+
+  claim identical(result.bands, old bands) and result.cv <= survey.goal.cv
+  claim if is_within(variance, written(survey.goal.cv), survey.sizes.sum()) {
+    is_cv_of(variance, result.cv, survey.sizes.sum())
+  }
 
   cv = precision.cv_of(survey.variance(bands), survey.sums.total, known: survey.goal.cv)
   chance = chance_of_no_total(bands, survey.rules)

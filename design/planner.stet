@@ -38,7 +38,9 @@ pub fn make(sizes: [Int], goal: Goal) -> Plan fails InvalidInput | Unreachable {
 
   // The search weighs a single band too, but rounding could have made it pass that over.
   if simple_draws is some(simple) and (not found.is_met or simple < draws_in(found.bands)) {
-    return Plan(simple_bands(sizes, simple), simple_draws, survey)
+    // simple_draws has judged this many draws exactly, so their band needn't be judged again.
+    prove simple_meets(sizes, simple, goal)
+    return Plan(simple_bands(simple, survey), simple_draws, survey)
   }
 
   if not found.is_met { fail unreachable.explain(found.bands, survey) }

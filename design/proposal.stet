@@ -7,7 +7,6 @@ import ./band { Band }
 import ./banding { bands_for }
 import ./goal { Goal, is_valid_input }
 import ./promises { divides, has_allowed_counts, meets_target }
-import ./search_scale
 import ./survey { Survey }
 
 // The search's variances are floats, and are well within this share of the exact ones.
@@ -20,9 +19,9 @@ pub fn search_for_bands(survey: Survey) -> Proposal {
   claim divides(result.bands, survey.sizes) and has_allowed_counts(result.bands, survey.goal)
   claim result.bands.sum(band => band.draws) <= survey.sizes.size
   claim result.is_met == meets_target(result.bands, survey.sizes, survey.goal)
-  claim if census_meets(survey.sizes, survey.goal) { result.is_met }
+  claim if is_met_by_census(survey) { result.is_met }
 
-  limit = search_scale.limit(survey.goal, survey.sums.total)
+  limit = survey.limit()
   frame = Frame.of_sizes(survey.sizes)
   census = starting_census(frame, survey)
 
@@ -56,14 +55,15 @@ pub spec fn census_meets(sizes: [Int], goal: Goal) -> Bool {
 
   claim if result { is_valid_input(sizes, goal) }
 
-  Survey.of(sizes, goal) returns survey
-    and census_bands(survey) returns _
-    and meets_target(census_bands(survey), sizes, goal)
+  Survey.of(sizes, goal) returns survey and is_met_by_census(survey)
+}
+
+pub spec fn is_met_by_census(survey: Survey) -> Bool {
+  census_bands(survey) returns _ and meets_target(census_bands(survey), survey.sizes, survey.goal)
 }
 
 fn starting_census(frame: Frame, survey: Survey) -> Design {
   proved require frame.sizes == survey.sizes
 
-  limit = search_scale.limit(survey.goal, survey.sums.total)
-  search.starting_census(frame, limit * (1.0 - rounding), survey.rules)
+  search.starting_census(frame, survey.limit() * (1.0 - rounding), survey.rules)
 }

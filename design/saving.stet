@@ -45,6 +45,7 @@ pub fn simple_draws(survey: Survey) -> Int? {
   spec goal = survey.goal
 
   claim is_least_simple(result, sizes, goal, survey.rules)
+  claim if result is some(draws) { 1 <= draws <= sizes.size }
 
   units = survey.sizes.size
   fewest = survey.rules.min_draws_for(units)

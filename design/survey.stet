@@ -5,6 +5,7 @@ import ./band { Band }
 import ./fraction { Fraction, Rate, written }
 import ./goal { Goal, InvalidInput, Rules, is_valid_input }
 import ./precision
+import ./search_scale
 import ./sums { Sums }
 
 pub type Survey {
@@ -18,8 +19,9 @@ pub type Survey {
 }
   claim is_valid_input(@sizes, @goal) and @sums.are_of(@sizes)
   claim @rate.ratio() == written(@goal.response_rate) and @noise.ratio() == written(@goal.noise)
-  claim @rules.min_units <= @sizes.size and @rules.min_draws >= @goal.min_draws
-  claim @rules.max_bands == @goal.max_bands and @rules.max_weight == @goal.max_weight
+  claim @rules.response_rate == @goal.response_rate and @rules.max_bands == @goal.max_bands
+  claim @rules.min_draws >= @goal.min_draws and @rules.max_weight == @goal.max_weight
+  claim @rules.min_units <= @sizes.size
 
 pub fn Survey.of(sizes: [Int], goal: Goal) -> Survey fails InvalidInput {
   claim succeeds == is_valid_input(sizes, goal)
@@ -39,9 +41,11 @@ pub fn Survey.of(sizes: [Int], goal: Goal) -> Survey fails InvalidInput {
 pub fn Survey.at_rate(self, response_rate: F64) -> Survey {
   proved require 0.0 < response_rate <= 1.0
 
-  goal = Goal { ..@goal, response_rate }
-  Survey { ..self, goal, rules: Rules(@sizes.size, goal), rate: Fraction.of_rate(response_rate) }
+  Survey.of(@sizes, Goal { ..@goal, response_rate }) catch _ { never }
 }
+
+// Returns the most variance that the search may allow, in floats.
+pub fn Survey.limit(self) -> F64 { search_scale.limit(@goal, @sums.total) }
 
 pub fn Survey.variance(self, bands: [Band]) -> Fraction { precision.variance(bands, @rate, @noise) }
 

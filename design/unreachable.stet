@@ -8,7 +8,6 @@ import ./fraction { Fraction, written }
 import ./goal { Goal, highest_max_bands, is_valid_input }
 import ./precision { is_within }
 import ./proposal { census_bands, census_meets }
-import ./search_scale
 import ./survey { Survey }
 
 pub data Unreachable {
@@ -75,8 +74,7 @@ fn sufficient_rate(survey: Survey) -> F64 {
   claim is_sufficient(result, survey.sizes, survey.goal)
 
   frame = Frame.of_sizes(survey.sizes)
-  limit = search_scale.limit(survey.goal, survey.sums.total)
-  best = least_rate.find(frame, limit, survey.rules)
+  best = least_rate.find(frame, survey.limit(), survey.rules)
   allowed = least_rate.rate_for_bands(best, survey.rules)
   var rate = rate_to_meet(bands_for(best, survey), allowed, survey)
 
