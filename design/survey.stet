@@ -22,6 +22,10 @@ pub type Survey {
   claim @rules.response_rate == @goal.response_rate and @rules.max_bands == @goal.max_bands
   claim @rules.min_draws >= @goal.min_draws and @rules.max_weight == @goal.max_weight
   claim @rules.min_units <= @sizes.size
+  // These two let at_rate keep the sums and the noise, and still give just what Survey.of would.
+  claim Sums(@sizes) returns _ and identical(@sums, Sums(@sizes))
+  claim Fraction.as_written(@goal.noise) returns _
+    and identical(@noise, Fraction.as_written(@goal.noise))
 
 pub fn Survey.of(sizes: [Int], goal: Goal) -> Survey fails InvalidInput {
   claim succeeds == is_valid_input(sizes, goal)
@@ -41,7 +45,11 @@ pub fn Survey.of(sizes: [Int], goal: Goal) -> Survey fails InvalidInput {
 pub fn Survey.at_rate(self, response_rate: F64) -> Survey {
   proved require 0.0 < response_rate <= 1.0
 
-  Survey.of(@sizes, Goal { ..@goal, response_rate }) catch _ { never }
+  claim Survey.of(@sizes, Goal { ..@goal, response_rate }) returns usual
+    and identical(result, usual)
+
+  goal = Goal { ..@goal, response_rate }
+  Survey { ..self, goal, rules: Rules(@sizes.size, goal), rate: Fraction.of_rate(response_rate) }
 }
 
 // Returns the most variance that the search may allow, in floats.
