@@ -18,8 +18,6 @@
 - A `cv`, a response rate or a noise counts as the decimal that it prints as, however small, and a plan that hits the target exactly meets it.
 - Scaling all the sizes, as from hectares to square metres, may choose other, equally good cuts, so a seed that was kept may then give another sample.
 - The sizes are checked first, and then the goal's fields, in the order of README.md's table. The first fault is the one that's reported.
-- The target supposes that those who answer are a random part of their band's sample. The same response rate applies to units that are included for certain.
-- "Unreachable" counts only cuts that keep to `max_bands`, and whose bands are large enough for `silence_risk`. So a giant that might not answer can't have a band to itself, since nobody could stand in for it.
 - Giants are only taken whole where that saves draws. A plan may have several such bands, or none, and a crowd of equal giants is sampled, unless its noise or `max_weight` calls for them all.
 - With a noise above 0, an exact total takes a full response from every unit whose size is above 0.
 - A refusal's text names the noise only if it's above 0. It suggests a higher `max_bands` just when the closest plan uses them all, they're under 128, and noise alone doesn't exceed what the target allows. It then adds that this may raise the chance of getting no total.
