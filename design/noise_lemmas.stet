@@ -59,6 +59,8 @@ proof fn stays_within(less: Ratio, more: Ratio, tight: F64, loose: F64, total: I
     (a, b) = (square(size_of(tight)), square(size_of(loose)))
     scale = Ratio { top: total * total, bottom: 1 }
     products_keep_order(a, b, scale)
+
+    // These products are the variances that the two targets allow.
     prove ratio_product(a, scale)
       == square(ratio_product(written(tight), Ratio { top: total, bottom: 1 }))
     prove ratio_product(b, scale)

@@ -78,6 +78,8 @@ pub fn least_int(low: Int, high: Int, passes: fn(Int) -> Bool) -> Int {
   var from = low, to = high
   while from < to {
     invariant to == high or is_accepted(to, passes)
+
+    // The number before `from` has been refused, just as `to` has been accepted.
     invariant from == low or is_refused(from - 1, passes)
     decreases to - from
 

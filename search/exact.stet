@@ -138,6 +138,7 @@ fn add_band(edit most: [Int], spared: [Int]) -> Layer {
   // What one band fewer can spare before `at`, and the most that it can before any position so far.
   var before = 0, lead = 0
   for at, count in spared {
+    // Neither is more than the groups so far could spare, so adding to them is safe.
     invariant 0 <= before <= spared[..at].sum() and 0 <= lead <= spared[..at].sum()
     invariant most[0] == 0 and before == earlier[at] and most[at + 1..] == earlier[at + 1..]
     invariant lead == earlier[layer.leaders.last() else 0]

@@ -135,6 +135,8 @@ fn groups_of(ordered: [Int]) -> List<Group> {
     }
 
     if ordered.get(at + 1) == size { continue }
+
+    // The next size is new, so every unit so far is below it.
     proof run_starts(ordered, at + 1)
     row.push(Group { lowest: ordered[start], units: at + 1 - start })
     start = at + 1

@@ -53,6 +53,7 @@ fn improve(edit best: Design, grid: Frame, limit: F64, rules: Rules) {
   var from = min_units_at(least.nextafter(0.0), rules), to = rules.min_units
   var min_units = from
   while from <= to {
+    // Each pass tries a min_units that's in the range, so the range shrinks.
     invariant from > to or from <= min_units <= to
     decreases to - from
 
